@@ -1,0 +1,59 @@
+// Exact cargo sizes, and the points along them at which the lead can change hands.
+
+pub type Natural = Int where it >= 0
+pub type Positive = Int where it >= 1
+
+// A number of tons. It's reduced only for printing, so compare two as Points, and not with `==`.
+pub data Tonnage { numerator: Natural, denominator: Positive }
+
+pub Tonnage is Shown, FromText {
+  misfit = "must be a number of tons, such as 1200, 12.5 or 2500/3"
+
+  fn text(self) -> Text { fraction_text(@numerator, @denominator) }
+
+  fn read(text: Str) -> Tonnage? {
+    if text.cut('/') is (above, some(below)) {
+      denominator = try Positive.of(try below.parse_digits(10))
+      return Tonnage { numerator: try above.parse_digits(10), denominator }
+    }
+
+    (whole, after_point) = text.cut('.')
+    places = after_point else ""
+    Tonnage {
+      numerator: try "{whole}{places}".parse_digits(10),
+      denominator: try 10.checked_pow(places.size),
+    }
+  }
+}
+
+// Writes a fraction in its lowest terms, or as a whole number if it is one.
+pub fn fraction_text(numerator: i128, denominator: i128) -> Text {
+  require numerator >= 0, denominator >= 1
+
+  var divisor = denominator, remainder = numerator % denominator
+  while remainder > 0 { (divisor, remainder) = (remainder, divisor % remainder) }
+  if divisor == denominator { return "{numerator / divisor}" }
+  "{numerator / divisor}/{denominator / divisor}"
+}
+
+// A tonnage, or the place just above it and below every larger one. An offer that loses the tie at
+// a crossover takes the lead just above it. With these, every stretch includes its start and
+// excludes its end, whoever wins the ties.
+pub data Point { tons: Tonnage, is_just_above: Bool }
+
+pub const zero = at(Tonnage { numerator: 0, denominator: 1 })
+
+pub fn at(tons: Tonnage) -> Point { Point { tons, is_just_above: false } }
+
+pub fn Point.is_before(self, other: Point) -> Bool {
+  claim result == precedes(self, other)
+
+  ours = i128(@tons.numerator) * other.tons.denominator
+  theirs = i128(other.tons.numerator) * @tons.denominator
+  if ours != theirs { ours < theirs } else { other.is_just_above and not @is_just_above }
+}
+
+pub spec fn precedes(a: Point, b: Point) -> Bool {
+  gap = b.tons.numerator * a.tons.denominator - a.tons.numerator * b.tons.denominator
+  gap > 0 or (gap == 0 and not a.is_just_above and b.is_just_above)
+}
