@@ -1,0 +1,95 @@
+// Offers, and how two of them compare.
+import ./tonnage { Point, Positive, Tonnage, precedes }
+
+pub type Money = Decimal(4)
+pub type Amount = Money where it >= 0
+
+// Offers are numbered as they arrive, so the earlier of two has the lower number.
+pub type OfferNumber = Positive
+
+pub data Offer { number: OfferNumber, fixed: Amount, rate: Amount }
+
+// The rule that every claim is judged by. The cheaper offer is preferred, and at equal cost the
+// earlier one. Just above a tonnage at which they cost the same, the lower rate is the cheaper.
+pub spec fn is_preferred(offer: Offer, rival: Offer, point: Point) -> Bool {
+  saving = exact_cost(rival, point.tons) - exact_cost(offer, point.tons)
+  if saving != 0 { return saving > 0 }
+  if point.is_just_above and offer.rate != rival.rate { return offer.rate < rival.rate }
+  offer.number < rival.number
+}
+
+// fixed + rate * tons, times the tonnage's denominator so that it's a whole number.
+pub spec fn exact_cost(offer: Offer, tons: Tonnage) -> Int {
+  offer.fixed.units * tons.denominator + offer.rate.units * tons.numerator
+}
+
+fn Offer.scaled_cost(self, tons: Tonnage) -> i128 {
+  claim never panics
+  claim result == exact_cost(self, tons)
+
+  i128(@fixed.units) * tons.denominator + i128(@rate.units) * tons.numerator
+}
+
+// The cost of a cargo. It's never rounded, so it's a fraction if Money's places can't hold it.
+pub fn Offer.cost_text(self, tons: Tonnage) -> Text {
+  scaled = @scaled_cost(tons)
+  one = i128(Money(1).units)
+  if scaled % tons.denominator != 0 { return tonnage.fraction_text(scaled, one * tons.denominator) }
+
+  units = scaled / tons.denominator
+  "{units / one}.{Int(units % one).zero_pad(Money.places)}".without_trailing_zeros()
+}
+
+pub fn Offer.beats(self, rival: Offer, point: Point) -> Bool {
+  claim never panics
+  claim result == is_preferred(self, rival, point)
+
+  (ours, theirs) = (@scaled_cost(point.tons), rival.scaled_cost(point.tons))
+  if ours != theirs { return ours < theirs }
+  if point.is_just_above and @rate != rival.rate { return @rate < rival.rate }
+  @number < rival.number
+}
+
+// Returns the point from which this offer beats a rival whose rate is no lower, if it ever does.
+pub fn Offer.overtakes(self, rival: Offer) -> Point? {
+  require @rate <= rival.rate
+  claim never panics
+  claim every point: Point {
+    is_preferred(self, rival, point) == (result is some(start) and not precedes(point, start))
+  }
+
+  if @beats(rival, tonnage.zero) { return tonnage.zero }
+  if @rate == rival.rate { return none }
+  tons = Tonnage {
+    numerator: (@fixed - rival.fixed).units,
+    denominator: (rival.rate - @rate).units,
+  }
+
+  Point { tons, is_just_above: @number >= rival.number }
+}
+
+// Compares all of these offers, which may be in any order.
+pub fn cheapest(offers: [Offer], point: Point) -> Offer? {
+  claim (result is none) == offers.is_empty()
+  claim if result is some(winner) {
+    offers.has(winner) and every rival in offers { not is_preferred(rival, winner, point) }
+  }
+
+  var winner: Offer = try offers.first()
+  for offer in offers {
+    if offer.beats(winner, point) { winner = offer }
+  }
+
+  winner
+}
+
+// The harm that the rule has to prevent: passing over a rival that costs less, or one that costs
+// the same and came first.
+pub proof fn nobody_is_passed_over(winner: Offer, rival: Offer, tons: Tonnage) {
+  require not is_preferred(rival, winner, tonnage.at(tons))
+
+  spec extra = (rival.fixed.units - winner.fixed.units) * tons.denominator
+    + (rival.rate.units - winner.rate.units) * tons.numerator
+  claim extra >= 0
+  claim if rival.number < winner.number { extra > 0 }
+}
