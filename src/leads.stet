@@ -1,0 +1,67 @@
+// Where the lead passes along a row of entries, which are offers or whole subtrees of them.
+//
+// The row runs from the highest rate to the lowest. So an entry that has overtaken an earlier one
+// stays ahead of it, and each entry leads over one stretch at most.
+part proofs/leads
+
+import ./offer { Offer, is_preferred }
+import ./tonnage { Point, precedes }
+
+// The entry at this position in the row leads from `start` until the next Lead's start.
+pub data Lead { entry: Size, start: Point }
+
+// Adds the row's next entry. `overtakes` gives the point from which it beats an earlier entry.
+pub fn admit<E>(edit leads: List<Lead>, entry: Size, overtakes: fn(Size) -> Point? fails E) {
+  while leads.last() is some(last) {
+    start = overtakes(last.entry) else return
+    if last.start.is_before(start) { return leads.push(Lead { entry, start }) }
+    leads.pop()
+  }
+
+  leads.push(Lead { entry, start: tonnage.zero })
+}
+
+// Returns the leads among offers whose rates never rise.
+pub fn among(offers: [Offer]) -> List<Lead> {
+  // Every point is in exactly one stretch, and no stretch is empty.
+  claim result.is_empty() == offers.is_empty()
+  claim rises_from_zero(result)
+
+  // No offer is preferred to a stretch's own, anywhere in that stretch.
+  claim every lead in result { lead.entry < offers.size }
+  claim every k in 0..result.size {
+    every point: Point {
+      if covers(result, k, point) {
+        every rival in offers { not is_preferred(rival, offers[result[k].entry], point) }
+      }
+    }
+  }
+
+  var leads = List<Lead>()
+  for entry, offer in offers {
+    invariant leads.is_empty() == (entry == 0)
+    invariant is_settled(offers, leads, entry) and last_is_unbeaten(offers, leads, entry)
+
+    admit(edit leads, entry, rival => {
+      invariant is_settled(offers, leads, entry) and newcomer_covers_dropped(offers, leads, entry)
+
+      proof earlier_leads_are_safe(offers, leads, entry)
+
+      offer.overtakes(offers[rival])
+    })
+  }
+
+  leads
+}
+
+pub spec fn rises_from_zero(leads: [Lead]) -> Bool {
+  (leads.is_empty() or leads[0].start == tonnage.zero) and every k in 0..leads.size {
+    every i in 0..k { precedes(leads[i].start, leads[k].start) }
+  }
+}
+
+pub spec fn covers(leads: [Lead], k: Int, point: Point) -> Bool {
+  0 <= k < leads.size
+    and not precedes(point, leads[k].start)
+    and (k + 1 == leads.size or precedes(point, leads[k + 1].start))
+}
