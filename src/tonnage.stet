@@ -26,6 +26,15 @@ pub Tonnage is Shown, FromText {
   }
 }
 
+// A page holds the two numbers, which are shorter and quicker to write than the text.
+pub Tonnage is StandIn {
+  fn stand_in(self) -> (Natural, Positive) { (@numerator, @denominator) }
+
+  fn from_stand_in(take pair: (Natural, Positive)) -> Tonnage? {
+    Tonnage { numerator: pair.0, denominator: pair.1 }
+  }
+}
+
 // Writes a fraction in its lowest terms, or as a whole number if it is one.
 pub fn fraction_text(numerator: i128, denominator: i128) -> Text {
   require numerator >= 0, denominator >= 1

@@ -1,0 +1,71 @@
+// What a page of the book holds, and its bytes.
+//
+// A page's image is a checksum, a length and the encoded Page. Zeros fill the rest of the page.
+import bytes { Bytes }
+import crc
+import ./offer { Offer, OfferNumber }
+import ./tonnage { Point }
+
+pub const page_size = 4096
+
+// With this bound, every page starts at an offset that a file can have.
+pub type PageNumber = Int where 0 <= it <= 1 << 50
+
+// How many entries a node may have. The defaults are what fits in a page when every number is as
+// large as it can be. Tests use less, to get deep trees from a few offers.
+pub data Capacity { leaf: Int = 150, branch: Int = 56 } where 4 <= leaf <= 150 and 4 <= branch <= 56
+
+pub data Header {
+  capacity: Capacity,
+  page_count: PageNumber,
+  first_free: PageNumber?,
+  next_offer: OfferNumber,
+}
+
+pub data Child {
+  first: Offer,  // The first offer below it, in the tree's order.
+  page: PageNumber,
+  leads_from: Point?,  // Where it takes the lead among its siblings, if it ever does.
+}
+
+pub type Node = leaf(List<Offer>) | branch(List<Child>)
+
+pub type Page = header(Header) | node(Node) | free(next: PageNumber?)
+
+Page is Bytes { is_saved = true }
+
+pub table Flaw | wording: Literal {
+  cut_off      | "is missing from the file"
+  unreadable   | "isn't as it was written"
+}
+
+pub data Damaged { page: PageNumber, flaw: Flaw }
+
+pub Damaged is Shown {
+  fn text(self) -> LogLine { "the book is damaged: page {@page} {@flaw.wording}" }
+}
+
+const body_start = 6
+
+// The page's number is part of its checksum, so a page that landed in the wrong place is noticed.
+fn checksum(number: PageNumber, body: [u8]) -> u32 {
+  crc.crc32c(crc.crc32c(0, u64(number).le_bytes()), body)
+}
+
+pub fn Page.image(self, number: PageNumber) -> List<u8> {
+  body = bytes.encode(self)
+  if body_start + body.size > page_size { panic("a node within its Capacity fits in a page") }
+
+  var image = List<u8>()
+  image.put_le32(checksum(number, body))
+  image.put_le16(u16(body.size))
+  image + body
+}
+
+pub fn Page.from_image(image: [u8], number: PageNumber) -> Page? {
+  claim never panics
+
+  body = try image.slice(body_start, body_start + Int(try image.le16(4)))
+  if image.le32(0) != checksum(number, body) { return none }
+  bytes.try_decode<Page>(body)
+}
