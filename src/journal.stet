@@ -1,0 +1,69 @@
+// The journal of a change to the file of pages.
+//
+// A change is committed once the new images of all its pages are saved in the journal. Only then
+// are they written in place, and only when that's durable is the journal removed. So a book is
+// always its file of pages with the journal, if there is one, laid over it.
+import bytes { Bytes }
+import crc
+import io
+import ./page { PageNumber, page_size }
+
+pub type Images = Map<PageNumber, List<u8>>
+
+pub data Change { old_file_size: Size, images: Images }
+
+Change is Bytes { is_saved = true }
+
+pub data DamagedJournal {}
+
+pub DamagedJournal is Shown {
+  fn text(self) -> LogLine { "the book is damaged: its journal isn't as it was written" }
+}
+
+// The disk failed in a way that leaves it unknown whether the change was committed.
+pub data InDoubt { cause: io.Error }
+
+pub InDoubt is Shown {
+  fn text(self) -> LogLine { "the change may or may not have been saved: {@cause}" }
+}
+
+fn path_in(folder: Path) -> Path { "{folder}/journal" }
+
+// Returns the committed change that may not be in the file of pages yet.
+pub fn pending(folder: Path) -> Change? {
+  saved = io.read(path_in(folder)) catch io.Error { reason: :missing, .. } { return none }
+
+  // A journal appears whole or not at all, so a bad one is damage, and not the mark of a crash.
+  if saved.size < 4 or saved.le32(0) != crc.crc32c(0, saved[4..]) { fail DamagedJournal {} }
+  bytes.try_decode<Change>(saved[4..]) else fail DamagedJournal {}
+}
+
+// Makes the change durable. If this fails, other than with InDoubt, nothing has changed.
+pub fn commit(folder: Path, change: Change) {
+  claim if succeeds { io.save returned _ }
+
+  body = bytes.encode(change)
+  io.save(path_in(folder), concat([crc.crc32c(0, body).le_bytes(), body])) catch cause {
+    // A save can fail after the file has its name.
+    io.remove(path_in(folder)) catch _ { fail InDoubt { cause } }
+    fail cause
+  }
+}
+
+// Writes a committed change in place. It can be repeated however far an earlier try got.
+pub fn apply(folder: Path, pages: io.File, change: Change) {
+  claim before io.remove(_, _) { io.File.sync returned _ }
+  claim before io.File.write_at(_, _, _) { io.File.sync never called }
+
+  // A block that was added before a failed sync may never reach the disk, unless it's cut off
+  // first.
+  if pages.size() > change.old_file_size { pages.resize(change.old_file_size) }
+  for number in change.images.keys().sorted() {
+    var block = copy change.images[number]
+    block.grow_to(page_size, 0)
+    pages.write_at(number * page_size, block)
+  }
+
+  pages.sync()
+  io.remove(path_in(folder))
+}

@@ -1,0 +1,70 @@
+// A book's file of pages, which is locked while it's open, and changes only through the journal.
+import io
+import ./journal { Change, Images }
+import ./page { Damaged, Page, PageNumber, page_size }
+
+// Any number of commands can query a book at once, but one that changes it has it to itself.
+pub type Access = query | change
+
+pub type PageFile { folder: Path, file: io.File, journaled: Images }
+
+fn path_in(folder: Path) -> Path { "{folder}/pages" }
+
+pub fn create(folder: Path, pages: [Page]) {
+  var contents = List<u8>()
+  for number, page in pages {
+    contents.extend(page.image(number))
+    contents.grow_to((number + 1) * page_size, 0)
+  }
+
+  io.make_folders(folder)
+
+  // A journal that another book left here would be laid over the new one.
+  if journal.pending(folder) is not none { fail io.error(folder, :not_empty) }
+  io.save_new(path_in(folder), contents)
+}
+
+// Waits for its turn. To change the book, it first finishes a change that was interrupted. A query
+// reads through the journal instead, so it works on a disk that's full or read-only.
+pub fn open(folder: Path, access: Access) -> PageFile {
+  claim if access is :query { journal.apply never called }
+
+  file = match access {
+    :query => io.open(path_in(folder))
+    :change => io.open_to_write(path_in(folder), create: false)
+  }
+
+  file.lock(shared: access is :query)
+  change = journal.pending(folder) else return PageFile { folder, file, journaled: Map() }
+  if access is :query { return PageFile { folder, file, journaled: change.images } }
+
+  io.sync(folder)  // Its writer may have been killed before the journal's name was durable.
+  journal.apply(folder, file, change)
+  PageFile { folder, file, journaled: Map() }
+}
+
+pub fn PageFile.read(self, number: PageNumber) -> Page {
+  page = if @journaled.get(number) is some(image) {
+    Page.from_image(image, number)
+  } else {
+    block = @file.read_exact(number * page_size, page_size)
+      else fail Damaged { page: number, flaw: :cut_off }
+    Page.from_image(block, number)
+  }
+
+  page else fail Damaged { page: number, flaw: :unreadable }
+}
+
+// Replaces or adds these pages, all or none, and closes the file.
+pub fn PageFile.commit(take self, take images: Images) {
+  claim before io.File.write_at(_, _, _) { journal.commit returned _ }
+  claim if succeeds { journal.commit returned _ }
+
+  change = Change { old_file_size: @file.size(), images }
+  journal.commit(@folder, change)
+
+  // The change is made by now, so reporting a failure would invite the user to make it twice.
+  journal.apply(@folder, @file, change) catch cause {
+    Log.line("the change is saved, but stays in the journal until the next one: {cause}")
+  }
+}

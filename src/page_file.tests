@@ -1,0 +1,75 @@
+import system { FakeDisk }
+
+with Fs, Disk, FileInfo, FileControl = FakeDisk.new()
+
+const old_pages: List<Page> = [:free(10), :free(11)]
+const new_pages: List<Page> = [:free(20), :free(21), :free(22)]
+
+fn replace_pages() {
+  var images: Images = Map()
+  for number, page in new_pages { images[number] = page.image(number) }
+  open("book", :change).commit(images)
+}
+
+fn holds(pages: [Page]) -> Bool {
+  file = open("book", :query)
+  for number, page in pages {
+    if file.read(number) != page { return false }
+  }
+
+  true
+}
+
+fn leave_a_journal() {
+  create("book", old_pages)
+  images = Map.of_pairs([(PageNumber(0), Page.free(30).image(0))])
+  journal.commit("book", Change { old_file_size: 2 * page_size, images })
+}
+
+test "a commit replaces and adds pages, and leaves no journal" {
+  create("book", old_pages)
+  expect holds(old_pages)
+  replace_pages()
+  Disk.restart(each(0..5))
+  expect holds(new_pages) and io.list_names("book") == ["pages"]
+}
+
+test "a power cut at any step leaves all the old pages or all the new ones" {
+  create("book", old_pages)
+  Disk.power_loss_after = each(0..16)
+  replace_pages() catch _ {}
+  Disk.restart(each(0..10))
+  is_new = holds(new_pages)
+  expect is_new or holds(old_pages)
+
+  _ = open("book", :change)
+  expect holds(if is_new { new_pages } else { old_pages }) and not io.exists("book/journal")
+}
+
+test "a query reads through a journal, and leaves it for the next change" {
+  leave_a_journal()
+  Fs.free_bytes = 0
+  expect holds([:free(30), :free(11)]) and io.exists("book/journal")
+}
+
+test "a damaged journal is reported, and not skipped" {
+  leave_a_journal()
+  Fs.files["book/journal"][9] ^= 1
+  expect open("book", each(Access.all)) fails journal.DamagedJournal {}
+}
+
+test "a damaged or missing page is reported" {
+  create("book", old_pages)
+  Fs.files["book/pages"][page_size] ^= 1
+  file = open("book", :query)
+  expect file.read(1) fails Damaged { page: 1, flaw: :unreadable }
+  expect file.read(2) fails Damaged { page: 2, flaw: :cut_off }
+}
+
+test "a new book replaces neither a book nor its journal" {
+  create("other", old_pages)
+  expect create("other", new_pages) fails io.Error { reason: :exists, .. }
+  leave_a_journal()
+  io.remove("book/pages")
+  expect create("book", new_pages) fails io.Error { reason: :not_empty, .. }
+}
