@@ -37,6 +37,7 @@ Page is Bytes { is_saved = true }
 pub table Flaw | wording: Literal {
   cut_off      | "is missing from the file"
   unreadable   | "isn't as it was written"
+  wrong_kind   | "is the wrong kind of page"
 }
 
 pub data Damaged { page: PageNumber, flaw: Flaw }

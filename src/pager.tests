@@ -1,0 +1,42 @@
+import system { FakeDisk }
+import ./offer { Offer }
+
+with Fs, Disk, FileInfo, FileControl = FakeDisk.new()
+
+fn leaf(number: OfferNumber) -> Node { :leaf([Offer { number, fixed: 1, rate: 1 }]) }
+
+fn transact<E>(work: fn(edit Pager) fails E) {
+  var pager = open("book", :change)
+  work(edit pager)
+  pager.commit()
+}
+
+test "a transaction sees its own changes, and others see them only after its commit" {
+  create("book", Capacity {}, [leaf(1)])
+  var dropped = open("book", :change)
+  dropped.write(1, leaf(2))
+  expect dropped.node(1).value == leaf(2) and dropped.take_offer_number() == 1
+  _ = take dropped
+
+  transact((edit pager) => {
+    expect pager.node(1).value == leaf(1) and pager.take_offer_number() == 1
+    pager.write(1, leaf(3))
+  })
+
+  transact((edit pager) => {
+    expect pager.node(1).value == leaf(3) and pager.take_offer_number() == 2
+  })
+}
+
+test "freed pages are used again before the file grows" {
+  create("book", Capacity {}, [leaf(1), leaf(2), leaf(3)])
+  transact((edit pager) => {
+    for page in 1..=3 { pager.free(page) }
+    expect pager.allocate(leaf(4)) == 3
+  })
+
+  transact((edit pager) => {
+    expect pager.node(2) fails Damaged { page: 2, flaw: :wrong_kind }
+    expect [5, 6, 7].map(number => pager.allocate(leaf(number))) == [2, 1, 4]
+  })
+}
