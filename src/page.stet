@@ -30,14 +30,39 @@ pub data Child {
 
 pub type Node = leaf(List<Offer>) | branch(List<Child>)
 
+pub fn Node.entry_count(self) -> Size {
+  match self {
+    :leaf(offers) => offers.size
+    :branch(children) => children.size
+  }
+}
+
+pub fn Node.max_entries(self, capacity: Capacity) -> Int {
+  match self {
+    :leaf(_) => capacity.leaf
+    :branch(_) => capacity.branch
+  }
+}
+
+// A root may have fewer.
+pub fn Node.min_entries(self, capacity: Capacity) -> Int { @max_entries(capacity) / 2 }
+
+pub fn Node.first_offer(self) -> Offer? {
+  match self {
+    :leaf(offers) => offers.first()
+    :branch(children) => children.first()?.first
+  }
+}
+
 pub type Page = header(Header) | node(Node) | free(next: PageNumber?)
 
 Page is Bytes { is_saved = true }
 
-pub table Flaw | wording: Literal {
-  cut_off      | "is missing from the file"
-  unreadable   | "isn't as it was written"
-  wrong_kind   | "is the wrong kind of page"
+pub table Flaw     | wording: Literal {
+  cut_off          | "is missing from the file"
+  unreadable       | "isn't as it was written"
+  wrong_kind       | "is the wrong kind of page"
+  different_offers | "doesn't have the offers that the other tree has"
 }
 
 pub data Damaged { page: PageNumber, flaw: Flaw }

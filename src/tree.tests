@@ -1,0 +1,40 @@
+import random
+import system { FakeDisk }
+import ./offer { Money }
+
+with Fs, Disk, FileInfo, FileControl = FakeDisk.new()
+
+test "a tree keeps its offers in order as it grows deep and shrinks to nothing" {
+  tree = each(Tree.all)
+  var rng = random.new(each(1, 2, 3))
+  create_all("book", Capacity { leaf: 4, branch: 4 })
+  var pages = pager.open("book", :change), live = List<Offer>()
+  var offers =
+    List.filled_by(100, i => Offer { number: i + 1, fixed: 5, rate: Money(rng.below(20)) })
+
+  for is_growing in [true, false] {
+    rng.shuffle(edit offers)
+    for offer in offers {
+      tree.apply(edit pages, if is_growing { :insert(offer) } else { :remove(offer) })
+      if is_growing { live.push(offer) } else { live.retain(other => other != offer) }
+
+      live.sort_by(other => other.number)
+      if tree is :by_rate { live.sort_by(other => -other.rate) }
+      expect tree.offers(edit pages) == live
+      expect tree.find(edit pages, offer) == live.first_where(other => other == offer)
+    }
+  }
+
+  expect pages.node(tree.root).value == :leaf([])
+}
+
+test "removing an offer that the tree lacks is reported" {
+  create_all("book", Capacity {})
+  var pages = pager.open("book", :change)
+  Tree.by_rate.apply(edit pages, :insert(Offer { number: 2, fixed: 5, rate: 1 }))
+  expect Tree.by_rate.apply(edit pages, :remove(Offer {
+    number: 1,
+    fixed: 5,
+    rate: 1,
+  })) fails Damaged { page: 1, flaw: :different_offers }
+}
