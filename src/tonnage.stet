@@ -66,3 +66,9 @@ pub spec fn precedes(a: Point, b: Point) -> Bool {
   gap = b.tons.numerator * a.tons.denominator - a.tons.numerator * b.tons.denominator
   gap > 0 or (gap == 0 and not a.is_just_above and b.is_just_above)
 }
+
+// Here none stands for a point that's never reached.
+pub fn earlier(a: Point?, b: Point?) -> Point? {
+  first = a else return b
+  if b is some(second) and second.is_before(first) { second } else { first }
+}

@@ -1,15 +1,22 @@
 // A B+ tree of offers. A book has two of them, with the same offers in different orders.
+import ./crossovers
+import ./leads
 import ./offer { Offer }
 import ./page { Capacity, Child, Damaged, Node, PageNumber }
 import ./pager { Pager }
 
 // A root stays in its page as the tree grows and shrinks.
-pub table Tree | root: PageNumber {
-  by_rate      | 1
-  by_number    | 2
+pub table Tree | root: PageNumber | has_crossovers: Bool {
+  by_rate      | 1                | true
+  by_number    | 2                | false
 }
 
 pub type Edit = insert(Offer) | remove(Offer)
+
+fn Edit.offer(self) -> Offer {
+  (:insert(offer) | :remove(offer)) = self
+  offer
+}
 
 // Creates a book's file, with each tree empty.
 pub fn create_all(folder: Path, capacity: Capacity) {
@@ -57,9 +64,11 @@ fn offers_below(edit pages: Pager, page: PageNumber) -> List<Offer> {
 
 // Inserts an offer that the tree doesn't have, or removes one that it has.
 pub fn Tree.apply(self, edit pages: Pager, change: Edit) {
-  var root = @edited(edit pages, @root, change)
+  var root = pages.node(@root).value
+  _ = @edit_below(edit pages, edit root, change)
   if root.entry_count() > root.max_entries(pages.header.capacity) {
-    root = :branch(store(edit pages, root, []))
+    root = :branch(@store(edit pages, root, []))
+    @renew_crossovers(edit pages, edit root)
   } else if root is :branch([only]) {
     page = only.page
     root = pages.node(page).value
@@ -69,35 +78,36 @@ pub fn Tree.apply(self, edit pages: Pager, change: Edit) {
   pages.write(@root, root)
 }
 
-// Makes the change below a page, and returns that page's new node. Its parent stores it, since it
-// may have an entry too many or too few.
-fn Tree.edited(self, edit pages: Pager, page: PageNumber, change: Edit) -> Node {
-  (:insert(offer) | :remove(offer)) = change
-  var node = pages.node(page).value
+// Makes the change in or below a node. That may leave it with an entry too many or too few, so the
+// caller stores it. Returns false if no crossover further up can have moved.
+fn Tree.edit_below(self, edit pages: Pager, edit node: Node, change: Edit) -> Bool {
   match edit node {
-    :leaf(offers) => {
-      at = @position_in(offers, offer)
-      match change {
-        :insert(_) => offers.insert(at, offer)
-        :remove(_) if offers.get(at) == offer => offers.remove(at)
-        :remove(_) => fail Damaged { page, flaw: :different_offers }
-      }
-    }
-    :branch(children) => {
-      at = @child_for(children, offer)
-      below = @edited(edit pages, children[at].page, change)
-      replace_child(edit pages, edit children, at, below)
+    :leaf(offers) => @edit_leaf(edit offers, change)
+    :branch(children) => @edit_branch(edit pages, edit children, change)
+  }
+}
+
+fn Tree.edit_leaf(self, edit offers: List<Offer>, change: Edit) -> Bool {
+  at = @position_in(offers, change.offer())
+  match change {
+    :insert(offer) => offers.insert(at, offer)
+    :remove(offer) => if offers.get(at) != offer {
+      fail Damaged { page: @root, flaw: :different_offers }
     }
   }
 
-  node
+  has_a_lead = @has_crossovers and leads.among(offers).any(lead => lead.entry == at)
+  if change is :remove(_) { offers.remove(at) }
+  has_a_lead
 }
 
-// Stores a child's new node. One that's less than half full is joined to a sibling first.
-fn replace_child(edit pages: Pager, edit children: List<Child>, at: Size, take node: Node) {
-  var start = at, end = at + 1
+fn Tree.edit_branch(self, edit pages: Pager, edit children: List<Child>, change: Edit) -> Bool {
+  var start = @child_for(children, change.offer()), end = start + 1
+  var node = pages.node(children[start].page).value
+  has_new_winners = @edit_below(edit pages, edit node, change)
+
   if node.entry_count() < node.min_entries(pages.header.capacity) {
-    if at > 0 {
+    if start > 0 {
       start -= 1
       node = joined(pages.node(children[start].page).value, node)
     } else {
@@ -106,7 +116,25 @@ fn replace_child(edit pages: Pager, edit children: List<Child>, at: Size, take n
     }
   }
 
-  children.replace_range(start, end, store(edit pages, node, children[start..end]))
+  stored = @store(edit pages, node, children[start..end])
+  if stored is [only] and end == start + 1 and not has_new_winners {
+    children[start].first = only.first
+    return false
+  }
+
+  had_a_lead = any_leads(children[start..end])
+  new_end = start + stored.size
+  children.replace_range(start, end, stored)
+  if @has_crossovers { crossovers.repair(edit pages, edit children, start, new_end) }
+  has_new_winners and (had_a_lead or any_leads(children[start..new_end]))
+}
+
+fn any_leads(children: [Child]) -> Bool { children.any(child => child.leads_from is not none) }
+
+fn Tree.renew_crossovers(self, edit pages: Pager, edit node: Node) {
+  if @has_crossovers and edit node is :branch(children) {
+    crossovers.repair(edit pages, edit children, 0, children.size)
+  }
 }
 
 fn joined(left: Node, right: Node) -> Node {
@@ -127,9 +155,14 @@ fn halves(node: Node) -> List<Node> {
 
 // Stores a node in place of some children, in two pages if it's too large for one, and returns the
 // children that replace them.
-fn store(edit pages: Pager, take node: Node, replaced: [Child]) -> List<Child> {
+fn Tree.store(self, edit pages: Pager, take node: Node, replaced: [Child]) -> List<Child> {
   fits = node.entry_count() <= node.max_entries(pages.header.capacity)
-  pieces: List<Node> = if fits { [node] } else { halves(node) }
+  var pieces: List<Node> = if fits { [node] } else { halves(node) }
+  is_split_or_joined = pieces.size > 1 or replaced.size > 1
+  if is_split_or_joined {
+    for edit piece in pieces { @renew_crossovers(edit pages, edit piece) }
+  }
+
   for at in pieces.size..replaced.size { pages.free(replaced[at].page) }
 
   var stored = List<Child>()
