@@ -20,7 +20,7 @@ pub fn winner(edit pages: Pager, page: PageNumber, point: Point) -> Offer? {
   }
 }
 
-fn recorded_leads(children: [Child]) -> List<Lead> {
+pub fn recorded_leads(children: [Child]) -> List<Lead> {
   var recorded = List<Lead>()
   for entry, child in children {
     if child.leads_from is some(start) { recorded.push(Lead { entry, start }) }

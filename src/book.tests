@@ -1,0 +1,91 @@
+import random
+import system { FakeDisk }
+import ./model { Market }
+import ./offer { Money }
+
+with Fs, Disk, FileInfo, FileControl = FakeDisk.new()
+
+const tiny = Capacity { leaf: 4, branch: 4 }
+
+fn Book.expect_to_hold(edit self, live: [Offer]) {
+  expect @offers() == live
+  expect @stretches().map(stretch => ("{stretch.span}", stretch.winner)) == model.stretches(live)
+  for tons in model.ties(live) { expect @winner(tons) == model.winner(live, tons) }
+}
+
+test "a deep book agrees with the model, as it grows and empties over many transactions" {
+  market = each(Market.all)
+  create("book", each(tiny, Capacity { leaf: 5, branch: 7 }))
+  var live = List<Offer>(), rng = random.new(each(1, 2)), added = 0
+  for adds_in_ten in [9, 9, 9, 9, 5, 5, 2, 1, 0, 0, 0, 7] {
+    var book = open("book", :change)
+    for _ in 0..20 {
+      if rng.below(10) < adds_in_ten {
+        added += 1
+        offer = market.offer(edit rng, added)
+        expect book.add(offer.fixed, offer.rate) == offer
+        live.push(offer)
+      } else if not live.is_empty() {
+        offer = live.remove(rng.below(live.size))
+        expect book.withdraw(offer.number) == offer
+      }
+
+      book.expect_to_hold(live)
+    }
+
+    book.commit()
+  }
+}
+
+type Few = Int where 0 <= it <= 12
+type Step = add(fixed: u8, rate: Few) | withdraw(Few) | commit | abandon
+
+test "any steps give what the model gives" (steps: List<Step>) {
+  create("book", tiny)
+  var book = open("book", :change), live = List<Offer>(), added = 0, saved = (List<Offer>(), 0)
+  for step in steps {
+    match step {
+      :add(fixed, rate) => {
+        added += 1
+        live.push(Offer { number: added, fixed: Money(fixed), rate: Money(rate) })
+        expect book.add(Money(fixed), Money(rate)) == live.last()
+      }
+      :withdraw(skipped) => {
+        number = 1 + skipped
+        if live.find_where(offer => offer.number == number) is some(at) {
+          expect book.withdraw(number) == live.remove(at)
+        } else {
+          expect book.withdraw(number) fails NoSuchOffer { .. }
+        }
+      }
+      :commit => {
+        book.commit()
+        book = open("book", :change)
+        saved = (live, added)
+      }
+      :abandon => {
+        _ = take book
+        book = open("book", :change)
+        (live, added) = saved
+      }
+    }
+
+    book.expect_to_hold(live)
+  }
+}
+
+test "a query reads one page at each level, and a hidden offer changes only its leaves" {
+  create("book")
+  var book = open("book", :change)
+  for step in 0..10_000 { _ = book.add(Money(step * step), Money(10_000 - step)) }
+  book.commit()
+
+  book = open("book", :change)
+  (reads, writes) = (Disk.read_at.calls.size, Disk.write_at.calls.size)
+  expect book.winner(Tonnage { numerator: 5000, denominator: 1 })?.number == 2501
+  expect Disk.read_at.calls.size - reads == 3
+
+  _ = book.add(1_000_000_000, 7500)
+  book.commit()
+  expect Disk.write_at.calls.size - writes == 4  // The journal, the header and two leaves.
+}
