@@ -137,7 +137,7 @@ fn Tree.renew_crossovers(self, edit pages: Pager, edit node: Node) {
   }
 }
 
-fn joined(left: Node, right: Node) -> Node {
+fn joined(take left: Node, take right: Node) -> Node {
   match (left, right) {
     (:leaf(first), :leaf(second)) => :leaf(first + second)
     (:branch(first), :branch(second)) => :branch(first + second)
