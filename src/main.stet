@@ -20,9 +20,11 @@ type Command =
   | best(tons: Tonnage)               // name the winner for a cargo, such as 1200, 12.5 or 2500/3
   | stretches                         // list who wins where
   | list                              // list every live offer, hidden or not
+  | batch                             // run commands from standard input, all or none
 
 table Exit      | code: u8 {
   no_such_offer | 1
+  bad_input     | 2
   bad_storage   | 3
   in_doubt      | 4
   lost_output   | 5
@@ -39,6 +41,9 @@ fn run(folder: Path, command: Command) -> Text {
     :best(tons) => requests.run(folder, [:best(tons)])
     :stretches => requests.run(folder, [:stretches])
     :list => requests.run(folder, [:list])
+
+    // All the input is read before the book is locked, since a query of it may be what's writing.
+    :batch => requests.run(folder, requests.parse_batch(io.read_stdin()))
   }
 }
 
@@ -47,6 +52,7 @@ fn main() -> u8 {
   answers = run(arguments.book.path(), arguments.command) catch e {
     exit: Exit = match e {
       book.NoSuchOffer(_) => :no_such_offer
+      requests.BadLine(_) => :bad_input
       io.Error(_) | page.Damaged(_) | journal.DamagedJournal(_) => :bad_storage
       journal.InDoubt(_) => :in_doubt
     }

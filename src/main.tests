@@ -84,3 +84,49 @@ test "a damaged page gives no answer" with scenarios {
     }
   })
 }
+
+test "a batch sees its own changes, and saves them" with scenarios {
+  with_desk(() => {
+    expect prints("desk batch", "add 0 31\r\n\n  best\t10\nwithdraw 5\nwithdraw 1\nbest 10").lines()
+      == [
+        "added offer 5: 0 + 31 per ton",
+        "offer 5: 0 + 31 per ton, 310 in all",
+        "withdrew offer 5: 0 + 31 per ton",
+        "withdrew offer 1: 1000 + 30 per ton",
+        "offer 2: 3500 + 27 per ton, 3770 in all",
+      ]
+    expect prints("desk list").starts_with("offer 2:")
+    expect prints("desk batch", "list\nstretches") == prints("desk list") + prints("desk stretches")
+    expect prints("desk batch", "") == ""
+  })
+}
+
+test "a batch with a mistake does nothing, and confirms nothing" with scenarios {
+  with_desk(() => {
+    before = prints("desk list")
+    expect run_command("desk batch", input: "add 1 1\nwithdraw 2\nwithdraw 2\n")
+      == failure(1, "there's no live offer 2")
+    for line in ["add 1", "add 1 2 3", "add -1 2", "withdraw 0", "best 1/0", "init"] {
+      result = run_command("desk batch", input: "add 1 1\n\n{line}\n")
+      expect result.exit_code == 2 and result.stdout == ""
+      expect result.stderr.starts_with("offers: line 3 isn't a valid add")
+    }
+
+    expect prints("desk list") == before
+  })
+}
+
+test "crossovers that no float could tell apart are exact" with scenarios {
+  with_desk(() => {
+    _ = prints("wide init")
+    _ = prints("wide add 0 922337203685477.5807")
+    _ = prints("wide add 922337203685477.5805 0.0001")
+    _ = prints("wide add 922337203685477.5806 0")
+    expect prints("wide stretches").lines().map(line => line.cut(':').0) == [
+      "[0, 9223372036854775805/9223372036854775806] offer 1",
+      "(9223372036854775805/9223372036854775806, 1] offer 2",
+      "(1, inf) offer 3",
+    ]
+    expect prints("wide best 9223372036854775806/9223372036854775807").starts_with("offer 2:")
+  })
+}

@@ -1,7 +1,7 @@
 // What a user can ask of a book, and the words of each answer.
 import ./book { Book }
 import ./journal
-import ./offer { Amount, Offer, OfferNumber }
+import ./offer { Amount, Money, Offer, OfferNumber }
 import ./tonnage { Tonnage }
 
 pub type Request =
@@ -15,6 +15,41 @@ table changes_book(request: Request) -> Bool {
   :add(_, _) or :withdraw(_)      => true
   :best(_) or :stretches or :list => false
 }
+
+pub data BadLine { number: Int }
+
+pub BadLine is Shown {
+  fn text(self) -> LogLine {
+    "line {@number} isn't a valid add FIXED RATE, withdraw OFFER, best TONS, stretches or list"
+  }
+}
+
+// Reads one request from each line that isn't blank.
+pub fn parse_batch(batch: [u8]) -> List<Request> {
+  var requests = List<Request>(), number = 0
+  for line in batch.split('\n') {
+    number += 1
+    text = line.utf8() else fail BadLine { number }
+    if text.is_blank() { continue }
+    request = parse(text.words().list()) else fail BadLine { number }
+    requests.push(request)
+  }
+
+  requests
+}
+
+fn parse(words: [Str]) -> Request? {
+  match words {
+    ["add", fixed, rate] => :add(try parse_amount(fixed), try parse_amount(rate))
+    ["withdraw", number] => :withdraw(try OfferNumber.of(try number.to_int()))
+    ["best", tons] => :best(try Tonnage.read(tons))
+    ["stretches"] => :stretches
+    ["list"] => :list
+    else => none
+  }
+}
+
+fn parse_amount(text: Str) -> Amount? { Amount.of(try Money.read(text)) }
 
 // Carries out the requests as one transaction. The answers are returned only once it's durable and
 // the book is unlocked, so a slow reader of them holds nobody up.
