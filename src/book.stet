@@ -1,5 +1,6 @@
 // The engine's interface. An open Book is one transaction: it sees its own changes, and none of
 // them is saved until `commit`. After a failure other than NoSuchOffer, it has to be dropped.
+import ./audit { Summary }
 import ./crossovers
 import ./offer { Amount, Offer, OfferNumber }
 import ./page { Capacity }
@@ -20,6 +21,12 @@ pub NoSuchOffer is Shown {
 pub fn create(folder: Path, capacity: Capacity = Capacity {}) { tree.create_all(folder, capacity) }
 
 pub fn open(folder: Path, access: Access) -> Book { Book { pages: pager.open(folder, access) } }
+
+// Reads every page of a book, and fails with the first flaw that it finds.
+pub fn check(folder: Path) -> Summary {
+  var pages = pager.open(folder, :query)
+  audit.check(edit pages)
+}
 
 pub fn Book.commit(take self) { (take @pages).commit() }
 

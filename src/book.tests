@@ -34,6 +34,8 @@ test "a deep book agrees with the model, as it grows and empties over many trans
     }
 
     book.commit()
+    summary = check("book")
+    expect summary.offers == live.size and summary.winners == model.stretches(live).size
   }
 }
 

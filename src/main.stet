@@ -21,6 +21,7 @@ type Command =
   | stretches                         // list who wins where
   | list                              // list every live offer, hidden or not
   | batch                             // run commands from standard input, all or none
+  | check                             // verify every page and every crossover point
 
 table Exit      | code: u8 {
   no_such_offer | 1
@@ -44,6 +45,11 @@ fn run(folder: Path, command: Command) -> Text {
 
     // All the input is read before the book is locked, since a query of it may be what's writing.
     :batch => requests.run(folder, requests.parse_batch(io.read_stdin()))
+    :check => {
+      found = book.check(folder)
+      offers = "{found.offers.with_noun("offer", "offers")} ({found.winners.with_commas()} winning)"
+      "ok: {offers} in {found.pages.with_commas()} pages ({found.free_pages.with_commas()} free)\n"
+    }
   }
 }
 

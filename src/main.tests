@@ -29,6 +29,7 @@ test "a hidden offer comes back when its better is withdrawn" with scenarios {
       "(2500/3, 3300] offer 2: 3500 + 27 per ton",
       "(3300, inf) offer 4: 20000 + 22 per ton",
     ]
+    expect prints("desk check") == "ok: 4 offers (3 winning) in 3 pages (0 free)\n"
     expect prints("desk best 2500/3") == "offer 1: 1000 + 30 per ton, 26000 in all\n"
     expect prints("desk best 833.34") == "offer 2: 3500 + 27 per ton, 26000.18 in all\n"
     expect prints("desk withdraw 2") == "withdrew offer 2: 3500 + 27 per ton\n"
@@ -78,7 +79,7 @@ test "a damaged page gives no answer" with scenarios {
     var contents = read_file_bytes("desk/pages") else panic("there's a book")
     contents[page.page_size + 20] ^= 1
     write_file("desk/pages", contents)
-    for words in ["best 5", "stretches", "add 1 1", "withdraw 1"] {
+    for words in ["best 5", "stretches", "add 1 1", "withdraw 1", "check"] {
       expect run_command("desk {words}")
         == failure(3, "the book is damaged: page 1 isn't as it was written")
     }

@@ -63,6 +63,11 @@ pub table Flaw     | wording: Literal {
   unreadable       | "isn't as it was written"
   wrong_kind       | "is the wrong kind of page"
   different_offers | "doesn't have the offers that the other tree has"
+  used_twice       | "is used twice"
+  unbalanced       | "is out of balance"
+  out_of_order     | "has offers out of order"
+  wrong_crossover  | "has a wrong crossover point"
+  wrong_count      | "has a wrong count of pages or offers"
 }
 
 pub data Damaged { page: PageNumber, flaw: Flaw }

@@ -1,0 +1,120 @@
+// Checks a whole book. A checksum can't show that a page is out of date, as after a write that the
+// disk lost, so this also checks that the pages agree with each other.
+import ./leads
+import ./offer { Offer }
+import ./page { Child, Damaged, Flaw, PageNumber }
+import ./pager { Pager, header_page }
+import ./tonnage { Point }
+import ./tree { Tree }
+
+pub data Summary { offers: Size, winners: Size, pages: Size, free_pages: Size }
+
+// The offers below a page and those of them that win there, both in the tree's order.
+data Subtree { height: Int, offers: List<Offer>, winners: List<Offer> }
+
+fn insist(holds: Bool, page: PageNumber, flaw: Flaw) {
+  if not holds { fail Damaged { page, flaw } }
+}
+
+// The transaction mustn't have changed anything yet.
+pub fn check(edit pages: Pager) -> Summary {
+  var seen = Set<PageNumber>()
+  visit(edit seen, header_page)
+  by_rate = check_node(edit pages, edit seen, :by_rate, Tree.by_rate.root)
+  by_number = check_node(edit pages, edit seen, :by_number, Tree.by_number.root)
+  offers = by_rate.offers.sorted_by(offer => offer.number)
+  insist(offers == by_number.offers, Tree.by_rate.root, :different_offers)
+  insist(offers.all(offer => offer.number < pages.header.next_offer), header_page, :wrong_count)
+
+  pages_in_use = seen.size
+  var next_free = pages.header.first_free
+  while next_free is some(page) {
+    visit(edit seen, page)
+    next_free = pages.next_free(page)
+  }
+
+  page_count = pages.header.page_count
+  insist(seen.size == page_count and seen.all(page => page < page_count), header_page, :wrong_count)
+  Summary {
+    offers: offers.size,
+    winners: by_rate.winners.size,
+    pages: page_count,
+    free_pages: page_count - pages_in_use,
+  }
+}
+
+fn visit(edit seen: Set<PageNumber>, page: PageNumber) {
+  insist(not seen.has(page), page, :used_twice)
+  seen.add(page)
+}
+
+fn check_node(
+  edit pages: Pager,
+  edit seen: Set<PageNumber>,
+  tree: Tree,
+  page: PageNumber,
+) -> Subtree {
+  visit(edit seen, page)
+  (node, capacity) = (pages.node(page).value, pages.header.capacity)
+  fewest = if page != tree.root {
+    node.min_entries(capacity)
+  } else if node is :leaf(_) {
+    0
+  } else {
+    2
+  }
+
+  insist(fewest <= node.entry_count() <= node.max_entries(capacity), page, :unbalanced)
+
+  match node {
+    :leaf(offers) => {
+      insist(is_in_order(tree, offers), page, :out_of_order)
+      Subtree { height: 1, offers, winners: winners_among(tree, offers) }
+    }
+    :branch(children) => {
+      subtrees = children.map(child => check_node(edit pages, edit seen, tree, child.page))
+      check_branch(tree, page, children, subtrees)
+    }
+  }
+}
+
+fn check_branch(tree: Tree, page: PageNumber, children: [Child], subtrees: [Subtree]) -> Subtree {
+  offers = subtrees.flat_map(subtree => subtree.offers)
+  insist(is_in_order(tree, offers), page, :out_of_order)
+
+  starts = lead_starts(subtrees)
+  for at, child in children {
+    insist(subtrees[at].height == subtrees[0].height, page, :unbalanced)
+    insist(child.first == subtrees[at].offers[0], page, :out_of_order)
+    insist(is_same_point(child.leads_from, starts[at]), page, :wrong_crossover)
+  }
+
+  winners = winners_among(tree, subtrees.flat_map(subtree => subtree.winners))
+  Subtree { height: subtrees[0].height + 1, offers, winners }
+}
+
+// Where each subtree takes the lead. This goes by the offers, and by no recorded crossover.
+fn lead_starts(subtrees: [Subtree]) -> List<Point?> {
+  var contenders = List<Offer>(), owners = List<Size>()
+  for at, subtree in subtrees {
+    contenders.extend(subtree.winners)
+    owners.grow_to(contenders.size, at)
+  }
+
+  var starts: List<Point?> = List.filled(subtrees.size, none)
+  for lead in reverse leads.among(contenders) { starts[owners[lead.entry]] = lead.start }
+  starts
+}
+
+fn winners_among(tree: Tree, offers: [Offer]) -> List<Offer> {
+  if tree.has_crossovers { leads.among(offers).map(lead => offers[lead.entry]) } else { [] }
+}
+
+fn is_in_order(tree: Tree, offers: [Offer]) -> Bool {
+  every at in 1..offers.size { tree.is_before(offers[at - 1], offers[at]) }
+}
+
+fn is_same_point(a: Point?, b: Point?) -> Bool {
+  (some(first), some(second)) = (a, b) else return a is none and b is none
+  not first.is_before(second) and not second.is_before(first)
+}
