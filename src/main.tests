@@ -1,5 +1,8 @@
 // These tests run the real main on a simulated machine.
-import server/scenarios { CommandResult, read_file_bytes, run_command, write_file }
+import server/scenarios {
+  CommandResult, check_all_or_nothing, check_concurrent, main_host, power_loss, read_file_bytes,
+  run_command, write_file,
+}
 
 fn prints(command: Str, input: Str = "") -> Text {
   result = run_command(command, input: input)
@@ -130,4 +133,106 @@ test "crossovers that no float could tell apart are exact" with scenarios {
     ]
     expect prints("wide best 9223372036854775806/9223372036854775807").starts_with("offer 2:")
   })
+}
+
+const reads: List<Text> = ["desk list", "desk stretches", "desk check"]
+
+// Brings the desk to 150 offers, so that one more splits both roots.
+fn fill_leaves() {
+  _ = prints("desk batch", List.filled_by(146, step => "add {step * step} {200 - step}\n").join(""))
+}
+
+test "the changes that the next tests interrupt do split and join pages" with scenarios {
+  with_desk(() => {
+    fill_leaves()
+    expect prints("desk check").ends_with("in 3 pages (0 free)\n")
+    _ = prints("desk add 500 28")
+    expect prints("desk check").ends_with("in 7 pages (0 free)\n")
+    _ = prints("desk batch", "withdraw 151\nwithdraw 2\n")
+    expect prints("desk check").ends_with("in 7 pages (4 free)\n")
+  })
+}
+
+test "whatever fails, the exit code says whether the offer was added" with scenarios {
+  set_time_limit(120s)
+  with_desk(() => {
+    fill_leaves()
+    added = simulate(() => run_command("desk add 500 28"))
+    _ = prints("desk withdraw 3")
+    power_loss()
+
+    expect prints("desk check").starts_with("ok:")
+    is_live = prints("desk best 1000").starts_with("offer 151:")
+    match added.exit_code {
+      0 | 5 => expect is_live
+      3 => expect not is_live
+      else => expect added.exit_code is 4 | 137 | 143  // It's in doubt, or the command was killed.
+    }
+  })
+}
+
+test "a journal that can be neither saved nor removed is reported as in doubt" with scenarios {
+  with_desk(() => {
+    main_host().edit_disk(disk => disk.syncs_before_failure = 1)
+    added = run_command("desk add 500 28")
+    expect added.exit_code == 4 and added.stdout == "" and added.stderr.contains("may or may not")
+  })
+}
+
+test "whatever fails, a split is made whole or not at all" with scenarios {
+  set_time_limit(120s)
+  with_desk(() => {
+    fill_leaves()
+    check_all_or_nothing("desk add 500 28", reads: reads)
+  })
+}
+
+test "whatever fails, a batch that joins pages is made whole or not at all" with scenarios {
+  set_time_limit(120s)
+  with_desk(() => {
+    fill_leaves()
+    _ = prints("desk add 500 28")
+    check_all_or_nothing("desk batch", input: "withdraw 151\nwithdraw 2\n", reads: reads)
+  })
+}
+
+test "whatever fails, a book is created whole or not at all" with scenarios {
+  scenarios.run(main, autostart: false, () => check_all_or_nothing("desk init", reads: reads))
+}
+
+test "a change with room only for its journal is saved, and the next one finishes it"
+    with scenarios {
+  set_time_limit(120s)
+  with_desk(() => {
+    fill_leaves()
+    main_host().edit_disk(disk => disk.free_bytes = 8000)
+    added = run_command("desk add 500 28")
+    expect added.exit_code == 0 and added.stderr.contains("the change is saved")
+    expect prints("desk best 1000").starts_with("offer 151:")
+    expect run_command("desk withdraw 2").exit_code == 3
+
+    main_host().edit_disk(disk => disk.free_bytes = 1_000_000)
+    check_all_or_nothing("desk withdraw 2", reads: reads)
+    expect prints("desk best 1000").starts_with("offer 151:")
+  })
+}
+
+table Concurrent | command: Str {
+  add            | "desk add 500 28"
+  withdraw       | "desk withdraw 2"
+  stretches      | "desk stretches"
+  check          | "desk check"
+}
+
+test "two commands at once act as if they had taken turns" with scenarios {
+  (first, second) = (each(Concurrent.all), each(Concurrent.all))
+  with_desk(() => {
+    fill_leaves()
+    check_concurrent(first.command, second.command, reads: reads)
+  })
+}
+
+test "a book can be used or created again while it's being created" with scenarios {
+  second = each("desk init", "desk add 1 1")
+  scenarios.run(main, autostart: false, () => check_concurrent("desk init", second, reads: reads))
 }
