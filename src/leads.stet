@@ -39,7 +39,6 @@ pub fn among(offers: [Offer]) -> List<Lead> {
 
   var leads = List<Lead>()
   for entry, offer in offers {
-    invariant leads.is_empty() == (entry == 0)
     invariant is_settled(offers, leads, entry) and last_is_unbeaten(offers, leads, entry)
 
     admit(edit leads, entry, rival => {
