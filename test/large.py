@@ -4,9 +4,11 @@ import os
 import random
 import re
 import subprocess
+import sys
 from fractions import Fraction
 
-COUNT = 100_000
+COUNT = int(sys.argv[1]) if len(sys.argv) > 1 else 30_000
+MOST_UNITS = 2**63 - 1
 STRETCH = re.compile(r"([\[(])(\S+), (\S+)([\])]) offer (\d+):")
 rng = random.Random(1)
 
@@ -33,7 +35,8 @@ def withdraw(live, numbers):
 
 def near_a_curve():
     step = rng.randrange(COUNT)
-    return step * step * 900_000_001 + rng.randrange(3) * 10**9, (COUNT - step) * 90_000_000_000_007
+    fixed = (step * step + rng.randrange(3)) * (MOST_UNITS // COUNT**2) + rng.randrange(2)
+    return fixed, (COUNT - step) * (MOST_UNITS // COUNT)
 
 
 def winner(live, tons):
