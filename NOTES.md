@@ -12,4 +12,15 @@
 3. An offer that wins nowhere is still kept, and takes over when its betters are withdrawn. A withdrawn offer never wins.
 4. A change that was confirmed survives a crash or a power cut. One that was interrupted is made whole or not at all.
 5. Commands that run at the same time act as if they had taken turns.
-6. A damaged page is reported, and never used for an answer.
+6. A page whose bytes are damaged is reported, and never used for an answer.
+
+## Other rules
+- An offer's number is never used again. Adding the same terms twice makes two offers, and an offer that's withdrawn and added again loses its place in ties.
+- Numbers have 64 bits. An amount is at most 922,337,203,685,477.5807, and a tonnage's numerator and denominator, as written, are each below 2^63. Anything larger or finer is refused, and never rounded.
+- A tonnage is printed as a whole number or a fraction in its lowest terms. A cost is a decimal if four places hold it exactly, and otherwise a fraction.
+- Only `init` creates a book, and it refuses a folder that already has a book's pages or journal.
+- `best` on an empty book prints `no offers`, and succeeds.
+- A command waits, with no time limit, while another has the book. It prints nothing until its change is durable.
+- A batch skips blank lines. Its queries see its earlier changes, and if it fails it prints no answers.
+- If the journal is saved but the pages can't be written, the change succeeds with a warning. Queries see it, and later changes fail until it can be written. So a copy of a book has to include its journal.
+- The file of pages never shrinks, but freed pages are used again.
