@@ -49,12 +49,12 @@ fn Book.apply(edit self, change: Edit) {
 
 // Returns none if there's no live offer.
 pub fn Book.winner(edit self, tons: Tonnage) -> Offer? {
-  crossovers.winner(edit @pages, Tree.by_rate.root, tonnage.at(tons))
+  crossovers.winner(edit @pages, @pages.node(Tree.by_rate.root).value, tonnage.at(tons))
 }
 
 // From the smallest cargo to the largest.
 pub fn Book.stretches(edit self) -> List<Stretch> {
-  stretches.below(edit @pages, Tree.by_rate.root)
+  stretches.below(edit @pages, @pages.node(Tree.by_rate.root).value)
 }
 
 // Every live offer, hidden or not, from the earliest.

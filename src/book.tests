@@ -1,7 +1,9 @@
+import io
 import random
 import system { FakeDisk }
 import ./model { Market }
 import ./offer { Money }
+import ./page { Damaged, Mismatch, page_size }
 
 with Fs, Disk, FileInfo, FileControl = FakeDisk.new()
 
@@ -90,4 +92,67 @@ test "a query reads one page at each level, and a hidden offer changes only its 
   _ = book.add(1_000_000_000, 7500)
   book.commit()
   expect Disk.write_at.calls.size - writes == 4  // The journal, the header and two leaves.
+}
+
+// Two versions of a book's file, between which most of its pages were changed, freed or used again.
+fn versions(market: Market, edit rng: random.Rng) -> (List<u8>, List<u8>) {
+  create("book", tiny)
+  var book = open("book", :change), files = List<List<u8>>(), live = List<OfferNumber>()
+  for (withdrawn, added) in [(0, 40), (25, 20)] {
+    for _ in 0..withdrawn { _ = book.withdraw(live.remove(rng.below(live.size))) }
+    for _ in 0..added {
+      offer = market.offer(edit rng, 1)
+      live.push(book.add(offer.fixed, offer.rate).number)
+    }
+
+    book.commit()
+    files.push(Fs.files["book/pages"])
+    book = open("book", :change)
+  }
+
+  (files[0], files[1])
+}
+
+fn works_or_reports_damage(work: fn(edit Book) fails Damaged | Mismatch | TooDeep | io.Error) {
+  var book = open("book", :change)
+  work(edit book) catch Damaged(_) | Mismatch(_) | TooDeep(_) {}
+}
+
+test "a page that's out of date fails the check, and never causes a panic" {
+  set_time_limit(120s)
+  var rng = random.new(each(1, 2))
+  market = each(Market.all)
+  (before, after) = versions(market, edit rng)
+  for start in 0..before.size by page_size {
+    var stale = copy after
+    stale[start..start + page_size].copy_from(before[start..start + page_size])
+    if stale == after { continue }
+    Fs.files["book/pages"] = stale
+
+    expect check("book") fails Damaged { .. }
+    works_or_reports_damage((edit book) => { _ = book.offers() })
+    works_or_reports_damage((edit book) => { _ = book.stretches() })
+    works_or_reports_damage(
+      (edit book) => for tons in 0..45 {
+        _ = book.winner(Tonnage { numerator: tons, denominator: 1 })
+      }
+    )
+
+    for _ in 0..3 {
+      works_or_reports_damage(
+        (edit book) => for _ in 0..30 {
+          offer = market.offer(edit rng, 1)
+          _ = book.add(offer.fixed, offer.rate)
+        }
+      )
+
+      var numbers = List.filled_by(60, at => OfferNumber(at + 1))
+      rng.shuffle(edit numbers)
+      works_or_reports_damage(
+        (edit book) => for number in numbers {
+          _ = book.withdraw(number) catch NoSuchOffer(_) { continue }
+        }
+      )
+    }
+  }
 }

@@ -1,23 +1,31 @@
 // Reads and repairs the crossover points in the branches of the tree by rate.
 import ./leads { Lead }
 import ./offer { Offer, cheapest }
-import ./page { Child, PageNumber }
+import ./page { Child, Mismatch, Node, max_height }
 import ./pager { Pager }
 import ./tonnage { Point }
 
-// Returns the winner among the offers below a page. It reads one page at each level.
-pub fn winner(edit pages: Pager, page: PageNumber, point: Point) -> Offer? {
-  node = pages.node(page)
+// Returns the winner among the offers in or below a node. It reads one page at each level.
+pub fn winner(edit pages: Pager, node: Node, point: Point) -> Offer? {
+  max_depth max_height
+
   match node {
     :leaf(offers) => cheapest(offers, point)
     :branch(children) => {
       leader = children.last_where(child => {
         child.leads_from is some(start) and not point.is_before(start)
-      }) else panic("some child leads from zero")
+      }) else fail Mismatch {}
 
-      winner(edit pages, leader.page, point)
+      winner(edit pages, pages.child(leader).value, point)
     }
   }
+}
+
+// Returns the leads among offers that were read from leaves. If their rates rise, a leaf is in the
+// wrong place.
+pub fn leaf_leads(offers: [Offer]) -> List<Lead> {
+  if any at in 1..offers.size { offers[at].rate > offers[at - 1].rate } { fail Mismatch {} }
+  leads.among(offers)
 }
 
 pub fn recorded_leads(children: [Child]) -> List<Lead> {
@@ -42,7 +50,7 @@ pub fn repair(edit pages: Pager, edit children: [Child], start: Size, end: Size)
     if unchanged_leader is not none and child.leads_from is none { continue }
     leads.admit(edit repaired, entry, rival => {
       if rival == unchanged_leader { return child.leads_from }
-      crossover(edit pages, children[rival].page, child.page)
+      crossover(edit pages, children[rival], child)
     })
 
     if entry >= end and child.leads_from is not none { unchanged_leader = entry }
@@ -54,36 +62,41 @@ pub fn repair(edit pages: Pager, edit children: [Child], start: Size, end: Size)
 
 // Returns the point from which the best offer below `right` beats the best below `left`, which is
 // earlier in the tree. Each side is narrowed to the child that leads there, down to two leaves.
-fn crossover(edit pages: Pager, left: PageNumber, right: PageNumber) -> Point? {
-  (left_node, right_node) = (pages.node(left), pages.node(right))
+fn crossover(edit pages: Pager, left: Child, right: Child) -> Point? {
+  max_depth 2 * max_height
+
+  (left_node, right_node) = (pages.child(left), pages.child(right))
   match (left_node, right_node) {
     (:branch(children), _) => {
-      (page, end) = last_to_lead_before(children, point => is_ahead(edit pages, right, left, point))
-      tonnage.earlier(crossover(edit pages, page, right), end)
+      (leader, end) = last_to_lead_before(edit pages, children, left_node.value, right_node.value)
+      tonnage.earlier(crossover(edit pages, leader, right), end)
     }
     (_, :branch(children)) => {
-      (page, end) = last_to_lead_before(children, point => is_ahead(edit pages, right, left, point))
-      tonnage.earlier(crossover(edit pages, left, page), end)
+      (leader, end) = last_to_lead_before(edit pages, children, left_node.value, right_node.value)
+      tonnage.earlier(crossover(edit pages, left, leader), end)
     }
     (:leaf(first), :leaf(second)) => {
-      leads.among(first + second).first_where(lead => lead.entry >= first.size)?.start
+      leaf_leads(first + second).first_where(lead => lead.entry >= first.size)?.start
     }
   }
 }
 
-fn is_ahead(edit pages: Pager, page: PageNumber, rival: PageNumber, point: Point) -> Bool {
-  ours = winner(edit pages, page, point) else panic("only a root is ever empty")
-  theirs = winner(edit pages, rival, point) else panic("only a root is ever empty")
+fn is_ahead(edit pages: Pager, node: Node, rival: Node, point: Point) -> Bool {
+  ours = winner(edit pages, node, point) else fail Mismatch {}
+  theirs = winner(edit pages, rival, point) else fail Mismatch {}
   ours.beats(theirs, point)
 }
 
-// Finds the child that leads just before a crossover, or from zero if the crossover is there.
-// Returns its page and the end of its stretch, which the crossover can't be beyond.
-fn last_to_lead_before<E>(
+// Finds the child that leads just before `right` overtakes `left`, or from zero if that's where it
+// does. Returns it with the end of its stretch, which the crossover can't be beyond.
+fn last_to_lead_before(
+  edit pages: Pager,
   children: [Child],
-  has_crossed: fn(Point) -> Bool fails E,
-) -> (PageNumber, Point?) {
+  left: Node,
+  right: Node,
+) -> (Child, Point?) {
   recorded = recorded_leads(children)
-  at = recorded[1..].partition_point(lead => not has_crossed(lead.start))
-  (children[recorded[at].entry].page, recorded.get(at + 1)?.start)
+  if recorded.is_empty() { fail Mismatch {} }
+  at = recorded[1..].partition_point(lead => not is_ahead(edit pages, right, left, lead.start))
+  (children[recorded[at].entry], recorded.get(at + 1)?.start)
 }

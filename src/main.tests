@@ -236,3 +236,60 @@ test "a book can be used or created again while it's being created" with scenari
   second = each("desk init", "desk add 1 1")
   scenarios.run(main, autostart: false, () => check_concurrent("desk init", second, reads: reads))
 }
+
+const mismatch = "the book is damaged: its pages don't agree with each other"
+
+// Overwrites one page of the desk with an intact one.
+fn plant(number: page.PageNumber, planted: page.Page) {
+  var contents = read_file_bytes("desk/pages") else panic("there's a book")
+  image = planted.image(number)
+  start = number * page.page_size
+  contents[start..start + image.size].copy_from(image)
+  write_file("desk/pages", contents)
+}
+
+const coaster = offer.Offer { number: 1, fixed: 1000, rate: 30 }
+
+test "a leaf that's left from the tree by number is reported" with scenarios {
+  with_desk(() => {
+    plant(1, :node(:leaf([coaster, offer.Offer { number: 2, fixed: 0, rate: 40 }])))
+    for words in ["stretches", "add 1 1"] {
+      expect run_command("desk {words}") == failure(3, mismatch)
+    }
+  })
+}
+
+test "a branch that leads to the wrong page, or round a loop, is reported" with scenarios {
+  with_desk(() => {
+    first = each(coaster, offer.Offer { ..coaster, number: 9 })
+    child = page.Child {
+      first,
+      page: if first == coaster { 1 } else { 2 },
+      leads_from: tonnage.zero,
+    }
+
+    plant(1, :node(:branch([child, child])))
+    for words in ["best 5", "stretches", "add 1 1", "withdraw 1"] {
+      expect run_command("desk {words}") == failure(3, mismatch)
+    }
+
+    plant(2, :node(:branch([page.Child { ..child, page: 2 }])))
+    for words in ["list", "withdraw 1"] {
+      expect run_command("desk {words}") == failure(3, mismatch)
+    }
+  })
+}
+
+test "a header that's out of date doesn't give a live offer's number to another" with scenarios {
+  with_desk(() => {
+    header = page.Header {
+      capacity: page.Capacity {},
+      page_count: 3,
+      first_free: none,
+      next_offer: 4,
+    }
+
+    plant(0, :header(header))
+    expect run_command("desk add 1 1") == failure(3, mismatch)
+  })
+}

@@ -76,6 +76,16 @@ pub Damaged is Shown {
   fn text(self) -> LogLine { "the book is damaged: page {@page} {@flaw.wording}" }
 }
 
+// Pages that are each intact don't fit together, as when one of them is out of date.
+pub data Mismatch {}
+
+pub Mismatch is Shown {
+  fn text(self) -> LogLine { "the book is damaged: its pages don't agree with each other" }
+}
+
+// Every branch has two children or more, so a longer way down from a root is going round a loop.
+pub const max_height = 51
+
 const body_start = 6
 
 // The page's number is part of its checksum, so a page that landed in the wrong place is noticed.

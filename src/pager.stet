@@ -3,7 +3,7 @@
 import lru { Lru }
 import ./journal { Images }
 import ./offer { OfferNumber }
-import ./page { Capacity, Damaged, Header, Node, Page, PageNumber }
+import ./page { Capacity, Child, Damaged, Header, Mismatch, Node, Page, PageNumber }
 import ./page_file { Access, PageFile }
 
 pub const header_page = 0
@@ -37,6 +37,14 @@ pub fn Pager.node(edit self, page: PageNumber) -> Frozen<Node> {
   :node(stored) = @file.read(page) else fail Damaged { page, flaw: :wrong_kind }
   node = Frozen.of(stored)
   _ = @cache.put(page, node, 0)
+  node
+}
+
+// Follows a branch to one of its children. The page has to start with the offer that the branch
+// records, so it's not empty, and isn't one that was left from another part of the book.
+pub fn Pager.child(edit self, child: Child) -> Frozen<Node> {
+  node = @node(child.page)
+  if node.first_offer() != child.first { fail Mismatch {} }
   node
 }
 

@@ -2,7 +2,7 @@
 import ./crossovers
 import ./leads { Lead }
 import ./offer { Offer }
-import ./page { PageNumber }
+import ./page { Node, max_height }
 import ./pager { Pager }
 import ./tonnage { Point }
 
@@ -21,19 +21,21 @@ pub Span is Shown {
 
 pub data Stretch { span: Span, winner: Offer }
 
-pub fn below(edit pages: Pager, page: PageNumber) -> List<Stretch> {
-  within(edit pages, page, Span { start: tonnage.zero, end: none })
+pub fn below(edit pages: Pager, node: Node) -> List<Stretch> {
+  within(edit pages, node, Span { start: tonnage.zero, end: none })
 }
 
-fn within(edit pages: Pager, page: PageNumber, window: Span) -> List<Stretch> {
-  node = pages.node(page)
+fn within(edit pages: Pager, node: Node, window: Span) -> List<Stretch> {
+  max_depth max_height
+
   match node {
     :leaf(offers) => {
-      shares(leads.among(offers), window).map(((at, span)) => Stretch { span, winner: offers[at] })
+      shares(crossovers.leaf_leads(offers), window)
+        .map(((at, span)) => Stretch { span, winner: offers[at] })
     }
     :branch(children) => {
       shares(crossovers.recorded_leads(children), window)
-        .flat_map(((at, span)) => within(edit pages, children[at].page, span))
+        .flat_map(((at, span)) => within(edit pages, pages.child(children[at]).value, span))
     }
   }
 }

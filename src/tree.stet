@@ -1,8 +1,7 @@
 // A B+ tree of offers. A book has two of them, with the same offers in different orders.
 import ./crossovers
-import ./leads
 import ./offer { Offer }
-import ./page { Capacity, Child, Damaged, Node, PageNumber }
+import ./page { Capacity, Child, Damaged, Mismatch, Node, PageNumber, max_height }
 import ./pager { Pager }
 
 // A root stays in its page as the tree grows and shrinks.
@@ -38,27 +37,35 @@ fn Tree.child_for(self, children: [Child], offer: Offer) -> Size {
 
 // Returns the offer that has `probe`'s place in this tree's order.
 pub fn Tree.find(self, edit pages: Pager, probe: Offer) -> Offer? {
-  var page = @root
-  loop {
-    node = pages.node(page)
-    match node {
-      :branch(children) => page = children[@child_for(children, probe)].page
-      :leaf(offers) => {
-        found = try offers.get(@position_in(offers, probe))
-        return if @is_before(probe, found) { none } else { found }
-      }
+  @find_below(edit pages, pages.node(@root).value, probe)
+}
+
+fn Tree.find_below(self, edit pages: Pager, node: Node, probe: Offer) -> Offer? {
+  max_depth max_height
+
+  match node {
+    :branch(children) => {
+      @find_below(edit pages, pages.child(children[@child_for(children, probe)]).value, probe)
+    }
+    :leaf(offers) => {
+      found = try offers.get(@position_in(offers, probe))
+      if @is_before(probe, found) { none } else { found }
     }
   }
 }
 
 // Returns all of the tree's offers, in its order.
-pub fn Tree.offers(self, edit pages: Pager) -> List<Offer> { offers_below(edit pages, @root) }
+pub fn Tree.offers(self, edit pages: Pager) -> List<Offer> {
+  offers_below(edit pages, pages.node(@root).value)
+}
 
-fn offers_below(edit pages: Pager, page: PageNumber) -> List<Offer> {
-  node = pages.node(page)
+fn offers_below(edit pages: Pager, node: Node) -> List<Offer> {
+  max_depth max_height
+
   match node {
     :leaf(offers) => offers
-    :branch(children) => children.flat_map(child => offers_below(edit pages, child.page))
+    :branch(children) =>
+      children.flat_map(child => offers_below(edit pages, pages.child(child).value))
   }
 }
 
@@ -71,7 +78,7 @@ pub fn Tree.apply(self, edit pages: Pager, change: Edit) {
     @renew_crossovers(edit pages, edit root)
   } else if root is :branch([only]) {
     page = only.page
-    root = pages.node(page).value
+    root = pages.child(only).value
     pages.free(page)
   }
 
@@ -81,6 +88,8 @@ pub fn Tree.apply(self, edit pages: Pager, change: Edit) {
 // Makes the change in or below a node. That may leave it with an entry too many or too few, so the
 // caller stores it. Returns false if no crossover further up can have moved.
 fn Tree.edit_below(self, edit pages: Pager, edit node: Node, change: Edit) -> Bool {
+  max_depth max_height
+
   match edit node {
     :leaf(offers) => @edit_leaf(edit offers, change)
     :branch(children) => @edit_branch(edit pages, edit children, change)
@@ -90,28 +99,32 @@ fn Tree.edit_below(self, edit pages: Pager, edit node: Node, change: Edit) -> Bo
 fn Tree.edit_leaf(self, edit offers: List<Offer>, change: Edit) -> Bool {
   at = @position_in(offers, change.offer())
   match change {
-    :insert(offer) => offers.insert(at, offer)
+    :insert(offer) => {
+      // A header that's out of date would give a live offer's number out again.
+      if offers.get(at)?.number == offer.number { fail Mismatch {} }
+      offers.insert(at, offer)
+    }
     :remove(offer) => if offers.get(at) != offer {
       fail Damaged { page: @root, flaw: :different_offers }
     }
   }
 
-  has_a_lead = @has_crossovers and leads.among(offers).any(lead => lead.entry == at)
+  has_a_lead = @has_crossovers and crossovers.leaf_leads(offers).any(lead => lead.entry == at)
   if change is :remove(_) { offers.remove(at) }
   has_a_lead
 }
 
 fn Tree.edit_branch(self, edit pages: Pager, edit children: List<Child>, change: Edit) -> Bool {
   var start = @child_for(children, change.offer()), end = start + 1
-  var node = pages.node(children[start].page).value
+  var node = pages.child(children[start]).value
   has_new_winners = @edit_below(edit pages, edit node, change)
 
   if node.entry_count() < node.min_entries(pages.header.capacity) {
     if start > 0 {
       start -= 1
-      node = joined(pages.node(children[start].page).value, node)
+      node = joined(pages.child(children[start]).value, node)
     } else {
-      node = joined(node, pages.node(children[end].page).value)
+      node = joined(node, pages.child(children[end]).value)
       end += 1
     }
   }
@@ -141,7 +154,7 @@ fn joined(take left: Node, take right: Node) -> Node {
   match (left, right) {
     (:leaf(first), :leaf(second)) => :leaf(first + second)
     (:branch(first), :branch(second)) => :branch(first + second)
-    else => panic("siblings are at the same height")
+    else => fail Mismatch {}  // Siblings are at the same height.
   }
 }
 
