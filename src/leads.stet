@@ -37,12 +37,17 @@ pub fn among(offers: [Offer]) -> List<Lead> {
     }
   }
 
+  // From its start on, a lead's own offer beats all that come before it in the row.
+  claim beats_earlier(offers, result)
+
   var leads = List<Lead>()
   for entry, offer in offers {
     invariant is_settled(offers, leads, entry) and last_is_unbeaten(offers, leads, entry)
+    invariant beats_earlier(offers, leads)
 
     admit(edit leads, entry, rival => {
       invariant is_settled(offers, leads, entry) and newcomer_covers_dropped(offers, leads, entry)
+      invariant beats_earlier(offers, leads)
 
       proof earlier_leads_are_safe(offers, leads, entry)
 
@@ -63,4 +68,14 @@ pub spec fn covers(leads: [Lead], k: Int, point: Point) -> Bool {
   0 <= k < leads.size
     and not precedes(point, leads[k].start)
     and (k + 1 == leads.size or precedes(point, leads[k + 1].start))
+}
+
+pub spec fn beats_earlier(offers: [Offer], leads: [Lead]) -> Bool {
+  every lead in leads {
+    lead.entry < offers.size and every point: Point {
+      every j in 0..lead.entry {
+        precedes(point, lead.start) or is_preferred(offers[lead.entry], offers[j], point)
+      }
+    }
+  }
 }

@@ -1,5 +1,7 @@
 // Offers, and how two of them compare.
-import ./tonnage { Point, Positive, Tonnage, precedes }
+part proofs/offer
+
+import ./tonnage { Point, Positive, Tonnage, position, precedes }
 
 pub type Money = Decimal(4)
 pub type Amount = Money where it >= 0
@@ -12,6 +14,7 @@ pub data Offer { number: OfferNumber, fixed: Amount, rate: Amount }
 // The rule that every claim is judged by. The cheaper offer is preferred, and at equal cost the
 // earlier one. Just above a tonnage at which they cost the same, the lower rate is the cheaper.
 pub spec fn is_preferred(offer: Offer, rival: Offer, point: Point) -> Bool {
+  opaque
   saving = exact_cost(rival, point.tons) - exact_cost(offer, point.tons)
   if saving != 0 { return saving > 0 }
   if point.is_just_above and offer.rate != rival.rate { return offer.rate < rival.rate }

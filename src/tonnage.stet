@@ -1,4 +1,5 @@
 // Exact cargo sizes, and the points along them at which the lead can change hands.
+part proofs/tonnage
 
 pub type Natural = Int where it >= 0
 pub type Positive = Int where it >= 1
@@ -63,6 +64,7 @@ pub fn Point.is_before(self, other: Point) -> Bool {
 }
 
 pub spec fn precedes(a: Point, b: Point) -> Bool {
+  opaque
   gap = b.tons.numerator * a.tons.denominator - a.tons.numerator * b.tons.denominator
   gap > 0 or (gap == 0 and not a.is_just_above and b.is_just_above)
 }
