@@ -3,20 +3,30 @@ import ./leads { Lead }
 import ./offer { Offer, cheapest }
 import ./page { Child, Mismatch, Node, max_height }
 import ./pager { Pager }
+import ./subtree { has_started }
 import ./tonnage { Point }
 
 // Returns the winner among the offers in or below a node. It reads one page at each level.
 pub fn winner(edit pages: Pager, node: Node, point: Point) -> Offer? {
   max_depth max_height
+  spec layout = (old pages).layout
+  claim pages.has_only_read(old pages)
+  claim if succeeds and pages.is_as_expected and layout.is_sound_below(node, :by_rate) {
+    layout.subtree_of(node).is_won_by(result, point)
+  }
 
   match node {
     :leaf(offers) => cheapest(offers, point)
     :branch(children) => {
-      leader = children.last_where(child => {
+      at = children.find_last_where(child => {
         child.leads_from is some(start) and not point.is_before(start)
       }) else fail Mismatch {}
 
-      winner(edit pages, pages.child(leader).value, point)
+      proof if layout.is_sound_below(node, :by_rate) {
+        subtree.leader_has_the_winner(layout.subtree_of(node), children, at, point)
+      }
+
+      winner(edit pages, pages.child(children[at]).value, point)
     }
   }
 }
