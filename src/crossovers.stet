@@ -1,10 +1,12 @@
 // Reads and repairs the crossover points in the branches of the tree by rate.
-import ./leads { Lead }
+part proofs/crossovers
+
+import ./leads { Lead, covers, rises_from_zero }
 import ./offer { Offer, cheapest }
 import ./page { Child, Mismatch, Node, max_height }
 import ./pager { Pager }
-import ./subtree { has_started }
-import ./tonnage { Point }
+import ./subtree { Subtree, has_started }
+import ./tonnage { Point, position }
 
 // Returns the winner among the offers in or below a node. It reads one page at each level.
 pub fn winner(edit pages: Pager, node: Node, point: Point) -> Offer? {
@@ -34,17 +36,36 @@ pub fn winner(edit pages: Pager, node: Node, point: Point) -> Offer? {
 // Returns the leads among offers that were read from leaves. If their rates rise, a leaf is in the
 // wrong place.
 pub fn leaf_leads(offers: [Offer]) -> List<Lead> {
+  claim if succeeds { result == leads.among(offers) }
+
   if any at in 1..offers.size { offers[at].rate > offers[at - 1].rate } { fail Mismatch {} }
   leads.among(offers)
 }
 
 pub fn recorded_leads(children: [Child]) -> List<Lead> {
+  claim are_recorded(result, children)
+
   var recorded = List<Lead>()
   for entry, child in children {
+    invariant are_recorded(recorded, children[..entry])
+
     if child.leads_from is some(start) { recorded.push(Lead { entry, start }) }
   }
 
   recorded
+}
+
+// These are the children that have a crossover, in order.
+pub spec fn are_recorded(recorded: [Lead], children: [Child]) -> Bool {
+  (every lead in recorded {
+    lead.entry < children.size and children[lead.entry].leads_from == lead.start
+  })
+    and (every k in 0..recorded.size {
+      every i in 0..k { recorded[i].entry < recorded[k].entry }
+    })
+    and every entry, child in children {
+      child.leads_from is none or any lead in recorded { lead.entry == entry }
+    }
 }
 
 // Works out a branch's crossovers again, now that the children in start..end are new.

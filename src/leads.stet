@@ -59,7 +59,11 @@ pub fn among(offers: [Offer]) -> List<Lead> {
 }
 
 pub spec fn rises_from_zero(leads: [Lead]) -> Bool {
-  (leads.is_empty() or leads[0].start == tonnage.zero) and every k in 0..leads.size {
+  (leads.is_empty() or leads[0].start == tonnage.zero) and are_rising(leads)
+}
+
+pub spec fn are_rising(leads: [Lead]) -> Bool {
+  every k in 0..leads.size {
     every i in 0..k { precedes(leads[i].start, leads[k].start) }
   }
 }

@@ -1,13 +1,24 @@
 // Lists who wins where, by following the recorded crossovers. It reads no hidden child's pages.
+part proofs/stretches
+
 import ./crossovers
-import ./leads { Lead }
+import ./leads { Lead, are_rising, covers }
 import ./offer { Offer }
-import ./page { Node, max_height }
+import ./page { Child, Node, max_height }
 import ./pager { Pager }
-import ./tonnage { Point }
+import ./subtree { Subtree }
+import ./tonnage { Point, position }
 
 // The points from `start` up to `end`, which isn't included. Without an end, it goes on for ever.
 pub data Span { start: Point, end: Point? }
+
+pub spec fn Span.has(self, point: Point) -> Bool {
+  position(@start) <= position(point) and (@end is not some(end) or position(point) < position(end))
+}
+
+pub spec fn Span.ends_before(self, later: Span) -> Bool {
+  @end is some(end) and position(end) <= position(later.start)
+}
 
 // A square bracket includes its tonnage, and a round one doesn't.
 pub Span is Shown {
@@ -21,33 +32,110 @@ pub Span is Shown {
 
 pub data Stretch { span: Span, winner: Offer }
 
+// The stretches are in order, none is empty, and each names the offer that wins all through it.
+// They cover the window exactly, unless there are no offers.
+pub spec fn are_stretches_of(found: [Stretch], subtree: Subtree, window: Span) -> Bool {
+  (every stretch in found { stretch.span.has(stretch.span.start) })
+    and (every k in 0..found.size {
+      every i in 0..k { found[i].span.ends_before(found[k].span) }
+    })
+    and (every stretch in found {
+      every point: Point {
+        if stretch.span.has(point) {
+          window.has(point) and subtree.is_won_by(stretch.winner, point)
+        }
+      }
+    })
+    and (every point: Point {
+      if window.has(point) {
+        subtree.is_won_by(none, point) or any stretch in found { stretch.span.has(point) }
+      }
+    })
+}
+
+pub const all_cargoes = Span { start: tonnage.zero, end: none }
+
 pub fn below(edit pages: Pager, node: Node) -> List<Stretch> {
-  within(edit pages, node, Span { start: tonnage.zero, end: none })
+  spec layout = (old pages).layout
+  claim pages.has_only_read(old pages)
+  claim if succeeds and pages.is_as_expected and layout.is_sound_below(node, :by_rate) {
+    are_stretches_of(result, layout.subtree_of(node), all_cargoes)
+  }
+
+  within(edit pages, node, all_cargoes)
 }
 
 fn within(edit pages: Pager, node: Node, window: Span) -> List<Stretch> {
   max_depth max_height
+  spec layout = (old pages).layout
+  spec is_sound = layout.is_sound_below(node, :by_rate)
+  spec whole = layout.subtree_of(node)
+  claim pages.has_only_read(old pages)
+  claim if succeeds and pages.is_as_expected and is_sound {
+    are_stretches_of(result, whole, window)
+  }
 
   match node {
-    :leaf(offers) => {
-      shares(crossovers.leaf_leads(offers), window)
-        .map(((at, span)) => Stretch { span, winner: offers[at] })
-    }
+    :leaf(offers) => in_leaf(offers, window)
     :branch(children) => {
-      shares(crossovers.recorded_leads(children), window)
-        .flat_map(((at, span)) => within(edit pages, pages.child(children[at]).value, span))
+      recorded = crossovers.recorded_leads(children)
+      parts = shares(recorded, window)
+      proof if is_sound { branch_is_shared(whole, children, recorded, parts, window) }
+
+      var found = List<Stretch>()
+      for done, part in parts {
+        invariant pages.has_only_read(old pages)
+        invariant if pages.is_as_expected and is_sound { fills(found, whole, parts, done) }
+
+        more = within(edit pages, pages.child(children[part.entry]).value, part.span)
+        proof if pages.is_as_expected and is_sound {
+          next_part_is_filled(found, more, whole, parts, done, window)
+        }
+
+        found.append(more)
+      }
+
+      proof if pages.is_as_expected and is_sound {
+        all_parts_are_filled(found, whole, parts, window)
+      }
+
+      found
     }
   }
 }
 
+fn in_leaf(offers: [Offer], window: Span) -> List<Stretch> {
+  claim if succeeds {
+    are_stretches_of(result, Subtree { node: :leaf(offers), below: [] }, window)
+  }
+
+  row = crossovers.leaf_leads(offers)
+  parts = shares(row, window)
+  prove offers.is_empty() or (row.size > 0 and position(row[0].start) == 0)
+  prove every point: Point {
+    offers.is_empty() or not window.has(point) or any part in parts { part.span.has(point) }
+  }
+
+  found = parts.map(part => Stretch { span: part.span, winner: offers[part.entry] })
+  prove found.size == parts.size and every k in 0..parts.size { found[k].span == parts[k].span }
+  found
+}
+
+// The part of a window in which one entry of a row leads.
+data Share { entry: Size, span: Span }
+
 // Returns each entry that leads somewhere in the window, with its part of it.
-fn shares(row: [Lead], window: Span) -> List<(Size, Span)> {
-  var parts = List<(Size, Span)>()
+fn shares(row: [Lead], window: Span) -> List<Share> {
+  claim are_shares_of(result, row, row.size, window)
+
+  var parts = List<Share>()
   for at, lead in row {
+    invariant are_shares_of(parts, row, at, window)
+
     start = if lead.start.is_before(window.start) { window.start } else { lead.start }
     end = tonnage.earlier(row.get(at + 1)?.start, window.end)
     if end is some(limit) and not start.is_before(limit) { continue }
-    parts.push((lead.entry, Span { start, end }))
+    parts.push(Share { entry: lead.entry, span: Span { start, end } })
   }
 
   parts
