@@ -1,8 +1,9 @@
 // Reads and repairs the crossover points in the branches of the tree by rate.
 part proofs/crossovers
 
+import ./layout { Layout }
 import ./leads { Lead, covers, rises_from_zero }
-import ./offer { Offer, cheapest }
+import ./offer { Offer, cheapest, rank }
 import ./page { Child, Mismatch, Node, max_height }
 import ./pager { Pager }
 import ./subtree { Subtree, has_started }
@@ -36,7 +37,7 @@ pub fn winner(edit pages: Pager, node: Node, point: Point) -> Offer? {
 // Returns the leads among offers that were read from leaves. If their rates rise, a leaf is in the
 // wrong place.
 pub fn leaf_leads(offers: [Offer]) -> List<Lead> {
-  claim if succeeds { result == leads.among(offers) }
+  claim if succeeds { leads.are_leads_among(result, offers) }
 
   if any at in 1..offers.size { offers[at].rate > offers[at - 1].rate } { fail Mismatch {} }
   leads.among(offers)
@@ -95,24 +96,65 @@ pub fn repair(edit pages: Pager, edit children: [Child], start: Size, end: Size)
 // earlier in the tree. Each side is narrowed to the child that leads there, down to two leaves.
 fn crossover(edit pages: Pager, left: Child, right: Child) -> Point? {
   max_depth 2 * max_height
+  spec layout = (old pages).layout
+  spec is_sound = are_rivals(layout, left, right)
+  spec earlier = layout.slot(left.page).subtree
+  spec later = layout.slot(right.page).subtree
+  claim pages.has_only_read(old pages)
+  claim if succeeds and pages.is_as_expected and is_sound { is_crossover(result, earlier, later) }
 
+  proof if is_sound { lead_is_kept(earlier, later) }
   (left_node, right_node) = (pages.child(left), pages.child(right))
   match (left_node, right_node) {
     (:branch(children), _) => {
       (leader, end) = last_to_lead_before(edit pages, children, left_node.value, right_node.value)
-      tonnage.earlier(crossover(edit pages, leader, right), end)
+      prove if pages.is_as_expected and is_sound { are_rivals(layout, leader, right) }
+      found = crossover(edit pages, leader, right)
+      proof if pages.is_as_expected and is_sound {
+        narrowing_left(earlier, later, layout.slot(leader.page).subtree, end, found)
+      }
+
+      tonnage.earlier(found, end)
     }
     (_, :branch(children)) => {
       (leader, end) = last_to_lead_before(edit pages, children, left_node.value, right_node.value)
-      tonnage.earlier(crossover(edit pages, left, leader), end)
+      prove if pages.is_as_expected and is_sound { are_rivals(layout, left, leader) }
+      found = crossover(edit pages, left, leader)
+      proof if pages.is_as_expected and is_sound {
+        narrowing_right(earlier, later, layout.slot(leader.page).subtree, end, found)
+      }
+
+      tonnage.earlier(found, end)
     }
-    (:leaf(first), :leaf(second)) => {
-      leaf_leads(first + second).first_where(lead => lead.entry >= first.size)?.start
-    }
+    (:leaf(first), :leaf(second)) => leaf_crossover(first, second)
   }
 }
 
+fn leaf_crossover(first: List<Offer>, second: List<Offer>) -> Point? {
+  spec earlier = Subtree { node: :leaf(first), below: [] }
+  spec later = Subtree { node: :leaf(second), below: [] }
+  claim if succeeds and first.size > 0 and second.size > 0 { is_crossover(result, earlier, later) }
+
+  offers = first + second
+  row = leaf_leads(offers)
+  at = row.find_where(lead => lead.entry >= first.size) else row.size
+  proof if first.size > 0 and second.size > 0 {
+    leaves_cross(earlier, later, offers, first.size, row, at)
+  }
+
+  row.get(at)?.start
+}
+
 fn is_ahead(edit pages: Pager, node: Node, rival: Node, point: Point) -> Bool {
+  spec layout = (old pages).layout
+  claim pages.has_only_read(old pages)
+  claim if succeeds
+      and pages.is_as_expected
+      and layout.is_sound_below(node, :by_rate)
+      and layout.is_sound_below(rival, :by_rate) {
+    result == layout.subtree_of(node).is_ahead_of(layout.subtree_of(rival), point)
+  }
+
   ours = winner(edit pages, node, point) else fail Mismatch {}
   theirs = winner(edit pages, rival, point) else fail Mismatch {}
   ours.beats(theirs, point)
@@ -126,8 +168,40 @@ fn last_to_lead_before(
   left: Node,
   right: Node,
 ) -> (Child, Point?) {
+  spec layout = (old pages).layout
+  spec earlier = layout.subtree_of(left)
+  spec later = layout.subtree_of(right)
+  spec branch = layout.subtree_of(:branch(children))
+  spec is_sound = layout.is_sound_below(left, :by_rate)
+    and layout.is_sound_below(right, :by_rate)
+    and layout.is_sound_below(:branch(children), :by_rate)
+  claim pages.has_only_read(old pages)
+  claim if succeeds and pages.is_as_expected and is_sound {
+    is_sound_child(layout, result.0)
+      and is_narrowed(branch, layout.slot(result.0.page).subtree, result.1, earlier, later)
+  }
+
   recorded = recorded_leads(children)
   if recorded.is_empty() { fail Mismatch {} }
-  at = recorded[1..].partition_point(lead => not is_ahead(edit pages, right, left, lead.start))
+  var at: Size = 0, crossed = recorded.size
+  while at + 1 < crossed {
+    invariant pages.has_only_read(old pages) and at < crossed <= recorded.size
+    invariant if pages.is_as_expected and is_sound {
+      (at == 0 or not later.is_ahead_of(earlier, recorded[at].start))
+        and (crossed == recorded.size or later.is_ahead_of(earlier, recorded[crossed].start))
+    }
+
+    middle = (at + crossed) / 2
+    if is_ahead(edit pages, right, left, recorded[middle].start) {
+      crossed = middle
+    } else {
+      at = middle
+    }
+  }
+
+  proof if pages.is_as_expected and is_sound {
+    lead_narrows(branch, children, recorded, at, earlier, later)
+  }
+
   (children[recorded[at].entry], recorded.get(at + 1)?.start)
 }

@@ -23,22 +23,7 @@ pub fn admit<E>(edit leads: List<Lead>, entry: Size, overtakes: fn(Size) -> Poin
 
 // Returns the leads among offers whose rates never rise.
 pub fn among(offers: [Offer]) -> List<Lead> {
-  // Every point is in exactly one stretch, and no stretch is empty.
-  claim result.is_empty() == offers.is_empty()
-  claim rises_from_zero(result)
-
-  // No offer is preferred to a stretch's own, anywhere in that stretch.
-  claim every lead in result { lead.entry < offers.size }
-  claim every k in 0..result.size {
-    every point: Point {
-      if covers(result, k, point) {
-        every rival in offers { not is_preferred(rival, offers[result[k].entry], point) }
-      }
-    }
-  }
-
-  // From its start on, a lead's own offer beats all that come before it in the row.
-  claim beats_earlier(offers, result)
+  claim are_leads_among(result, offers)
 
   var leads = List<Lead>()
   for entry, offer in offers {
@@ -56,6 +41,23 @@ pub fn among(offers: [Offer]) -> List<Lead> {
   }
 
   leads
+}
+
+pub spec fn are_leads_among(leads: [Lead], offers: [Offer]) -> Bool {
+  // Every point is in exactly one stretch, and no stretch is empty.
+  leads.is_empty() == offers.is_empty()
+    and rises_from_zero(leads)
+    // No offer is preferred to a stretch's own, anywhere in that stretch.
+    and (every lead in leads { lead.entry < offers.size })
+    and (every k in 0..leads.size {
+      every point: Point {
+        if covers(leads, k, point) {
+          every rival in offers { not is_preferred(rival, offers[leads[k].entry], point) }
+        }
+      }
+    })
+    // From its start on, a lead's own offer beats all that come before it in the row.
+    and beats_earlier(offers, leads)
 }
 
 pub spec fn rises_from_zero(leads: [Lead]) -> Bool {

@@ -61,3 +61,17 @@ proof fn earlier_leads_are_safe(offers: [Offer], leads: [Lead], newcomer: Int) {
     }
   }
 }
+
+// Some lead before the one at `end` covers each point before that one's start.
+pub proof fn is_covered(leads: [Lead], end: Int, point: Point) {
+  require rises_from_zero(leads), 0 < end <= leads.size
+  require end == leads.size or precedes(point, leads[end].start)
+  decreases end
+  claim any k in 0..end { covers(leads, k, point) }
+
+  if end > 1 and precedes(point, leads[end - 1].start) {
+    is_covered(leads, end - 1, point)
+  } else {
+    prove covers(leads, end - 1, point)
+  }
+}
