@@ -1,12 +1,12 @@
 // Reads and repairs the crossover points in the branches of the tree by rate.
-part proofs/crossovers
+part proofs/crossovers, proofs/repair
 
 import ./layout { Layout }
 import ./leads { Lead, covers, rises_from_zero }
 import ./offer { Offer, cheapest, rank }
 import ./page { Child, Mismatch, Node, max_height }
 import ./pager { Pager }
-import ./subtree { Subtree, has_started }
+import ./subtree { Subtree, has_started, has_true_crossovers, has_true_crossovers_in }
 import ./tonnage { Point, position }
 
 // Returns the winner among the offers in or below a node. It reads one page at each level.
@@ -61,35 +61,120 @@ pub spec fn are_recorded(recorded: [Lead], children: [Child]) -> Bool {
   (every lead in recorded {
     lead.entry < children.size and children[lead.entry].leads_from == lead.start
   })
-    and (every k in 0..recorded.size {
-      every i in 0..k { recorded[i].entry < recorded[k].entry }
-    })
+    and are_in_row_order(recorded)
     and every entry, child in children {
       child.leads_from is none or any lead in recorded { lead.entry == entry }
     }
 }
 
+pub spec fn are_in_row_order(recorded: [Lead]) -> Bool {
+  every k in 0..recorded.size {
+    every i in 0..k { recorded[i].entry < recorded[k].entry }
+  }
+}
+
+// The children are sound and in order. Outside start..end, their crossovers are as they would be in
+// some sound branch, whatever that had in between.
+pub spec fn is_repairable(children: [Child], row: [Subtree], start: Int, end: Int) -> Bool {
+  0 <= start <= end <= children.size
+    and subtree.is_sound_row(:by_rate, children, row)
+    and has_true_crossovers_in(children, row, end, children.size)
+    and every last in 0..start {
+      if children[last].leads_from is not none {
+        has_true_crossovers_in(children, row, 0, last + 1)
+          and any k in 0..last + 1 { has_started(children[k], tonnage.zero) }
+      }
+    }
+}
+
 // Works out a branch's crossovers again, now that the children in start..end are new.
 pub fn repair(edit pages: Pager, edit children: [Child], start: Size, end: Size) {
+  spec layout = (old pages).layout
+  spec row = layout.row(old children)
+  spec is_sound = layout.has_all(old children) and is_repairable(old children, row, start, end)
+  claim pages.has_only_read(old pages)
+  claim children.size == (old children).size and every k in 0..children.size {
+    children[k].page == (old children)[k].page and children[k].first == (old children)[k].first
+  }
+
+  claim if succeeds and pages.is_as_expected and is_sound { has_true_crossovers(children, row) }
+
   // A child that lost to unchanged leaders on both sides of it still does. So the only hidden ones
   // that can come back are between the change and the nearest leader on each side.
   var repaired = recorded_leads(children[..start])
   first_contender = if repaired.last() is some(lead) { lead.entry + 1 } else { 0 }
   var unchanged_leader: Size? = none
+  proof if is_sound { earlier_leads_stand(children, row, start, end, repaired) }
 
   for entry in first_contender..children.size {
+    invariant pages.has_only_read(old pages)
+    invariant if pages.is_as_expected and is_sound {
+      is_repaired_before(children, row, end, repaired, entry, unchanged_leader)
+    }
+
     child = children[entry]
     if unchanged_leader is not none and child.leads_from is none { continue }
-    leads.admit(edit repaired, entry, rival => {
-      if rival == unchanged_leader { return child.leads_from }
-      crossover(edit pages, children[rival], child)
-    })
+    proof if pages.is_as_expected and is_sound {
+      contender_is_ready(children, row, start, end, repaired, entry, unchanged_leader)
+    }
 
+    admit_child(edit pages, edit repaired, children, entry, unchanged_leader)
     if entry >= end and child.leads_from is not none { unchanged_leader = entry }
   }
 
+  proof if pages.is_as_expected and is_sound {
+    last_children_stay_hidden(children, row, end, repaired, unchanged_leader)
+  }
+
+  record(edit children, repaired)
+  proof if pages.is_as_expected and is_sound { true_leads_are_recorded(children, row, repaired) }
+}
+
+// If the child and the last leader before it are both unchanged, so is their crossover.
+fn admit_child(
+  edit pages: Pager,
+  edit found: List<Lead>,
+  children: [Child],
+  entry: Size,
+  unchanged_leader: Size?,
+) {
+  spec layout = (old pages).layout
+  spec row = layout.row(children)
+  spec is_sound =
+    layout.has_all(children) and is_contender(children, row, old found, entry, unchanged_leader)
+  claim pages.has_only_read(old pages)
+  claim if succeeds and pages.is_as_expected and is_sound { are_true_leads(row, found, entry + 1) }
+
+  child = children[entry]
+  leads.admit(edit found, entry, rival => {
+    invariant pages.has_only_read(old pages)
+    invariant if pages.is_as_expected and is_sound { is_admitting(row, found, entry) }
+
+    prove if pages.is_as_expected and is_sound { are_rivals(layout, children[rival], child) }
+    start = if rival == unchanged_leader {
+      child.leads_from
+    } else {
+      crossover(edit pages, children[rival], child)
+    }
+
+    proof if pages.is_as_expected and is_sound { admission_goes_on(row, found, entry, start) }
+    start
+  })
+}
+
+fn record(edit children: [Child], found: [Lead]) {
+  claim children.size == (old children).size and every k in 0..children.size {
+    children[k].page == (old children)[k].page and children[k].first == (old children)[k].first
+  }
+
+  claim if are_in_row_order(found) { are_recorded(found, children) }
+
   for edit child in children { child.leads_from = none }
-  for lead in repaired { children[lead.entry].leads_from = lead.start }
+  for done, lead in found {
+    invariant if are_in_row_order(found) { are_recorded(found[..done], children) }
+
+    children[lead.entry].leads_from = lead.start
+  }
 }
 
 // Returns the point from which the best offer below `right` beats the best below `left`, which is

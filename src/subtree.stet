@@ -50,6 +50,10 @@ pub spec fn is_row(tree: Tree, children: [Child], row: [Subtree]) -> Bool {
     })
 }
 
+pub spec fn is_sound_row(tree: Tree, children: [Child], row: [Subtree]) -> Bool {
+  children.size > 0 and is_row(tree, children, row) and every lower in row { lower.is_sound(tree) }
+}
+
 pub spec fn Subtree.starts_with(self, tree: Tree, first: Offer) -> Bool {
   @has(first) and every offer: Offer { not (@has(offer) and tree.is_before(offer, first)) }
 }

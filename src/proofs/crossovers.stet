@@ -1,4 +1,4 @@
-// Why the crossovers are read and repaired correctly.
+// Why the crossovers are read and found correctly.
 part of crossovers
 
 // In a sound branch, each recorded lead's child has the winner all through its stretch.
