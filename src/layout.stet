@@ -1,10 +1,15 @@
 // Which subtree is in which page. Only claims use this module.
+//
+// To change a node, code opens its page, which lets go of its children, and later closes a page
+// over them again. Only a page that nothing refers to can be opened, so no other subtree is
+// affected.
 import ./page { Child, Header, Node, PageNumber }
 import ./subtree { Subtree }
 import ./tree { Tree }
 
 pub spec type Role =
   | unused      // It's the header, or is free.
+  | open        // Its node has been taken out to be changed.
   | loose       // It has a subtree, and no page refers to it, as with a root.
   | under(Int)  // It has a subtree, and only the branch in this page refers to it.
 
@@ -14,7 +19,7 @@ pub spec data Slot { role: Role, subtree: Subtree }
 pub spec data Layout { slots: List<Slot> }
 
 // What a book's file holds.
-pub spec data Contents { header: Header, layout: Layout }
+pub spec data Contents { header: Header, layout: Layout, free_list: List<PageNumber> }
 
 pub spec fn Layout.slot(self, page: Int) -> Slot {
   @slots.get(page) else Slot { role: :unused, subtree: Subtree { node: :leaf([]), below: [] } }
@@ -49,7 +54,7 @@ pub spec fn Layout.is_sound_below(self, node: Node, tree: Tree) -> Bool {
 // Each page's subtree is made of its children's.
 pub spec fn Layout.is_consistent(self) -> Bool {
   opaque
-  every page in 0..@slots.size {
+  every page: PageNumber {
     if @has_subtree(page) { @is_linked(page) }
   }
 }
@@ -61,8 +66,137 @@ pub spec fn Layout.is_linked(self, page: Int) -> Bool {
     and every child in children { @slot(child.page).role == :under(page) }
 }
 
-pub proof fn page_is_linked(layout: Layout, page: Int) {
+pub proof fn page_is_linked(layout: Layout, page: PageNumber) {
   claim if layout.is_consistent() and layout.has_subtree(page) { layout.is_linked(page) }
 
   unfold layout.is_consistent()
+}
+
+pub spec fn refers_to(children: [Child], page: Int) -> Bool {
+  any child in children { child.page == page }
+}
+
+pub spec fn Layout.are_loose(self, children: [Child]) -> Bool {
+  every child in children { @slot(child.page).role is :loose }
+}
+
+// Code has this page to itself.
+pub spec fn Layout.is_held(self, page: Int) -> Bool { @slot(page).role is :open | :loose }
+
+// Some code was given the pages of `given`, and handed back those of `returned`. It left alone
+// every other page that was held.
+pub spec fn Layout.keeps(self, before: Layout, given: [Child], returned: [Child]) -> Bool {
+  every page: PageNumber {
+    if before.is_held(page) and not refers_to(given, page) {
+      @slot(page) == before.slot(page) and not refers_to(returned, page)
+    }
+  }
+}
+
+pub spec fn Layout.opened(self, page: PageNumber) -> Layout {
+  opaque
+
+  claim if @has_subtree(page) { result.is_opened(self, page) }
+
+  Layout { slots: range_list(0, @slots.size).map(other => @opened_slot(page, other)) }
+}
+
+pub spec fn Layout.is_opened(self, before: Layout, page: PageNumber) -> Bool {
+  every other: PageNumber { @slot(other) == before.opened_slot(page, other) }
+}
+
+// The page was opened, and this node of its has loose children that make the same subtree.
+pub spec fn Layout.has_taken_out(self, before: Layout, page: PageNumber, node: Node) -> Bool {
+  @is_opened(before, page)
+    and @subtree_of(node) == before.slot(page).subtree
+    and every child in children_of(node) { before.slot(child.page).role == :under(page) }
+}
+
+pub spec fn Layout.opened_slot(self, page: PageNumber, other: Int) -> Slot {
+  slot = @slot(other)
+  if other == page { return Slot { ..slot, role: :open } }
+  if slot.role == :under(page) { Slot { ..slot, role: :loose } } else { slot }
+}
+
+pub spec fn Layout.closed(self, page: PageNumber, node: Node) -> Layout {
+  opaque
+
+  claim if @are_loose(children_of(node)) { result.is_closed(self, page, node) }
+
+  Layout {
+    slots: range_list(0, max(@slots.size, page + 1)).map(other => @closed_slot(page, node, other)),
+  }
+}
+
+pub spec fn Layout.is_closed(self, before: Layout, page: PageNumber, node: Node) -> Bool {
+  every other: PageNumber { @slot(other) == before.closed_slot(page, node, other) }
+}
+
+pub spec fn Layout.closed_slot(self, page: PageNumber, node: Node, other: Int) -> Slot {
+  if other == page { return Slot { role: :loose, subtree: @subtree_of(node) } }
+  if refers_to(children_of(node), other) {
+    Slot { ..@slot(other), role: :under(page) }
+  } else {
+    @slot(other)
+  }
+}
+
+pub spec fn Layout.freed(self, page: PageNumber) -> Layout {
+  opaque
+
+  claim result.is_freed(self, page)
+
+  if page >= @slots.size { return self }
+  Layout { slots: @slots.with_item_at(page, Slot { ..@slot(page), role: :unused }) }
+}
+
+pub spec fn Layout.is_freed(self, before: Layout, page: PageNumber) -> Bool {
+  every other: PageNumber {
+    @slot(other)
+      == if other == page {
+        Slot { ..before.slot(page), role: :unused }
+      } else {
+        before.slot(other)
+      }
+  }
+}
+
+pub proof fn opening_is_consistent(before: Layout, after: Layout, page: PageNumber) {
+  require before.is_consistent(), before.slot(page).role is :loose, after.is_opened(before, page)
+  claim after.is_consistent()
+
+  prove every other: PageNumber { not after.has_subtree(other) or after.is_linked(other) } by {
+    page_is_linked(before, other)
+    children = children_of(before.slot(other).subtree.node)
+    prove after.row(children) == before.row(children)
+  }
+
+  unfold after.is_consistent()
+}
+
+pub proof fn closing_is_consistent(before: Layout, after: Layout, page: PageNumber, node: Node) {
+  require before.is_consistent(), not before.has_subtree(page), before.are_loose(children_of(node))
+  require after.is_closed(before, page, node)
+  claim after.is_consistent()
+
+  prove every other: PageNumber { not after.has_subtree(other) or after.is_linked(other) } by {
+    page_is_linked(before, other)
+    children = children_of(after.slot(other).subtree.node)
+    prove if after.has_subtree(other) { after.row(children) == before.row(children) }
+  }
+
+  unfold after.is_consistent()
+}
+
+pub proof fn freeing_is_consistent(before: Layout, after: Layout, page: PageNumber) {
+  require before.is_consistent(), before.slot(page).role is :open, after.is_freed(before, page)
+  claim after.is_consistent()
+
+  prove every other: PageNumber { not after.has_subtree(other) or after.is_linked(other) } by {
+    page_is_linked(before, other)
+    children = children_of(before.slot(other).subtree.node)
+    prove after.row(children) == before.row(children)
+  }
+
+  unfold after.is_consistent()
 }

@@ -20,6 +20,7 @@ pub type Pager {
   // The rest is only for proofs, which can't know what a file holds. So `open` is told what to
   // expect, and claims are about any Contents at all, for as long as each read has agreed with it.
   expected: ProofOnly<Layout>,
+  free_list: ProofOnly<List<PageNumber>>,  // What's left of the file's.
   pub readonly is_as_expected: ProofOnly<Bool>,
   pub readonly layout: ProofOnly<Layout>,  // As this transaction has changed it.
 }
@@ -27,6 +28,7 @@ pub type Pager {
   claim if @is_as_expected { @layout.is_consistent() }
   claim if @is_as_expected { is_cache_of(@cache, @expected) }
   claim if @is_as_expected { is_laid_over(@changed, @expected, @layout) }
+  claim if @is_as_expected { accounts_for_pages(@header, @layout, @free_list, @freed) }
 
 spec fn is_cache_of(cache: Lru<PageNumber, Frozen<Node>>, saved: Layout) -> Bool {
   every page: PageNumber {
@@ -51,10 +53,40 @@ spec fn is_laid_over(changed: Map<PageNumber, Frozen<Node>>, saved: Layout, now:
   }
 }
 
+// No page is free twice, or is both free and in use.
+pub spec fn accounts_for_pages(
+  header: Header,
+  now: Layout,
+  free_list: [PageNumber],
+  freed: [PageNumber],
+) -> Bool {
+  header.first_free == free_list.first()
+    and header.page_count > header_page
+    and (every page: PageNumber {
+      header_page < page < header.page_count or now.slot(page).role is :unused
+    })
+    and are_spare(free_list, header, now)
+    and are_spare(freed, header, now)
+    and every page in freed { not free_list.has(page) }
+}
+
+spec fn are_spare(pages: [PageNumber], header: Header, now: Layout) -> Bool {
+  every k in 0..pages.size {
+    is_spare(pages[k], header, now) and every i in 0..k { pages[i] != pages[k] }
+  }
+}
+
+spec fn is_spare(page: PageNumber, header: Header, now: Layout) -> Bool {
+  header_page < page < header.page_count and now.slot(page).role is :unused
+}
+
+// A read that wasn't as expected is never forgotten, and no offer's number was taken.
+pub spec fn Pager.goes_on_from(self, before: Pager) -> Bool {
+  @header.next_offer == before.header.next_offer and (before.is_as_expected or not @is_as_expected)
+}
+
 pub spec fn Pager.has_only_read(self, before: Pager) -> Bool {
-  identical(@layout, before.layout)
-    and @header == before.header
-    and (before.is_as_expected or not @is_as_expected)
+  @goes_on_from(before) and identical(@layout, before.layout)
 }
 
 pub fn unknown() -> ProofOnly<Contents?> { proof_only(none) }
@@ -74,8 +106,12 @@ pub fn open(folder: Path, access: Access, expected: ProofOnly<Contents?> = unkno
     header,
     cache: Lru.new(cached_nodes, 0),
     expected: proof_only(expected?.layout else Layout { slots: [] }),
+    free_list: proof_only(expected?.free_list else []),
     is_as_expected: proof_only(
-      expected is some(saved) and saved.header == header and saved.layout.is_consistent()
+      expected is some(saved)
+        and saved.header == header
+        and saved.layout.is_consistent()
+        and accounts_for_pages(header, saved.layout, saved.free_list, [])
     ),
     layout: proof_only(expected?.layout else Layout { slots: [] }),
   }
@@ -114,25 +150,92 @@ pub fn Pager.child(edit self, child: Child) -> Frozen<Node> {
   node
 }
 
-// Puts a node in a page that's in use.
+// Returns a root's node to be changed. Its page then has to be written.
+pub fn Pager.take_root(edit self, page: PageNumber) -> Node {
+  proved require if @is_as_expected { @layout.slot(page).role is :loose }
+  claim @goes_on_from(old self)
+  claim if succeeds and @is_as_expected { @layout.has_taken_out(old @layout, page, result) }
+
+  @open_page(page, @node(page).value)
+}
+
+// Returns a child's node to be changed. Its page then has to be written or freed.
+pub fn Pager.take_child(edit self, child: Child) -> Node {
+  proved require if @is_as_expected { @layout.slot(child.page).role is :loose }
+  claim @goes_on_from(old self)
+  claim if succeeds and @is_as_expected { @layout.has_taken_out(old @layout, child.page, result) }
+
+  @open_page(child.page, @child(child).value)
+}
+
+// Only proofs see a page being opened.
+fn Pager.open_page(edit self, page: PageNumber, take node: Node) -> Node {
+  proved require if @is_as_expected {
+    @layout.slot(page).role is :loose and node == @layout.slot(page).subtree.node
+  }
+
+  claim @goes_on_from(old self)
+  claim if @is_as_expected { @layout.has_taken_out(old @layout, page, result) }
+
+  proof layout.page_is_linked(@layout, page)
+  proof if @is_as_expected {
+    layout.opening_is_consistent(@layout, @layout.opened(page), page)
+  }
+
+  @layout = proof_only(@layout.opened(page))
+  prove @layout.row(children_of(node)) == (old @layout).row(children_of(node))
+    or not @is_as_expected
+  node
+}
+
+// Puts a node in a page whose own was taken out.
 pub fn Pager.write(edit self, page: PageNumber, take node: Node) {
-  @is_as_expected = proof_only(false)  // Proofs don't follow a change yet.
-  if @node(page).value != node { @changed[page] = Frozen.of(node) }
+  proved require if @is_as_expected {
+    @layout.slot(page).role is :open and @layout.are_loose(children_of(node))
+  }
+
+  claim @goes_on_from(old self)
+  claim if succeeds and @is_as_expected { @layout.is_closed(old @layout, page, node) }
+
+  is_new = @node(page).value != node
+  proof if @is_as_expected {
+    layout.closing_is_consistent(@layout, @layout.closed(page, node), page, node)
+  }
+
+  @layout = proof_only(@layout.closed(page, node))
+  if is_new { @changed[page] = Frozen.of(node) }
 }
 
 // Puts a node in a free page. The file grows only if it has none.
 pub fn Pager.allocate(edit self, take node: Node) -> PageNumber {
-  claim not @is_as_expected
+  proved require if @is_as_expected { @layout.are_loose(children_of(node)) }
+  claim @goes_on_from(old self)
+  claim if succeeds and @is_as_expected {
+    (old @layout).slot(result).role is :unused and @layout.is_closed(old @layout, result, node)
+  }
 
-  @is_as_expected = proof_only(false)
-  page = @freed.pop() else @take_unused_page()
+  page = @take_unused_page()
+  proof if @is_as_expected {
+    layout.closing_is_consistent(@layout, @layout.closed(page, node), page, node)
+  }
+
+  @layout = proof_only(@layout.closed(page, node))
   @changed[page] = Frozen.of(node)
   page
 }
 
 fn Pager.take_unused_page(edit self) -> PageNumber {
+  claim @goes_on_from(old self) and identical(@layout, old @layout)
+  claim if succeeds and @is_as_expected {
+    is_spare(result, @header, @layout) and not @freed.has(result) and not @free_list.has(result)
+  }
+
+  if @freed.pop() is some(page) { return page }
   if @header.first_free is some(page) {
-    @header.first_free = @next_free(page)
+    next = @next_free(page)
+    @is_as_expected = proof_only(@is_as_expected and next == @free_list.get(1))
+    @free_list = proof_only(@free_list[min(1, @free_list.size)..])
+    @header.first_free = next
     return page
   }
 
@@ -147,13 +250,24 @@ pub fn Pager.next_free(self, page: PageNumber) -> PageNumber? {
 }
 
 pub fn Pager.free(edit self, page: PageNumber) {
-  @is_as_expected = proof_only(false)
+  proved require if @is_as_expected { @layout.slot(page).role is :open }
+  claim @goes_on_from(old self)
+  claim @layout.is_freed(old @layout, page)
+
+  proof if @is_as_expected {
+    layout.freeing_is_consistent(@layout, @layout.freed(page), page)
+  }
+
+  @layout = proof_only(@layout.freed(page))
   _ = @changed.swap_remove(page)
   @freed.push(page)
 }
 
 // A number is never given out again, even after its offer is withdrawn.
 pub fn Pager.take_offer_number(edit self) -> OfferNumber {
+  claim result == old @header.next_offer and @header.next_offer == result + 1
+  claim identical(@layout, old @layout) and @is_as_expected == old @is_as_expected
+
   @header.next_offer += 1
   @header.next_offer - 1
 }
