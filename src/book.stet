@@ -2,15 +2,44 @@
 // them is saved until `commit`. After a failure other than NoSuchOffer, it has to be dropped.
 import ./audit { Summary }
 import ./crossovers
+import ./layout { Contents, Layout }
 import ./offer { Amount, Offer, OfferNumber }
-import ./page { Capacity }
+import ./page { Capacity, Header }
 import ./page_file { Access }
 import ./pager { Pager }
 import ./stretches { Stretch }
+import ./subtree { Subtree }
 import ./tonnage { Tonnage }
 import ./tree { Edit, Tree }
 
 pub type Book { pages: Pager }
+  // A number that has been given out stays given out.
+  claim every pub method { @next_number() >= (old self).next_number() }
+  claim every pub method { (old self).is_as_expected() or not @is_as_expected() }
+
+// Both trees are sound and have the same offers, whose numbers have all been given out.
+pub spec fn is_sound_book(header: Header, now: Layout) -> Bool {
+  Tree.by_rate.is_sound_in(now) and Tree.by_number.is_sound_in(now) and every offer: Offer {
+    is_live = Tree.by_number.contents(now).has(offer)
+    Tree.by_rate.contents(now).has(offer) == is_live
+      and (not is_live or offer.number < header.next_offer)
+  }
+}
+
+// Every page that was read is what `open` was told to expect. The claims below are about such a
+// run.
+pub spec fn Book.is_as_expected(self) -> Bool { @pages.is_as_expected }
+
+pub spec fn Book.is_sound(self) -> Bool {
+  not @is_as_expected() or is_sound_book(@pages.header, @pages.layout)
+}
+
+// The live offers.
+pub spec fn Book.live(self) -> Subtree { Tree.by_number.contents(@pages.layout) }
+
+pub spec fn Book.next_number(self) -> Int { @pages.header.next_offer }
+
+pub spec fn Book.has_only_read(self, before: Book) -> Bool { @pages.has_only_read(before.pages) }
 
 pub data NoSuchOffer { number: OfferNumber }
 
@@ -20,7 +49,17 @@ pub NoSuchOffer is Shown {
 
 pub fn create(folder: Path, capacity: Capacity = Capacity {}) { tree.create_all(folder, capacity) }
 
-pub fn open(folder: Path, access: Access) -> Book { Book { pages: pager.open(folder, access) } }
+// `expected` is only for proofs. It can be any sound book at all, and changes nothing that runs.
+pub fn open(
+  folder: Path,
+  access: Access,
+  expected: ProofOnly<Contents?> = pager.unknown(),
+) -> Book {
+  proved require expected is not some(saved) or is_sound_book(saved.header, saved.layout)
+  claim if succeeds { result.is_sound() }
+
+  Book { pages: pager.open(folder, access, expected) }
+}
 
 // Reads every page of a book, and fails with the first flaw that it finds.
 pub fn check(folder: Path) -> Summary {
@@ -28,15 +67,47 @@ pub fn check(folder: Path) -> Summary {
   audit.check(edit pages)
 }
 
-pub fn Book.commit(take self) { (take @pages).commit() }
+pub fn Book.commit(take self) {
+  proved require @is_sound()
+
+  (take @pages).commit()
+}
 
 pub fn Book.add(edit self, fixed: Amount, rate: Amount) -> Offer {
+  proved require @is_sound()
+  claim if succeeds {
+    @is_sound() and result.fixed == fixed and result.rate == rate
+  }
+
+  // Its number was never given before, and never will be again.
+  claim if succeeds {
+    result.number == (old self).next_number() and result.number < @next_number()
+  }
+
+  // It's live, whether or not it wins anywhere, and every other offer is as it was.
+  claim if succeeds and @is_as_expected() {
+    not (old self).live().has(result) and Edit.insert(result).is_made((old self).live(), @live())
+  }
+
   offer = Offer { number: @pages.take_offer_number(), fixed, rate }
   @apply(:insert(offer))
   offer
 }
 
 pub fn Book.withdraw(edit self, number: OfferNumber) -> Offer {
+  proved require @is_sound()
+  claim if succeeds { @is_sound() }
+
+  // The offer with that number is gone, and every other is as it was.
+  claim if succeeds and @is_as_expected() {
+    result.number == number and Edit.remove(result).is_made((old self).live(), @live())
+  }
+
+  claim if fails NoSuchOffer(_) { @has_only_read(old self) }
+  claim if fails NoSuchOffer(_) and @is_as_expected() {
+    every offer: Offer { not @live().has(offer) or offer.number != number }
+  }
+
   probe = Offer { number, fixed: 0, rate: 0 }
   offer = Tree.by_number.find(edit @pages, probe) else fail NoSuchOffer { number }
   @apply(:remove(offer))
@@ -44,18 +115,39 @@ pub fn Book.withdraw(edit self, number: OfferNumber) -> Offer {
 }
 
 fn Book.apply(edit self, change: Edit) {
-  for tree in Tree.all { tree.apply(edit @pages, change) }
+  proved require @is_sound() and (change is not :insert(offer) or offer.number < @next_number())
+  claim @pages.goes_on_from(old @pages)
+  claim if succeeds { @is_sound() }
+  claim if succeeds and @is_as_expected() { change.is_made((old self).live(), @live()) }
+
+  Tree.by_rate.apply(edit @pages, change)
+  Tree.by_number.apply(edit @pages, change)
 }
 
 // Returns none if there's no live offer.
 pub fn Book.winner(edit self, tons: Tonnage) -> Offer? {
+  claim @has_only_read(old self)
+  claim if succeeds and @is_as_expected() and @is_sound() {
+    @live().is_won_by(result, tonnage.at(tons))
+  }
+
   crossovers.winner(edit @pages, @pages.node(Tree.by_rate.root).value, tonnage.at(tons))
 }
 
 // From the smallest cargo to the largest.
 pub fn Book.stretches(edit self) -> List<Stretch> {
+  claim @has_only_read(old self)
+  claim if succeeds and @is_as_expected() and @is_sound() {
+    stretches.are_stretches_of(result, @live(), stretches.all_cargoes)
+  }
+
   stretches.below(edit @pages, @pages.node(Tree.by_rate.root).value)
 }
 
 // Every live offer, hidden or not, from the earliest.
-pub fn Book.offers(edit self) -> List<Offer> { Tree.by_number.offers(edit @pages) }
+pub fn Book.offers(edit self) -> List<Offer> {
+  claim @has_only_read(old self)
+  claim if succeeds and @is_as_expected() and @is_sound() { Tree.by_number.lists(@live(), result) }
+
+  Tree.by_number.offers(edit @pages)
+}

@@ -98,6 +98,12 @@ pub fn create(folder: Path, capacity: Capacity, nodes: [Node]) {
 }
 
 pub fn open(folder: Path, access: Access, expected: ProofOnly<Contents?> = unknown()) -> Pager {
+  claim if succeeds and result.is_as_expected {
+    expected is some(saved)
+      and identical(result.layout, saved.layout)
+      and result.header == saved.header
+  }
+
   file = page_file.open(folder, access)
   :header(header) = file.read(header_page)
     else fail Damaged { page: header_page, flaw: :wrong_kind }
@@ -123,6 +129,12 @@ pub fn Pager.node(edit self, page: PageNumber) -> Frozen<Node> {
     result.value == @layout.slot(page).subtree.node
   }
 
+  claim if succeeds and @is_as_expected and @layout.has_subtree(page) {
+    @layout.has_all(children_of(result.value))
+      and @layout.subtree_of(result.value) == @layout.slot(page).subtree
+  }
+
+  proof layout.page_is_linked(@layout, page)
   if @changed.get(page) is some(node) { return node }
   if @cache.get(page) is some(node) { return node }
 
@@ -144,7 +156,6 @@ pub fn Pager.child(edit self, child: Child) -> Frozen<Node> {
       and @layout.subtree_of(result.value) == @layout.slot(child.page).subtree
   }
 
-  proof layout.page_is_linked(@layout, child.page)
   node = @node(child.page)
   if node.first_offer() != child.first { fail Mismatch {} }
   node

@@ -59,12 +59,20 @@ pub fn run(folder: Path, requests: [Request]) -> Text {
 
   is_change = requests.any(changes_book)
   var opened = book.open(folder, if is_change { :change } else { :query }), answers = ""
-  for request in requests { answer(edit opened, request, edit answers) }
+  for request in requests {
+    invariant opened.is_sound()
+
+    answer(edit opened, request, edit answers)
+  }
+
   if is_change { opened.commit() }
   answers
 }
 
 fn answer(edit opened: Book, request: Request, edit out: Text) {
+  proved require opened.is_sound()
+  claim if succeeds { opened.is_sound() }
+
   match request {
     :add(fixed, rate) => out.add("added {describe(opened.add(fixed, rate))}\n")
     :withdraw(number) => out.add("withdrew {describe(opened.withdraw(number))}\n")
