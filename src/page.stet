@@ -93,7 +93,23 @@ fn checksum(number: PageNumber, body: [u8]) -> u32 {
   crc.crc32c(crc.crc32c(0, u64(number).le_bytes()), body)
 }
 
+// Whatever follows the encoded Page is ignored.
+pub spec fn is_image_of(image: [u8], page: Page) -> Bool {
+  image.size >= body_start
+    and body_start + body_size(image) <= image.size
+    and bytes.spells(image[body_start..body_start + body_size(image)], page)
+}
+
+spec fn body_size(image: [u8]) -> Int {
+  require image.size >= body_start
+
+  Int(image[4]) + 256 * Int(image[5])
+}
+
 pub fn Page.image(self, number: PageNumber) -> List<u8> {
+  claim is_image_of(result, self) and result.size <= page_size
+  claim Page.from_image(result, number) == self
+
   body = bytes.encode(self)
   if body_start + body.size > page_size { panic("a node within its Capacity fits in a page") }
 
@@ -105,6 +121,15 @@ pub fn Page.image(self, number: PageNumber) -> List<u8> {
 
 pub fn Page.from_image(image: [u8], number: PageNumber) -> Page? {
   claim never panics
+  claim every page: Page {
+    result is none or not is_image_of(image, page) or result == page
+  }
+
+  // Bytes that don't match their checksum are never used.
+  claim if result is not none {
+    image.size >= body_start + body_size(image)
+      and image.le32(0) == checksum(number, image[body_start..body_start + body_size(image)])
+  }
 
   body = try image.slice(body_start, body_start + Int(try image.le16(4)))
   if image.le32(0) != checksum(number, body) { return none }
