@@ -2,9 +2,9 @@
 // them is saved until `commit`. After a failure other than NoSuchOffer, it has to be dropped.
 import ./audit { Summary }
 import ./crossovers
-import ./layout { Contents, Layout }
+import ./layout { Contents, Layout, Slot }
 import ./offer { Amount, Offer, OfferNumber }
-import ./page { Capacity, Header }
+import ./page { Capacity, Header, Page, PageNumber }
 import ./page_file { Access }
 import ./pager { Pager }
 import ./stretches { Stretch }
@@ -47,7 +47,34 @@ pub NoSuchOffer is Shown {
   fn text(self) -> LogLine { "there's no live offer {@number}" }
 }
 
-pub fn create(folder: Path, capacity: Capacity = Capacity {}) { tree.create_all(folder, capacity) }
+pub fn create(folder: Path, capacity: Capacity = Capacity {}) {
+  claim before page_file.create(_, pages) {
+    every number: PageNumber {
+      every page: Page {
+        not new_book(capacity).says(number, page) or pages.get(number) == page
+      }
+    }
+  }
+
+  tree.create_all(folder, capacity)
+}
+
+pub spec fn new_book(capacity: Capacity) -> Contents {
+  root = Slot { role: :loose, subtree: Subtree { node: :leaf([]), below: [] } }
+  Contents {
+    header: Header { capacity, page_count: 3, first_free: none, next_offer: 1 },
+    layout: Layout { slots: [Slot { ..root, role: :unused }, root, root] },
+    free_list: [],
+  }
+}
+
+pub proof fn a_new_book_is_sound_and_empty(capacity: Capacity) {
+  spec new = new_book(capacity)
+  claim pager.is_well_formed(new) and is_sound_book(new.header, new.layout)
+  claim every offer: Offer { not Tree.by_number.contents(new.layout).has(offer) }
+
+  unfold new.layout.is_consistent()
+}
 
 // `expected` is only for proofs. It can be any sound book at all, and changes nothing that runs.
 pub fn open(
@@ -69,6 +96,16 @@ pub fn check(folder: Path) -> Summary {
 
 pub fn Book.commit(take self) {
   proved require @is_sound()
+
+  // What's saved is a sound book with the same offers and next number, as the next `open` expects.
+  spec saved = (old @pages).contents()
+  claim before page_file.PageFile.commit(_, images) {
+    not @is_as_expected()
+      or (@pages.is_saved_by(images)
+        and is_sound_book(saved.header, saved.layout)
+        and Tree.by_number.contents(saved.layout) == @live()
+        and saved.header.next_offer == @next_number())
+  }
 
   (take @pages).commit()
 }

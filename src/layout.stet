@@ -3,7 +3,8 @@
 // To change a node, code opens its page, which lets go of its children, and later closes a page
 // over them again. Only a page that nothing refers to can be opened, so no other subtree is
 // affected.
-import ./page { Child, Header, Node, PageNumber }
+import ./page { Child, Header, Node, Page, PageNumber }
+import ./pager
 import ./subtree { Subtree }
 import ./tree { Tree }
 
@@ -20,6 +21,23 @@ pub spec data Layout { slots: List<Slot> }
 
 // What a book's file holds.
 pub spec data Contents { header: Header, layout: Layout, free_list: List<PageNumber> }
+
+// It has that page at that number.
+pub spec fn Contents.says(self, number: PageNumber, page: Page) -> Bool {
+  match page {
+    :header(header) => number == pager.header_page and header == @header
+    :node(node) =>
+      @layout.slot(number).role is not :unused and node == @layout.slot(number).subtree.node
+    :free(next) => any k in 0..@free_list.size {
+      @free_list[k] == number and next == @free_list.get(k + 1)
+    }
+  }
+}
+
+// It has no other page at that number.
+pub spec fn Contents.allows(self, number: PageNumber, page: Page) -> Bool {
+  every other: Page { other == page or not @says(number, other) }
+}
 
 pub spec fn Layout.slot(self, page: Int) -> Slot {
   @slots.get(page) else Slot { role: :unused, subtree: Subtree { node: :leaf([]), below: [] } }

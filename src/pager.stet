@@ -1,10 +1,12 @@
 // One transaction's view of a book's nodes. What it changes stays in memory until `commit`, so
 // dropping it leaves the book as it was.
+part proofs/pager
+
 import lru { Lru }
 import ./journal { Images }
 import ./layout { Contents, Layout, children_of }
 import ./offer { OfferNumber }
-import ./page { Capacity, Child, Damaged, Header, Mismatch, Node, Page, PageNumber }
+import ./page { Capacity, Child, Damaged, Header, Mismatch, Node, Page, PageNumber, is_image_of }
 import ./page_file { Access, PageFile }
 
 pub const header_page = 0
@@ -19,65 +21,32 @@ pub type Pager {
 
   // The rest is only for proofs, which can't know what a file holds. So `open` is told what to
   // expect, and claims are about any Contents at all, for as long as each read has agreed with it.
-  expected: ProofOnly<Layout>,
+  expected: ProofOnly<Contents>,
   free_list: ProofOnly<List<PageNumber>>,  // What's left of the file's.
   pub readonly is_as_expected: ProofOnly<Bool>,
   pub readonly layout: ProofOnly<Layout>,  // As this transaction has changed it.
 }
   claim lru.is_well_formed(@cache)
   claim if @is_as_expected { @layout.is_consistent() }
-  claim if @is_as_expected { is_cache_of(@cache, @expected) }
-  claim if @is_as_expected { is_laid_over(@changed, @expected, @layout) }
+  claim if @is_as_expected { is_cache_of(@cache, @expected.layout) }
+  claim if @is_as_expected { is_laid_over(@changed, @expected.layout, @layout) }
   claim if @is_as_expected { accounts_for_pages(@header, @layout, @free_list, @freed) }
+  claim is_rest_of(@free_list, @expected.free_list)
 
-spec fn is_cache_of(cache: Lru<PageNumber, Frozen<Node>>, saved: Layout) -> Bool {
-  every page: PageNumber {
-    if saved.slot(page).role is not :unused and lru.value_of(cache, page) is some(node) {
-      node.value == saved.slot(page).subtree.node
-    }
+  // Nothing but a page that differs from the expected one ends the claims' cover.
+  claim every pub method {
+    identical(@expected, old @expected)
+      and (@is_as_expected
+        or not old @is_as_expected
+        or any page_file.PageFile.read(_, number) returned page {
+          not @expected.allows(number, page)
+        })
   }
-}
 
-// Each page that's in use has its changed node, or else the one that was saved.
-spec fn is_laid_over(changed: Map<PageNumber, Frozen<Node>>, saved: Layout, now: Layout) -> Bool {
-  every page: PageNumber {
-    if now.slot(page).role is not :unused {
-      match changed.get(page) {
-        some(node) => node.value == now.slot(page).subtree.node
-        none => {
-          saved.slot(page).role is not :unused
-            and saved.slot(page).subtree.node == now.slot(page).subtree.node
-        }
-      }
-    }
-  }
-}
-
-// No page is free twice, or is both free and in use.
-pub spec fn accounts_for_pages(
-  header: Header,
-  now: Layout,
-  free_list: [PageNumber],
-  freed: [PageNumber],
-) -> Bool {
-  header.first_free == free_list.first()
-    and header.page_count > header_page
-    and (every page: PageNumber {
-      header_page < page < header.page_count or now.slot(page).role is :unused
-    })
-    and are_spare(free_list, header, now)
-    and are_spare(freed, header, now)
-    and every page in freed { not free_list.has(page) }
-}
-
-spec fn are_spare(pages: [PageNumber], header: Header, now: Layout) -> Bool {
-  every k in 0..pages.size {
-    is_spare(pages[k], header, now) and every i in 0..k { pages[i] != pages[k] }
-  }
-}
-
-spec fn is_spare(page: PageNumber, header: Header, now: Layout) -> Bool {
-  header_page < page < header.page_count and now.slot(page).role is :unused
+// Every book that `create` and `commit` leave is.
+pub spec fn is_well_formed(saved: Contents) -> Bool {
+  saved.layout.is_consistent()
+    and accounts_for_pages(saved.header, saved.layout, saved.free_list, [])
 }
 
 // A read that wasn't as expected is never forgotten, and no offer's number was taken.
@@ -98,10 +67,10 @@ pub fn create(folder: Path, capacity: Capacity, nodes: [Node]) {
 }
 
 pub fn open(folder: Path, access: Access, expected: ProofOnly<Contents?> = unknown()) -> Pager {
-  claim if succeeds and result.is_as_expected {
-    expected is some(saved)
-      and identical(result.layout, saved.layout)
-      and result.header == saved.header
+  spec saved = expected else nothing()
+  claim if succeeds {
+    identical(result.layout, saved.layout)
+      and result.is_as_expected == (is_well_formed(saved) and result.header == saved.header)
   }
 
   file = page_file.open(folder, access)
@@ -111,16 +80,17 @@ pub fn open(folder: Path, access: Access, expected: ProofOnly<Contents?> = unkno
     file,
     header,
     cache: Lru.new(cached_nodes, 0),
-    expected: proof_only(expected?.layout else Layout { slots: [] }),
-    free_list: proof_only(expected?.free_list else []),
-    is_as_expected: proof_only(
-      expected is some(saved)
-        and saved.header == header
-        and saved.layout.is_consistent()
-        and accounts_for_pages(header, saved.layout, saved.free_list, [])
-    ),
-    layout: proof_only(expected?.layout else Layout { slots: [] }),
+    expected: proof_only(saved),
+    free_list: proof_only(saved.free_list),
+    is_as_expected: proof_only(is_well_formed(saved) and saved.header == header),
+    layout: proof_only(saved.layout),
   }
+}
+
+fn Pager.read(edit self, number: PageNumber) -> Page {
+  page = @file.read(number)
+  @is_as_expected = proof_only(@is_as_expected and @expected.allows(number, page))
+  page
 }
 
 pub fn Pager.node(edit self, page: PageNumber) -> Frozen<Node> {
@@ -138,10 +108,9 @@ pub fn Pager.node(edit self, page: PageNumber) -> Frozen<Node> {
   if @changed.get(page) is some(node) { return node }
   if @cache.get(page) is some(node) { return node }
 
-  :node(stored) = @file.read(page) else fail Damaged { page, flaw: :wrong_kind }
-  spec saved = @expected.slot(page)
-  @is_as_expected =
-    proof_only(@is_as_expected and (saved.role is :unused or stored == saved.subtree.node))
+  :node(stored) = @read(page) else fail Damaged { page, flaw: :wrong_kind }
+  prove @expected.layout.slot(page).role is :unused
+    or @expected.says(page, :node(@expected.layout.slot(page).subtree.node))
   node = Frozen.of(stored)
   _ = @cache.put(page, node, 0)
   node
@@ -244,7 +213,10 @@ fn Pager.take_unused_page(edit self) -> PageNumber {
   if @freed.pop() is some(page) { return page }
   if @header.first_free is some(page) {
     next = @next_free(page)
-    @is_as_expected = proof_only(@is_as_expected and next == @free_list.get(1))
+    prove if @is_as_expected {
+      @expected.says(page, :free(@free_list.get(1))) and next == @free_list.get(1)
+    }
+
     @free_list = proof_only(@free_list[min(1, @free_list.size)..])
     @header.first_free = next
     return page
@@ -255,8 +227,8 @@ fn Pager.take_unused_page(edit self) -> PageNumber {
 }
 
 // Returns the page that follows this one in the file's free list.
-pub fn Pager.next_free(self, page: PageNumber) -> PageNumber? {
-  :free(next) = @file.read(page) else fail Damaged { page, flaw: :wrong_kind }
+pub fn Pager.next_free(edit self, page: PageNumber) -> PageNumber? {
+  :free(next) = @read(page) else fail Damaged { page, flaw: :wrong_kind }
   next
 }
 
@@ -284,13 +256,83 @@ pub fn Pager.take_offer_number(edit self) -> OfferNumber {
 }
 
 pub fn Pager.commit(take self) {
+  claim before page_file.PageFile.commit(_, images) { not @is_as_expected or @is_saved_by(images) }
+
+  images = @images()
+  (take @file).commit(images)
+}
+
+// What the file is to hold after the commit.
+pub spec fn Pager.contents(self) -> Contents {
+  header = Header { ..@header, first_free: @freed.last() else @header.first_free }
+  Contents { header, layout: @layout, free_list: @freed.reversed() + @free_list }
+}
+
+// Laying these images over the file gives it the transaction's contents, which the next can expect.
+pub spec fn Pager.is_saved_by(self, images: Images) -> Bool {
+  is_well_formed(@contents()) and every number: PageNumber {
+    every page: Page {
+      not @contents().says(number, page) or will_hold(@expected, images, number, page)
+    }
+  }
+}
+
+spec fn will_hold(saved: Contents, images: Images, number: PageNumber, page: Page) -> Bool {
+  if images.get(number) is some(image) {
+    is_image_of(image, page)
+  } else {
+    saved.says(number, page)
+  }
+}
+
+fn Pager.images(self) -> Images {
+  claim if @is_as_expected { @is_saved_by(result) }
+
   var images: Images = Map(), header = @header
-  for page, node in @changed { images[page] = Page.node(node.value).image(page) }
-  for page in @freed {
+  for page, node in @changed {
+    invariant every number, changed in @changed {
+      _rest.has(number)
+        or (images.get(number) is some(image) and is_image_of(image, :node(changed.value)))
+    }
+
+    invariant every number: PageNumber { @changed.has(number) or not images.has(number) }
+
+    images[page] = Page.node(node.value).image(page)
+  }
+
+  for done, page in @freed {
+    invariant header
+      == Header { ..@header, first_free: @freed[..done].last() else @header.first_free }
+    invariant every number: PageNumber {
+      @changed.has(number) or @freed.has(number) or not images.has(number)
+    }
+
+    invariant if @is_as_expected {
+      has_nodes(images, @changed) and links_freed(images, @freed, done, @header.first_free)
+    }
+
     images[page] = Page.free(header.first_free).image(page)
     header.first_free = page
   }
 
   images[header_page] = Page.header(header).image(header_page)
-  (take @file).commit(images)
+  spec after = @contents()
+  proof if @is_as_expected {
+    free_list_grows(@header, @layout, @free_list, @freed, after)
+    prove has_nodes(images, @changed)
+      and links_freed(images, @freed, @freed.size, @header.first_free)
+    prove every page in @free_list { not images.has(page) }
+    prove every k in 0..after.free_list.size {
+      will_hold(@expected, images, after.free_list[k], :free(after.free_list.get(k + 1)))
+    } by {
+      free_page_is_saved(images, @expected, @free_list, @freed, after.free_list, k)
+    }
+
+    prove every number: PageNumber {
+      @layout.slot(number).role is :unused
+        or will_hold(@expected, images, number, :node(@layout.slot(number).subtree.node))
+    }
+  }
+
+  images
 }
