@@ -1,6 +1,7 @@
 // Offers, and how two of them compare.
 part proofs/offer
 
+import ./numerals { spells }
 import ./tonnage { Point, Positive, Tonnage, position, precedes }
 
 pub type Money = Decimal(4)
@@ -35,12 +36,36 @@ fn Offer.scaled_cost(self, tons: Tonnage) -> i128 {
 
 // The cost of a cargo. It's never rounded, so it's a fraction if Money's places can't hold it.
 pub fn Offer.cost_text(self, tons: Tonnage) -> Text {
+  claim spells(result, exact_cost(self, tons), 10_000 * tons.denominator)
+
   scaled = @scaled_cost(tons)
   one = i128(Money(1).units)
   if scaled % tons.denominator != 0 { return tonnage.fraction_text(scaled, one * tons.denominator) }
 
-  units = scaled / tons.denominator
-  "{units / one}.{Int(units % one).zero_pad(Money.places)}".without_trailing_zeros()
+  money_text(scaled / tons.denominator)
+}
+
+// Writes a count of Money's smallest units, with no more decimal places than it needs.
+pub fn money_text(units: i128) -> Text {
+  require units >= 0
+  claim spells(result, units, 10_000)
+
+  one = i128(Money(1).units)
+  whole = units / one
+  proof numerals.whole_number_reads_back(whole)
+  if units % one == 0 { return "{whole}" }
+
+  var digits = Int(units % one), places = Money.places
+  while digits % 10 == 0 {
+    invariant 1 <= places <= 4 and 0 < digits < Int(10).power(places)
+    invariant digits * 10_000 == units % one * Int(10).power(places)
+
+    (digits, places) = (digits / 10, places - 1)
+  }
+
+  proof numerals.padded_digits(digits, places)
+  proof numerals.decimal_reads_back(whole, zero_padded(digits, places))
+  "{whole}.{digits.zero_pad(places)}"
 }
 
 pub fn Offer.beats(self, rival: Offer, point: Point) -> Bool {

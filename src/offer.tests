@@ -28,3 +28,26 @@ test "the largest amounts and cargo don't overflow" {
   expect Offer { number: 1, fixed: most, rate: most }.cost_text(tons("{Int.max_value()}"))
     == "8507059173023461585662027982108727.7056"
 }
+
+test "money is printed as std prints it, and reads back" (amount: Amount) {
+  expect money_text(amount.units) == amount.text().without_trailing_zeros()
+  expect Money.read(money_text(amount.units)) == amount
+}
+
+test "a cost is a decimal if four places hold it, and otherwise a fraction" (
+  fixed: u16,
+  rate: u16,
+  above: u16,
+  below: u8,
+) {
+  offer = Offer { number: 1, fixed: Money.units(fixed), rate: Money.units(rate) }
+  (numerator, denominator) = (Int(above), Int(below) + 1)
+  scaled = Int(fixed) * denominator + Int(rate) * numerator
+  divisor = scaled.gcd(10_000 * denominator)
+  expect offer.cost_text(Tonnage { numerator, denominator })
+    == if scaled % denominator == 0 {
+      Money.units(scaled / denominator).text().without_trailing_zeros()
+    } else {
+      "{scaled / divisor}/{10_000 * denominator / divisor}"
+    }
+}

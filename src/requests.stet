@@ -92,4 +92,4 @@ fn describe(offer: Offer) -> Text {
   "offer {offer.number}: {amount_text(offer.fixed)} + {amount_text(offer.rate)} per ton"
 }
 
-fn amount_text(amount: Amount) -> Text { amount.text().without_trailing_zeros() }
+fn amount_text(amount: Amount) -> Text { offer.money_text(amount.units) }

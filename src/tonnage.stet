@@ -1,6 +1,8 @@
 // Exact cargo sizes, and the points along them at which the lead can change hands.
 part proofs/tonnage
 
+import ./numerals { Fraction, is_in_lowest_terms, number_in, spells }
+
 pub type Natural = Int where it >= 0
 pub type Positive = Int where it >= 1
 
@@ -10,9 +12,25 @@ pub data Tonnage { numerator: Natural, denominator: Positive }
 pub Tonnage is Shown, FromText {
   misfit = "must be a number of tons, such as 1200, 12.5 or 2500/3"
 
-  fn text(self) -> Text { fraction_text(@numerator, @denominator) }
+  fn text(self) -> Text {
+    claim spells(result, @numerator, @denominator) and is_in_lowest_terms(result)
+
+    fraction_text(@numerator, @denominator)
+  }
 
   fn read(text: Str) -> Tonnage? {
+    // It's the number as it's written, and is refused only if it isn't one or needs more than 64
+    // bits.
+    claim match number_in(text) {
+      some(written) if max(written.numerator, written.denominator) <= Int.max_value() => {
+        result is some(tons)
+          and tons.numerator == written.numerator
+          and tons.denominator == written.denominator
+      }
+      else => result is none
+    }
+
+    proof unfold number_in(text)
     if text.cut('/') is (above, some(below)) {
       denominator = try Positive.of(try below.parse_digits(10))
       return Tonnage { numerator: try above.parse_digits(10), denominator }
@@ -20,6 +38,7 @@ pub Tonnage is Shown, FromText {
 
     (whole, after_point) = text.cut('.')
     places = after_point else ""
+    proof numerals.digits_join(whole, places)
     Tonnage {
       numerator: try "{whole}{places}".parse_digits(10),
       denominator: try 10.checked_pow(places.size),
@@ -39,11 +58,47 @@ pub Tonnage is StandIn {
 // Writes a fraction in its lowest terms, or as a whole number if it is one.
 pub fn fraction_text(numerator: i128, denominator: i128) -> Text {
   require numerator >= 0, denominator >= 1
+  claim spells(result, numerator, denominator) and is_in_lowest_terms(result)
+
+  (above, below) = lowest_terms(numerator, denominator)
+  proof numerals.whole_number_reads_back(above)
+  proof numerals.fraction_reads_back(above, below)
+  if below == 1 { "{above}" } else { "{above}/{below}" }
+}
+
+fn lowest_terms(numerator: i128, denominator: i128) -> (i128, i128) {
+  require numerator >= 0, denominator >= 1
+  claim result.0 >= 0 and result.1 >= 1 and result.0 * denominator == numerator * result.1
+  claim any factors: Fraction {
+    result.0 * factors.denominator - result.1 * factors.numerator == 1
+  }
 
   var divisor = denominator, remainder = numerator % denominator
-  while remainder > 0 { (divisor, remainder) = (remainder, divisor % remainder) }
-  if divisor == denominator { return "{numerator / divisor}" }
-  "{numerator / divisor}/{denominator / divisor}"
+
+  // The last two convergents of the continued fraction.
+  spec var last = Fraction { numerator: numerator / denominator, denominator: 1 }
+  spec var previous = Fraction { numerator: 1, denominator: 0 }
+  while remainder > 0 {
+    invariant divisor > 0 and remainder >= 0
+    invariant numerator == last.numerator * divisor + previous.numerator * remainder
+    invariant denominator == last.denominator * divisor + previous.denominator * remainder
+    invariant (last.numerator * previous.denominator - last.denominator * previous.numerator).abs()
+      == 1
+
+    spec times = divisor / remainder
+    spec next = Fraction {
+      numerator: last.numerator * times + previous.numerator,
+      denominator: last.denominator * times + previous.denominator,
+    }
+
+    spec previous = last
+    spec last = next
+    (divisor, remainder) = (remainder, divisor % remainder)
+  }
+
+  prove numerator / divisor == last.numerator and denominator / divisor == last.denominator
+  proof numerals.neighbors_are_coprime(last, previous)
+  (numerator / divisor, denominator / divisor)
 }
 
 // A tonnage, or the place just above it and below every larger one. An offer that loses the tie at

@@ -1,0 +1,16 @@
+fn parsed(line: Str) -> Request? { parse(line.words().list()) }
+
+test "any amounts are read exactly, with or without their zeros" (fixed: Amount, rate: Amount) {
+  padded = "{fixed.units / 10_000}.{(fixed.units % 10_000).zero_pad(4)}"
+  expect parsed("add {padded} {amount_text(rate)}") == :add(fixed, rate)
+}
+
+test "an amount that's negative or too fine is refused, and never rounded" (amount: Amount) {
+  expect parsed("add {amount.text()}{each(1, 5, 9)} 0") is none
+  expect amount == 0 or parsed("add 0 -{amount.text()}") is none
+}
+
+test "the largest amount is read, and the next is refused" {
+  expect parsed("add 922337203685477.5807 0") == :add(Money.units(Int.max_value()), 0)
+  expect parsed("add 922337203685477.5808 0") is none
+}
