@@ -54,6 +54,13 @@ fn run(folder: Path, command: Command) -> Text {
 }
 
 fn main() -> u8 {
+  // It prints the command's answers and nothing else, and only once the command has finished.
+  claim if result == 0 and run called {
+    any run returned answers { io.printed() == answers }
+  }
+
+  claim before io.with_stdout(_) { run returned _ }
+
   arguments = cli.read<Arguments>("offers") catch e { return cli.report(e) }
   answers = run(arguments.book.path(), arguments.command) catch e {
     exit: Exit = match e {

@@ -1,8 +1,13 @@
 // What a user can ask of a book, and the words of each answer.
 import ./book { Book }
 import ./journal
+import ./layout { Contents }
+import ./numerals { spells }
 import ./offer { Amount, Money, Offer, OfferNumber }
+import ./pager
+import ./stretches { Stretch }
 import ./tonnage { Tonnage }
+import ./tree { Edit, Tree }
 
 pub type Request =
   | add(fixed: Amount, rate: Amount)
@@ -53,14 +58,24 @@ fn parse_amount(text: Str) -> Amount? { Amount.of(try Money.read(text)) }
 
 // Carries out the requests as one transaction. The answers are returned only once it's durable and
 // the book is unlocked, so a slow reader of them holds nobody up.
-pub fn run(folder: Path, requests: [Request]) -> Text {
+pub fn run(
+  folder: Path,
+  requests: [Request],
+  expected: ProofOnly<Contents?> = pager.unknown(),
+) -> Text {
+  proved require expected is not some(saved) or book.is_sound_book(saved.header, saved.layout)
   claim if succeeds and requests.any(changes_book) { journal.commit returned _ }
   claim journal.commit.calls.size <= 1
 
+  // Each request is answered in its turn, and nothing is saved unless all of them were.
+  claim before answer(_, request, _) { requests.get(answer.calls.size) == request }
+  claim before journal.commit(_, _) { answer.calls.size == requests.size and answer never failed }
+  claim if succeeds { answer.calls.size == requests.size }
+
   is_change = requests.any(changes_book)
-  var opened = book.open(folder, if is_change { :change } else { :query }), answers = ""
-  for request in requests {
-    invariant opened.is_sound()
+  var opened = book.open(folder, if is_change { :change } else { :query }, expected), answers = ""
+  for done, request in requests {
+    invariant opened.is_sound() and answer.calls.size == done
 
     answer(edit opened, request, edit answers)
   }
@@ -70,8 +85,49 @@ pub fn run(folder: Path, requests: [Request]) -> Text {
 }
 
 fn answer(edit opened: Book, request: Request, edit out: Text) {
+  spec was = (old opened).live()
   proved require opened.is_sound()
   claim if succeeds { opened.is_sound() }
+  claim changes_book(request) or opened.has_only_read(old opened)
+  claim if succeeds and opened.is_as_expected() and request is :add(fixed, rate) {
+    any offer: Offer {
+      offer.number == (old opened).next_number()
+        and offer.fixed == fixed
+        and offer.rate == rate
+        and Edit.insert(offer).is_made(was, opened.live())
+        and out == old out + "added {describe(offer)}\n"
+    }
+  }
+
+  claim if succeeds and opened.is_as_expected() and request is :withdraw(number) {
+    any offer: Offer {
+      offer.number == number
+        and Edit.remove(offer).is_made(was, opened.live())
+        and out == old out + "withdrew {describe(offer)}\n"
+    }
+  }
+
+  claim if succeeds and opened.is_as_expected() and request is :best(tons) {
+    (was.is_won_by(none, tonnage.at(tons)) and out == old out + "no offers\n")
+      or any winner: Offer {
+        was.is_won_by(winner, tonnage.at(tons))
+          and out == old out + "{describe(winner)}, {winner.cost_text(tons)} in all\n"
+      }
+  }
+
+  claim if succeeds and opened.is_as_expected() and request is :stretches {
+    any found: List<Stretch> {
+      stretches.are_stretches_of(found, was, stretches.all_cargoes)
+        and out == old out + found.flat_map(stretch => stretch_line(stretch).bytes)
+    }
+  }
+
+  claim if succeeds and opened.is_as_expected() and request is :list {
+    any offers: List<Offer> {
+      Tree.by_number.lists(was, offers)
+        and out == old out + offers.flat_map(offer => offer_line(offer).bytes)
+    }
+  }
 
   match request {
     :add(fixed, rate) => out.add("added {describe(opened.add(fixed, rate))}\n")
@@ -81,14 +137,44 @@ fn answer(edit opened: Book, request: Request, edit out: Text) {
     } else {
       out.add("no offers\n")
     }
-    :stretches => for stretch in opened.stretches() {
-      out.add("{stretch.span} {describe(stretch.winner)}\n")
-    }
-    :list => for offer in opened.offers() { out.add("{describe(offer)}\n") }
+    :stretches => add_stretches(edit out, opened.stretches())
+    :list => add_offers(edit out, opened.offers())
   }
 }
 
+fn add_stretches(edit out: Text, found: [Stretch]) {
+  claim out == old out + found.flat_map(stretch => stretch_line(stretch).bytes)
+
+  for stretch in found { out.add(stretch_line(stretch)) }
+}
+
+fn add_offers(edit out: Text, offers: [Offer]) {
+  claim out == old out + offers.flat_map(offer => offer_line(offer).bytes)
+
+  for offer in offers { out.add(offer_line(offer)) }
+}
+
+fn stretch_line(stretch: Stretch) -> Text {
+  claim result == "{stretch.span} {describe(stretch.winner)}\n"
+
+  "{stretch.span} {describe(stretch.winner)}\n"
+}
+
+fn offer_line(offer: Offer) -> Text {
+  claim result == "{describe(offer)}\n"
+
+  "{describe(offer)}\n"
+}
+
 fn describe(offer: Offer) -> Text {
+  claim any fixed: Text {
+    any rate: Text {
+      spells(fixed, offer.fixed.units, 10_000)
+        and spells(rate, offer.rate.units, 10_000)
+        and result == "offer {offer.number}: {fixed} + {rate} per ton"
+    }
+  }
+
   "offer {offer.number}: {amount_text(offer.fixed)} + {amount_text(offer.rate)} per ton"
 }
 

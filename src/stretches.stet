@@ -7,7 +7,7 @@ import ./offer { Offer }
 import ./page { Child, Node, max_height }
 import ./pager { Pager }
 import ./subtree { Subtree }
-import ./tonnage { Point, position }
+import ./tonnage { Point, Tonnage, position, precedes }
 
 // The points from `start` up to `end`, which isn't included. Without an end, it goes on for ever.
 pub data Span { start: Point, end: Point? }
@@ -23,11 +23,38 @@ pub spec fn Span.ends_before(self, later: Span) -> Bool {
 // A square bracket includes its tonnage, and a round one doesn't.
 pub Span is Shown {
   fn text(self) -> Text {
+    claim result[1..result.size - 1]
+      == "{@start.tons}, " + if @end is some(end) { "{end.tons}" } else { "inf" }
+    claim result[0] is '[' | '(' and result[result.size - 1] is ']' | ')'
+
+    // A reader of the brackets would find just the tonnages that the span has.
+    claim every tons: Tonnage {
+      @has(tonnage.at(tons))
+        == (is_within(@start.tons, tons, result[0] == '[')
+          and (@end is not some(end) or is_within(tons, end.tons, result[result.size - 1] == ']')))
+    } by {
+      prove precedes(tonnage.at(tons), @start)
+          != is_within(@start.tons, tons, not @start.is_just_above) by {
+        unfold precedes(tonnage.at(tons), @start)
+      }
+
+      if @end is some(end) {
+        prove precedes(tonnage.at(tons), end) == is_within(tons, end.tons, end.is_just_above) by {
+          unfold precedes(tonnage.at(tons), end)
+        }
+      }
+    }
+
     opening = if @start.is_just_above { "(" } else { "[" }
     end = @end else return "{opening}{@start.tons}, inf)"
     closing = if end.is_just_above { "]" } else { ")" }
     "{opening}{@start.tons}, {end.tons}{closing}"
   }
+}
+
+spec fn is_within(low: Tonnage, high: Tonnage, may_be_equal: Bool) -> Bool {
+  gap = high.numerator * low.denominator - low.numerator * high.denominator
+  gap > 0 or (gap == 0 and may_be_equal)
 }
 
 pub data Stretch { span: Span, winner: Offer }
