@@ -163,6 +163,7 @@ fn Book.apply(edit self, change: Edit) {
 
 // Returns none if there's no live offer.
 pub fn Book.winner(edit self, tons: Tonnage) -> Offer? {
+  claim never panics except ["deep recursion"]
   claim @has_only_read(old self)
   claim if succeeds and @is_as_expected() and @is_sound() {
     @live().is_won_by(result, tonnage.at(tons))
@@ -173,6 +174,7 @@ pub fn Book.winner(edit self, tons: Tonnage) -> Offer? {
 
 // From the smallest cargo to the largest.
 pub fn Book.stretches(edit self) -> List<Stretch> {
+  claim never panics except ["deep recursion"]
   claim @has_only_read(old self)
   claim if succeeds and @is_as_expected() and @is_sound() {
     stretches.are_stretches_of(result, @live(), stretches.all_cargoes)
@@ -183,6 +185,7 @@ pub fn Book.stretches(edit self) -> List<Stretch> {
 
 // Every live offer, hidden or not, from the earliest.
 pub fn Book.offers(edit self) -> List<Offer> {
+  claim never panics except ["deep recursion"]
   claim @has_only_read(old self)
   claim if succeeds and @is_as_expected() and @is_sound() { Tree.by_number.lists(@live(), result) }
 

@@ -23,7 +23,13 @@ pub fn admit<E>(edit leads: List<Lead>, entry: Size, overtakes: fn(Size) -> Poin
 
 // Returns the leads among offers whose rates never rise.
 pub fn among(offers: [Offer]) -> List<Lead> {
+  require every at in 1..offers.size { offers[at].rate <= offers[at - 1].rate }
+  claim never panics
   claim are_leads_among(result, offers)
+
+  prove every k in 0..offers.size {
+    every i in 0..k { offers[k].rate <= offers[i].rate }
+  }
 
   var leads = List<Lead>()
   for entry, offer in offers {

@@ -29,6 +29,10 @@ pub fn create(folder: Path, pages: [Page]) {
 pub fn open(folder: Path, access: Access) -> PageFile {
   claim if access is :query { journal.apply never called }
 
+  // Nothing is read before its turn, and only queries share one.
+  claim before journal.pending(_) { io.File.lock(shared: access is :query) returned _ }
+  claim if succeeds { journal.pending returned _ }
+
   file = match access {
     :query => io.open(path_in(folder))
     :change => io.open_to_write(path_in(folder), create: false)
@@ -44,6 +48,10 @@ pub fn open(folder: Path, access: Access) -> PageFile {
 }
 
 pub fn PageFile.read(self, number: PageNumber) -> Page {
+  claim if succeeds {
+    any Page.from_image(_, asked) returned found { asked == number and found == result }
+  }
+
   page = if @journaled.get(number) is some(image) {
     Page.from_image(image, number)
   } else {

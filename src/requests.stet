@@ -1,9 +1,11 @@
 // What a user can ask of a book, and the words of each answer.
+import io
 import ./book { Book }
 import ./journal
 import ./layout { Contents }
 import ./numerals { spells }
 import ./offer { Amount, Money, Offer, OfferNumber }
+import ./page_file
 import ./pager
 import ./stretches { Stretch }
 import ./tonnage { Tonnage }
@@ -66,6 +68,11 @@ pub fn run(
   proved require expected is not some(saved) or book.is_sound_book(saved.header, saved.layout)
   claim if succeeds and requests.any(changes_book) { journal.commit returned _ }
   claim journal.commit.calls.size <= 1
+
+  // It has the book to itself from before its first read until its change is written.
+  claim before journal.commit(_, _) { io.File.lock(shared: false) returned _ }
+  claim page_file.open.calls.size <= 1
+  claim never uses io.File.unlock
 
   // Each request is answered in its turn, and nothing is saved unless all of them were.
   claim before answer(_, request, _) { requests.get(answer.calls.size) == request }

@@ -132,12 +132,14 @@ fn within(edit pages: Pager, node: Node, window: Span) -> List<Stretch> {
 }
 
 fn in_leaf(offers: [Offer], window: Span) -> List<Stretch> {
+  claim never panics
   claim if succeeds {
     are_stretches_of(result, Subtree { node: :leaf(offers), below: [] }, window)
   }
 
   row = crossovers.leaf_leads(offers)
   parts = shares(row, window)
+  prove every part in parts { part.entry < offers.size }
   prove offers.is_empty() or (row.size > 0 and position(row[0].start) == 0)
   prove every point: Point {
     offers.is_empty() or not window.has(point) or any part in parts { part.span.has(point) }
