@@ -32,6 +32,7 @@ pub fn open(folder: Path, access: Access) -> PageFile {
   // Nothing is read before its turn, and only queries share one.
   claim before journal.pending(_) { io.File.lock(shared: access is :query) returned _ }
   claim if succeeds { journal.pending returned _ }
+  claim before journal.apply(_, _, _) { io.sync returned _ }
 
   file = match access {
     :query => io.open(path_in(folder))
@@ -40,9 +41,15 @@ pub fn open(folder: Path, access: Access) -> PageFile {
 
   file.lock(shared: access is :query)
   change = journal.pending(folder) else return PageFile { folder, file, journaled: Map() }
+
+  // Its writer may have been killed before the journal's name was durable. A query goes on even if
+  // it can't mend that, so that a book can still be read from a failing disk.
+  io.sync(folder) catch cause {
+    if access is :change { fail cause }
+  }
+
   if access is :query { return PageFile { folder, file, journaled: change.images } }
 
-  io.sync(folder)  // Its writer may have been killed before the journal's name was durable.
   journal.apply(folder, file, change)
   PageFile { folder, file, journaled: Map() }
 }

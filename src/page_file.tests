@@ -73,3 +73,36 @@ test "a new book replaces neither a book nor its journal" {
   io.remove("book/pages")
   expect create("book", new_pages) fails io.Error { reason: :not_empty, .. }
 }
+
+// As a writer leaves it that's killed just after it has given the journal its name.
+fn leave_a_journal_whose_name_isnt_synced() {
+  create("book", old_pages)
+  var images: Images = Map()
+  for number, page in new_pages { images[number] = page.image(number) }
+  io.make_folders("other")
+  journal.commit("other", Change { old_file_size: 2 * page_size, images })
+  io.save("book/unnamed", io.read("other/journal"))
+  io.rename("book/unnamed", "book/journal", durable: false)
+}
+
+test "a power cut while a killed writer's change is being finished leaves it whole or not at all" {
+  leave_a_journal_whose_name_isnt_synced()
+  Disk.power_loss_after = each(0..8)
+  _ = open("book", :change) catch _ {}
+  Disk.restart(each(0..20))
+  expect holds(new_pages) or holds(old_pages)
+}
+
+test "a killed writer's change that a query has shown survives a power cut" {
+  leave_a_journal_whose_name_isnt_synced()
+  expect holds(new_pages)
+  Disk.restart(each(0..10))
+  expect holds(new_pages)
+}
+
+test "a journal that can't be synced is read by a query, and stops a change" {
+  leave_a_journal_whose_name_isnt_synced()
+  Disk.syncs_before_failure = 0
+  expect holds(new_pages)
+  expect open("book", :change) fails io.Error { .. }
+}
