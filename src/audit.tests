@@ -1,7 +1,8 @@
 import system { FakeDisk }
 import ./book
 import ./offer { Money }
-import ./page { Capacity, page_size }
+import ./page_file
+import ./page { Capacity, Header, Node, Page, page_size }
 
 with Fs, Disk, FileInfo, FileControl = FakeDisk.new()
 
@@ -56,4 +57,72 @@ test "each kind of wrong branch is named" {
   expect flaw_after(children => if edit children[1].leads_from is some(start) {
     start.is_just_above = not start.is_just_above
   }) == :wrong_crossover
+}
+
+fn numbered(number: offer.OfferNumber) -> Offer { Offer { number, fixed: 1, rate: 1 } }
+
+fn leaf(numbers: [offer.OfferNumber]) -> Page {
+  :node(:leaf(numbers.map(number => numbered(number))))
+}
+
+// Takes each child's first offer and page. With equal terms, only the first child ever leads.
+fn branch(tree: Tree, children: [(offer.OfferNumber, PageNumber)]) -> Page {
+  var row =
+    children.map(((first, page)) => Child { first: numbered(first), page, leads_from: none })
+  if tree.has_crossovers { row[0].leads_from = tonnage.zero }
+  :node(:branch(row))
+}
+
+// Checks a book that's written page by page.
+fn damage_in(
+  folder: Path,
+  page_count: PageNumber,
+  next_offer: offer.OfferNumber,
+  pages: List<Page>,
+) -> Damaged? {
+  header = Header {
+    capacity: Capacity { leaf: 4, branch: 4 },
+    page_count,
+    first_free: none,
+    next_offer,
+  }
+
+  page_file.create(folder, [Page.header(header)] + pages)
+  _ = book.check(folder) catch Damaged(damage) { return damage }
+  none
+}
+
+test "a header with a wrong count is named" {
+  roots = [leaf([1, 2]), leaf([1, 2])]
+  wrong_count = Damaged { page: 0, flaw: :wrong_count }
+  expect damage_in("sound", 3, 3, roots) is none
+  expect damage_in("number to be given again", 3, 2, roots) == wrong_count
+  expect damage_in("lost page", 4, 3, roots + [Page.free(none)]) == wrong_count
+
+  // The count is right, but page 3 is lost and page 5 would be given out again.
+  beyond = [
+    leaf([1, 2, 3, 4]),
+    branch(:by_number, [(1, 4), (3, 5)]),
+    Page.free(none),
+    leaf([1, 2]),
+    leaf([3, 4]),
+  ]
+  expect damage_in("page beyond the count", 5, 5, beyond) == wrong_count
+}
+
+test "a leaf that's too full or out of order, or a lopsided tree, is named" {
+  five = leaf([1, 2, 3, 4, 5])
+  expect damage_in("too full", 3, 6, [five, five]) == Damaged { page: 1, flaw: :unbalanced }
+  expect damage_in("unsorted", 3, 3, [leaf([2, 1]), leaf([1, 2])])
+    == Damaged { page: 1, flaw: :out_of_order }
+
+  lopsided = [
+    branch(:by_rate, [(1, 3), (3, 4)]),
+    leaf([]),
+    leaf([1, 2]),
+    branch(:by_rate, [(3, 5), (5, 6)]),
+    leaf([3, 4]),
+    leaf([5, 6]),
+  ]
+  expect damage_in("lopsided", 7, 7, lopsided) == Damaged { page: 1, flaw: :unbalanced }
 }

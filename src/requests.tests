@@ -14,3 +14,14 @@ test "the largest amount is read, and the next is refused" {
   expect parsed("add 922337203685477.5807 0") == :add(Money.units(Int.max_value()), 0)
   expect parsed("add 922337203685477.5808 0") is none
 }
+
+test "a request with a word too many or too few is refused" {
+  line = each("add 1 2", "withdraw 1", "best 1", "stretches", "list")
+  words = line.words().list()
+  expect parse(words) is not none
+  expect parsed("{line} 1") is none and parse(words[..words.size - 1]) is none
+}
+
+test "a line that isn't text is refused, and not skipped" {
+  expect parse_batch(concat(["list\nadd 1 ", [u8(0xff)], "\nlist\n"])) fails BadLine { number: 2 }
+}

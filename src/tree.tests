@@ -38,3 +38,18 @@ test "removing an offer that the tree lacks is reported" {
     rate: 1,
   })) fails Damaged { page: 1, flaw: :different_offers }
 }
+
+test "a leaf whose sibling is a branch is reported, and not joined to it" {
+  offers = List.filled_by(3, at => Offer { number: at + 1, fixed: 5, rate: 1 })
+  children = [
+    Child { first: offers[0], page: 3, leads_from: none },
+    Child { first: offers[2], page: 1, leads_from: none },
+  ]
+  pager.create("book", Capacity { leaf: 4, branch: 4 }, [
+    :branch([children[1]]),
+    :branch(children),
+    :leaf(offers[..2]),
+  ])
+  var pages = pager.open("book", :change)
+  expect Tree.by_number.apply(edit pages, :remove(offers[0])) fails Mismatch {}
+}

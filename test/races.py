@@ -1,0 +1,56 @@
+#!/usr/bin/env python3
+"""Runs real processes on one book at once, and kills some, to try the system's own locks."""
+import os
+import random
+import re
+import subprocess
+import time
+from concurrent.futures import ThreadPoolExecutor
+
+DESKS, ROUNDS, BATCH = 4, 25, 20
+PROGRAM = os.environ["PROGRAM"]
+
+
+def run(command):
+    done = subprocess.run([PROGRAM, "book", command], stdout=subprocess.PIPE, text=True, check=True)
+    return done.stdout.splitlines()
+
+
+def listed_batches():
+    """Returns each batch's lines, by its fixed charge. A batch has to be whole."""
+    lines, batches = run("list"), {}
+    for number, line in enumerate(lines, start=1):
+        batches.setdefault(int(re.match(rf"offer {number}: (\d+) ", line)[1]), []).append(line)
+    assert all(len(batch) == BATCH for batch in batches.values())
+    assert [line for batch in batches.values() for line in batch] == lines
+    return batches
+
+
+def work(desk):
+    """Returns the batches that this desk was told of or saw, by their fixed charges."""
+    rng, known = random.Random(desk), []
+    for fixed in range(desk * ROUNDS, (desk + 1) * ROUNDS):
+        with subprocess.Popen([PROGRAM, "book", "batch"], stdin=subprocess.PIPE,
+                              stdout=subprocess.PIPE, text=True) as adding:
+            adding.stdin.write("".join(f"add {fixed} {rng.randrange(500)}\n" for _ in range(BATCH)))
+            adding.stdin.close()
+            is_killed = rng.randrange(3) == 0
+            if is_killed:
+                time.sleep(rng.random() / 100)
+                adding.kill()
+            lines = adding.stdout.read().splitlines()
+
+        assert adding.returncode == 0 or (is_killed and adding.returncode == -9)
+        if adding.returncode == 0:
+            known.append((fixed, [line.removeprefix("added ") for line in lines]))
+        known.extend(listed_batches().items())
+    return known
+
+
+run("init")
+with ThreadPoolExecutor(DESKS) as pool:
+    known = [batch for batches in pool.map(work, range(DESKS)) for batch in batches]
+
+final = listed_batches()
+assert known and all(final[fixed] == lines for fixed, lines in known)
+assert run("check")[0].startswith(f"ok: {len(final) * BATCH:,} offers")
