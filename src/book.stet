@@ -189,5 +189,9 @@ pub fn Book.offers(edit self) -> List<Offer> {
   claim @has_only_read(old self)
   claim if succeeds and @is_as_expected() and @is_sound() { Tree.by_number.lists(@live(), result) }
 
+  claim if succeeds and @is_as_expected() and @is_sound() {
+    every k in 1..result.size { result[k - 1].number < result[k].number }
+  }
+
   Tree.by_number.offers(edit @pages)
 }

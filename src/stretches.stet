@@ -82,6 +82,8 @@ pub spec fn are_stretches_of(found: [Stretch], subtree: Subtree, window: Span) -
 
 pub const all_cargoes = Span { start: tonnage.zero, end: none }
 
+claim every point: Point { all_cargoes.has(point) }
+
 pub fn below(edit pages: Pager, node: Node) -> List<Stretch> {
   spec layout = (old pages).layout
   claim pages.has_only_read(old pages)
