@@ -3,6 +3,8 @@
 // To change a node, code opens its page, which lets go of its children, and later closes a page
 // over them again. Only a page that nothing refers to can be opened, so no other subtree is
 // affected.
+part proofs/layout
+
 import ./page { Child, Header, Node, Page, PageNumber }
 import ./pager
 import ./subtree { Subtree }
@@ -82,12 +84,6 @@ pub spec fn Layout.is_linked(self, page: Int) -> Bool {
   children = children_of(subtree.node)
   subtree.below == @row(children)
     and every child in children { @slot(child.page).role == :under(page) }
-}
-
-pub proof fn page_is_linked(layout: Layout, page: PageNumber) {
-  claim if layout.is_consistent() and layout.has_subtree(page) { layout.is_linked(page) }
-
-  unfold layout.is_consistent()
 }
 
 pub spec fn refers_to(children: [Child], page: Int) -> Bool {
@@ -177,44 +173,4 @@ pub spec fn Layout.is_freed(self, before: Layout, page: PageNumber) -> Bool {
         before.slot(other)
       }
   }
-}
-
-pub proof fn opening_is_consistent(before: Layout, after: Layout, page: PageNumber) {
-  require before.is_consistent(), before.slot(page).role is :loose, after.is_opened(before, page)
-  claim after.is_consistent()
-
-  prove every other: PageNumber { not after.has_subtree(other) or after.is_linked(other) } by {
-    page_is_linked(before, other)
-    children = children_of(before.slot(other).subtree.node)
-    prove after.row(children) == before.row(children)
-  }
-
-  unfold after.is_consistent()
-}
-
-pub proof fn closing_is_consistent(before: Layout, after: Layout, page: PageNumber, node: Node) {
-  require before.is_consistent(), not before.has_subtree(page), before.are_loose(children_of(node))
-  require after.is_closed(before, page, node)
-  claim after.is_consistent()
-
-  prove every other: PageNumber { not after.has_subtree(other) or after.is_linked(other) } by {
-    page_is_linked(before, other)
-    children = children_of(after.slot(other).subtree.node)
-    prove if after.has_subtree(other) { after.row(children) == before.row(children) }
-  }
-
-  unfold after.is_consistent()
-}
-
-pub proof fn freeing_is_consistent(before: Layout, after: Layout, page: PageNumber) {
-  require before.is_consistent(), before.slot(page).role is :open, after.is_freed(before, page)
-  claim after.is_consistent()
-
-  prove every other: PageNumber { not after.has_subtree(other) or after.is_linked(other) } by {
-    page_is_linked(before, other)
-    children = children_of(before.slot(other).subtree.node)
-    prove after.row(children) == before.row(children)
-  }
-
-  unfold after.is_consistent()
 }

@@ -43,7 +43,7 @@ pub type Pager {
         })
   }
 
-// Every book that `create` and `commit` leave is.
+// `create` and `commit` leave every book so.
 pub spec fn is_well_formed(saved: Contents) -> Bool {
   saved.layout.is_consistent()
     and accounts_for_pages(saved.header, saved.layout, saved.free_list, [])
@@ -58,6 +58,8 @@ pub spec fn Pager.has_only_read(self, before: Pager) -> Bool {
   @goes_on_from(before) and identical(@layout, before.layout)
 }
 
+// Expects nothing, so the claims say nothing. A caller that needs none of them can leave it at
+// that.
 pub fn unknown() -> ProofOnly<Contents?> { proof_only(none) }
 
 // Creates a book with these nodes in the pages after its header.

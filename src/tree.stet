@@ -311,14 +311,14 @@ fn Tree.edit_branch(self, edit pages: Pager, edit children: List<Child>, change:
   }
 
   edited = @edit_child(edit pages, children, change)
-  spec (taken, record) = (pages.layout, edited)
+  spec (taken, outcome) = (pages.layout, edited)
   EditedChild { start, end, node, has_new_winners } = take edited
   stored = @store(edit pages, node, children[start..end])
   if stored is [only] and end == start + 1 and not has_new_winners {
     children[start].first = only.first
     proof if pages.is_as_expected {
       crossovers_stand(
-        record,
+        outcome,
         before,
         taken,
         pages.layout,
@@ -340,7 +340,7 @@ fn Tree.edit_branch(self, edit pages: Pager, edit children: List<Child>, change:
   spec unrepaired = children
   proof if pages.is_as_expected {
     branch_is_repairable(
-      record,
+      outcome,
       before,
       taken,
       pages.layout,
