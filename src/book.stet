@@ -72,8 +72,6 @@ pub proof fn a_new_book_is_sound_and_empty(capacity: Capacity) {
   spec new = new_book(capacity)
   claim pager.is_well_formed(new) and is_sound_book(new.header, new.layout)
   claim every offer: Offer { not Tree.by_number.contents(new.layout).has(offer) }
-
-  unfold new.layout.is_consistent()
 }
 
 // `expected` is only for proofs. It can be any sound book at all, and changes nothing that runs.

@@ -48,8 +48,6 @@ pub fn recorded_leads(children: [Child]) -> List<Lead> {
 
   var recorded = List<Lead>()
   for entry, child in children {
-    invariant are_recorded(recorded, children[..entry])
-
     if child.leads_from is some(start) { recorded.push(Lead { entry, start }) }
   }
 
@@ -107,7 +105,6 @@ pub fn repair(edit pages: Pager, edit children: [Child], start: Size, end: Size)
   proof if is_sound { earlier_leads_stand(children, row, start, end, repaired) }
 
   for entry in first_contender..children.size {
-    invariant pages.has_only_read(old pages)
     invariant if pages.is_as_expected and is_sound {
       is_repaired_before(children, row, end, repaired, entry, unchanged_leader)
     }
@@ -147,10 +144,8 @@ fn admit_child(
 
   child = children[entry]
   leads.admit(edit found, entry, rival => {
-    invariant pages.has_only_read(old pages)
     invariant if pages.is_as_expected and is_sound { is_admitting(row, found, entry) }
 
-    prove if pages.is_as_expected and is_sound { are_rivals(layout, children[rival], child) }
     start = if rival == unchanged_leader {
       child.leads_from
     } else {
@@ -170,11 +165,7 @@ fn record(edit children: [Child], found: [Lead]) {
   claim if are_in_row_order(found) { are_recorded(found, children) }
 
   for edit child in children { child.leads_from = none }
-  for done, lead in found {
-    invariant if are_in_row_order(found) { are_recorded(found[..done], children) }
-
-    children[lead.entry].leads_from = lead.start
-  }
+  for lead in found { children[lead.entry].leads_from = lead.start }
 }
 
 // Returns the point from which the best offer below `right` beats the best below `left`, which is
@@ -193,23 +184,11 @@ fn crossover(edit pages: Pager, left: Child, right: Child) -> Point? {
   match (left_node, right_node) {
     (:branch(children), _) => {
       (leader, end) = last_to_lead_before(edit pages, children, left_node.value, right_node.value)
-      prove if pages.is_as_expected and is_sound { are_rivals(layout, leader, right) }
-      found = crossover(edit pages, leader, right)
-      proof if pages.is_as_expected and is_sound {
-        narrowing_left(earlier, later, layout.slot(leader.page).subtree, end, found)
-      }
-
-      tonnage.earlier(found, end)
+      tonnage.earlier(crossover(edit pages, leader, right), end)
     }
     (_, :branch(children)) => {
       (leader, end) = last_to_lead_before(edit pages, children, left_node.value, right_node.value)
-      prove if pages.is_as_expected and is_sound { are_rivals(layout, left, leader) }
-      found = crossover(edit pages, left, leader)
-      proof if pages.is_as_expected and is_sound {
-        narrowing_right(earlier, later, layout.slot(leader.page).subtree, end, found)
-      }
-
-      tonnage.earlier(found, end)
+      tonnage.earlier(crossover(edit pages, left, leader), end)
     }
     (:leaf(first), :leaf(second)) => leaf_crossover(first, second)
   }
@@ -270,7 +249,6 @@ fn last_to_lead_before(
   if recorded.is_empty() { fail Mismatch {} }
   var at: Size = 0, crossed = recorded.size
   while at + 1 < crossed {
-    invariant pages.has_only_read(old pages) and at < crossed <= recorded.size
     invariant if pages.is_as_expected and is_sound {
       (at == 0 or not later.is_ahead_of(earlier, recorded[at].start))
         and (crossed == recorded.size or later.is_ahead_of(earlier, recorded[crossed].start))

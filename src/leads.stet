@@ -27,10 +27,6 @@ pub fn among(offers: [Offer]) -> List<Lead> {
   claim never panics
   claim are_leads_among(result, offers)
 
-  prove every k in 0..offers.size {
-    every i in 0..k { offers[k].rate <= offers[i].rate }
-  }
-
   var leads = List<Lead>()
   for entry, offer in offers {
     invariant is_settled(offers, leads, entry) and last_is_unbeaten(offers, leads, entry)
@@ -38,7 +34,6 @@ pub fn among(offers: [Offer]) -> List<Lead> {
 
     admit(edit leads, entry, rival => {
       invariant is_settled(offers, leads, entry) and newcomer_covers_dropped(offers, leads, entry)
-      invariant beats_earlier(offers, leads)
 
       proof earlier_leads_are_safe(offers, leads, entry)
 

@@ -52,12 +52,10 @@ pub fn money_text(units: i128) -> Text {
 
   one = i128(Money(1).units)
   whole = units / one
-  proof numerals.whole_number_reads_back(whole)
   if units % one == 0 { return "{whole}" }
 
   var digits = Int(units % one), places = Money.places
   while digits % 10 == 0 {
-    invariant 1 <= places <= 4 and 0 < digits < Int(10).power(places)
     invariant digits * 10_000 == units % one * Int(10).power(places)
 
     (digits, places) = (digits / 10, places - 1)

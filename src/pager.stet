@@ -106,7 +106,6 @@ pub fn Pager.node(edit self, page: PageNumber) -> Frozen<Node> {
       and @layout.subtree_of(result.value) == @layout.slot(page).subtree
   }
 
-  proof layout.page_is_linked(@layout, page)
   if @changed.get(page) is some(node) { return node }
   if @cache.get(page) is some(node) { return node }
 
@@ -159,14 +158,11 @@ fn Pager.open_page(edit self, page: PageNumber, take node: Node) -> Node {
   claim @goes_on_from(old self)
   claim if @is_as_expected { @layout.has_taken_out(old @layout, page, result) }
 
-  proof layout.page_is_linked(@layout, page)
   proof if @is_as_expected {
     layout.opening_is_consistent(@layout, @layout.opened(page), page)
   }
 
   @layout = proof_only(@layout.opened(page))
-  prove @layout.row(children_of(node)) == (old @layout).row(children_of(node))
-    or not @is_as_expected
   node
 }
 
@@ -238,10 +234,6 @@ pub fn Pager.free(edit self, page: PageNumber) {
   proved require if @is_as_expected { @layout.slot(page).role is :open }
   claim @goes_on_from(old self)
   claim @layout.is_freed(old @layout, page)
-
-  proof if @is_as_expected {
-    layout.freeing_is_consistent(@layout, @layout.freed(page), page)
-  }
 
   @layout = proof_only(@layout.freed(page))
   _ = @changed.swap_remove(page)

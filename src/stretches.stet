@@ -34,14 +34,10 @@ pub Span is Shown {
           and (@end is not some(end) or is_within(tons, end.tons, result[result.size - 1] == ']')))
     } by {
       prove precedes(tonnage.at(tons), @start)
-          != is_within(@start.tons, tons, not @start.is_just_above) by {
-        unfold precedes(tonnage.at(tons), @start)
-      }
+        != is_within(@start.tons, tons, not @start.is_just_above)
 
       if @end is some(end) {
-        prove precedes(tonnage.at(tons), end) == is_within(tons, end.tons, end.is_just_above) by {
-          unfold precedes(tonnage.at(tons), end)
-        }
+        prove precedes(tonnage.at(tons), end) == is_within(tons, end.tons, end.is_just_above)
       }
     }
 
@@ -113,7 +109,6 @@ fn within(edit pages: Pager, node: Node, window: Span) -> List<Stretch> {
 
       var found = List<Stretch>()
       for done, part in parts {
-        invariant pages.has_only_read(old pages)
         invariant if pages.is_as_expected and is_sound { fills(found, whole, parts, done) }
 
         more = within(edit pages, pages.child(children[part.entry]).value, part.span)
@@ -142,7 +137,6 @@ fn in_leaf(offers: [Offer], window: Span) -> List<Stretch> {
   row = crossovers.leaf_leads(offers)
   parts = shares(row, window)
   prove every part in parts { part.entry < offers.size }
-  prove offers.is_empty() or (row.size > 0 and position(row[0].start) == 0)
   prove every point: Point {
     offers.is_empty() or not window.has(point) or any part in parts { part.span.has(point) }
   }

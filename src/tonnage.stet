@@ -82,6 +82,8 @@ fn lowest_terms(numerator: i128, denominator: i128) -> (i128, i128) {
     invariant divisor > 0 and remainder >= 0
     invariant numerator == last.numerator * divisor + previous.numerator * remainder
     invariant denominator == last.denominator * divisor + previous.denominator * remainder
+
+    // This is why the last one has no common factor.
     invariant (last.numerator * previous.denominator - last.denominator * previous.numerator).abs()
       == 1
 

@@ -226,7 +226,6 @@ fn Tree.edit_leaf(self, edit offers: List<Offer>, change: Edit) -> Bool {
       // A header that's out of date would give a live offer's number out again.
       if offers.get(at)?.number == offer.number { fail Mismatch {} }
       offers.insert(at, offer)
-      prove if is_in_order(self, old offers) { is_in_order(self, offers) }
     }
     :remove(offer) => if offers.get(at) != offer {
       fail Damaged { page: @root, flaw: :different_offers }
@@ -234,12 +233,7 @@ fn Tree.edit_leaf(self, edit offers: List<Offer>, change: Edit) -> Bool {
   }
 
   has_a_lead = @has_crossovers and leads_somewhere(offers, at)
-  spec with_offer = offers
   if change is :remove(_) { offers.remove(at) }
-  proof if is_in_order(self, old offers) {
-    leaf_is_edited(self, old offers, with_offer, offers, at, change)
-  }
-
   has_a_lead
 }
 
@@ -465,6 +459,14 @@ fn Tree.store_halves(self, edit pages: Pager, take node: Node, replaced: [Child]
   @renew_crossovers(edit pages, edit left)
   @renew_crossovers(edit pages, edit right)
   prove if pages.is_as_expected { are_apart(children_of(left), children_of(right)) }
+  prove if pages.is_as_expected {
+    every page: PageNumber {
+      refers_to(replaced + children_of(node), page)
+        == (refers_to(replaced, page)
+          or refers_to(children_of(left), page)
+          or refers_to(children_of(right), page))
+    }
+  }
 
   spec pieces = [before.subtree_of(left), before.subtree_of(right)]
   first = @put(edit pages, left, replaced.get(0))
@@ -472,6 +474,16 @@ fn Tree.store_halves(self, edit pages: Pager, take node: Node, replaced: [Child]
   prove if pages.is_as_expected { pages.layout.subtree_of(right) == before.subtree_of(right) }
   second = @put(edit pages, right, replaced.get(1))
   prove if pages.is_as_expected { pages.layout.row([first, second]) == pieces }
+
+  // The halves make a row, with the offers that the node had.
+  prove if pages.is_as_expected { pages.layout.are_loose([first, second]) }
+  prove if pages.is_as_expected { is_all_before(self, pieces[0], pieces[1]) }
+  prove if pages.is_as_expected { is_sound_row(self, [first, second], pieces) }
+  prove if pages.is_as_expected {
+    every offer: Offer {
+      any_has(pieces, offer) == (pieces[0].has(offer) or pieces[1].has(offer))
+    }
+  }
 
   [first, second]
 }
@@ -496,7 +508,6 @@ fn Tree.put(self, edit pages: Pager, take node: Node, replaced: Child?) -> Child
   }
 
   first = node.first_offer() else panic("only a root is ever empty")
-  proof if pages.is_as_expected { first_offer_is_first(before.subtree_of(node), self, first) }
   page = if replaced is some(child) {
     pages.write(child.page, node)
     child.page

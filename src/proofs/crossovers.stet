@@ -14,7 +14,6 @@ pub proof fn recorded_leads_are_true(branch: Subtree, children: [Child], recorde
       }
     }
   } by {
-    prove leads.are_rising(recorded)
     subtree.leader_has_the_winner(branch, children, recorded[k].entry, point)
   }
 }
@@ -66,7 +65,6 @@ proof fn lead_is_kept(earlier: Subtree, later: Subtree) {
       }
     }
   } by {
-    prove later.has(later.best(point)) and earlier.has(earlier.best(further))
     offer.stays_ahead(later.best(point), earlier.best(further), point, further)
   }
 }
@@ -115,33 +113,6 @@ proof fn lead_narrows(
   )
 
   recorded_leads_are_true(branch, children, recorded)
-  prove covers(recorded, at, recorded[at].start)
-  prove branch.best_rank(recorded[at].start)
-    == branch.below[recorded[at].entry].best_rank(recorded[at].start)
-}
-
-proof fn narrowing_left(
-  earlier: Subtree,
-  later: Subtree,
-  child: Subtree,
-  end: Point?,
-  found: Point?,
-) {
-  require keeps_lead(earlier, later), is_narrowed(earlier, child, end, earlier, later)
-  require is_crossover(found, child, later)
-  claim is_crossover(tonnage.earlier(found, end), earlier, later)
-}
-
-proof fn narrowing_right(
-  earlier: Subtree,
-  later: Subtree,
-  child: Subtree,
-  end: Point?,
-  found: Point?,
-) {
-  require keeps_lead(earlier, later), is_narrowed(later, child, end, earlier, later)
-  require is_crossover(found, earlier, child)
-  claim is_crossover(tonnage.earlier(found, end), earlier, later)
 }
 
 // Two leaves cross at the first of their joint leads that belongs to the later leaf.

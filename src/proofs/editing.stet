@@ -32,37 +32,10 @@ spec fn is_edited(
     and (has_new_winners or is_hidden(tree, change.offer(), now.subtree_of(node)))
 }
 
-proof fn leaf_is_edited(
-  tree: Tree,
-  was: List<Offer>,
-  with_offer: List<Offer>,
-  now: List<Offer>,
-  at: Int,
-  change: Edit,
-) {
-  require is_in_order(tree, with_offer), 0 <= at < with_offer.size, with_offer[at] == change.offer()
-  require match change {
-    :insert(_) => now == with_offer and was == with_offer.without(at)
-    :remove(_) => was == with_offer and now == with_offer.without(at)
-  }
-
-  claim is_in_order(tree, now) and change.is_made(leaf_of(was), leaf_of(now))
-
-  rest = with_offer.without(at)
-  prove is_in_order(tree, rest) and not rest.has(change.offer())
-  prove every other: Offer {
-    other == change.offer() or rest.has(other) == with_offer.has(other)
-  }
-}
-
 proof fn offer_without_a_lead_is_hidden(offers: List<Offer>, row: [Lead], at: Int) {
   require is_in_order(:by_rate, offers), leads.are_leads_among(row, offers), 0 <= at < offers.size
   require every lead in row { lead.entry != at }
   claim is_hidden(:by_rate, offers[at], leaf_of(offers))
-
-  prove every k in 0..row.size {
-    leaf_of(offers).has(offers[row[k].entry]) and offers[row[k].entry] != offers[at]
-  }
 
   prove every point: Point {
     any k in 0..row.size { rank(offers[row[k].entry], point) <= rank(offers[at], point) }
@@ -120,9 +93,7 @@ proof fn child_is_edited(
   claim stands_for(alone, before, now, tree, children, change)
 
   child = children[alone.start]
-  prove children[alone.start..alone.end] == [child]
   prove has_same_offers(group(before, children, alone.start, alone.end), opened.subtree_of(taken))
-  prove not refers_to(children_of(taken), child.page) and opened.is_held(child.page)
   prove now.keeps(before, [child], children_of(alone.node))
 }
 

@@ -3,46 +3,20 @@ part of layout
 
 pub proof fn page_is_linked(layout: Layout, page: PageNumber) {
   claim if layout.is_consistent() and layout.has_subtree(page) { layout.is_linked(page) }
-
-  unfold layout.is_consistent()
 }
 
 pub proof fn opening_is_consistent(before: Layout, after: Layout, page: PageNumber) {
   require before.is_consistent(), before.slot(page).role is :loose, after.is_opened(before, page)
   claim after.is_consistent()
-
-  prove every other: PageNumber { not after.has_subtree(other) or after.is_linked(other) } by {
-    page_is_linked(before, other)
-    children = children_of(before.slot(other).subtree.node)
-    prove after.row(children) == before.row(children)
-  }
-
-  unfold after.is_consistent()
 }
 
 pub proof fn closing_is_consistent(before: Layout, after: Layout, page: PageNumber, node: Node) {
   require before.is_consistent(), not before.has_subtree(page), before.are_loose(children_of(node))
   require after.is_closed(before, page, node)
   claim after.is_consistent()
-
-  prove every other: PageNumber { not after.has_subtree(other) or after.is_linked(other) } by {
-    page_is_linked(before, other)
-    children = children_of(after.slot(other).subtree.node)
-    prove if after.has_subtree(other) { after.row(children) == before.row(children) }
-  }
-
-  unfold after.is_consistent()
 }
 
 pub proof fn freeing_is_consistent(before: Layout, after: Layout, page: PageNumber) {
   require before.is_consistent(), before.slot(page).role is :open, after.is_freed(before, page)
   claim after.is_consistent()
-
-  prove every other: PageNumber { not after.has_subtree(other) or after.is_linked(other) } by {
-    page_is_linked(before, other)
-    children = children_of(before.slot(other).subtree.node)
-    prove after.row(children) == before.row(children)
-  }
-
-  unfold after.is_consistent()
 }

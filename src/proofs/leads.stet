@@ -69,9 +69,5 @@ pub proof fn is_covered(leads: [Lead], end: Int, point: Point) {
   decreases end
   claim any k in 0..end { covers(leads, k, point) }
 
-  if end > 1 and precedes(point, leads[end - 1].start) {
-    is_covered(leads, end - 1, point)
-  } else {
-    prove covers(leads, end - 1, point)
-  }
+  if end > 1 and precedes(point, leads[end - 1].start) { is_covered(leads, end - 1, point) }
 }

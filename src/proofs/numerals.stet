@@ -5,10 +5,7 @@ pub proof fn digits_join(whole: [u8], places: [u8]) {
   decreases places.size
   claim value(whole + places) == value(whole) * Int(10).power(places.size) + value(places)
 
-  if places.size > 0 {
-    digits_join(whole, places[..places.size - 1])
-    prove (whole + places)[..whole.size + places.size - 1] == whole + places[..places.size - 1]
-  }
+  if places.size > 0 { digits_join(whole, places[..places.size - 1]) }
 }
 
 pub proof fn printed_digits(n: Int) {
@@ -16,17 +13,12 @@ pub proof fn printed_digits(n: Int) {
   claim signed_decimal(n).size > 0
     and are_digits(signed_decimal(n))
     and value(signed_decimal(n)) == n
-
-  decimal_back(n)
 }
 
 pub proof fn whole_number_reads_back(n: Int) {
   require n >= 0
   claim number_in(signed_decimal(n)) == Fraction { numerator: n, denominator: 1 }
   claim not signed_decimal(n).has('/')
-
-  printed_digits(n)
-  unfold number_in(signed_decimal(n))
 }
 
 pub proof fn fraction_reads_back(above: Int, below: Int) {
@@ -34,11 +26,6 @@ pub proof fn fraction_reads_back(above: Int, below: Int) {
 
   spec text = signed_decimal(above) + "/" + signed_decimal(below)
   claim number_in(text) == Fraction { numerator: above, denominator: below } and text.has('/')
-
-  printed_digits(above)
-  printed_digits(below)
-  prove text[signed_decimal(above).size] == '/' and text.find('/') == signed_decimal(above).size
-  unfold number_in(text)
 }
 
 pub proof fn decimal_reads_back(whole: Int, digits: [u8]) {
@@ -47,11 +34,6 @@ pub proof fn decimal_reads_back(whole: Int, digits: [u8]) {
   spec text = signed_decimal(whole) + "." + digits
   spec scale = Int(10).power(digits.size)
   claim number_in(text) == Fraction { numerator: whole * scale + value(digits), denominator: scale }
-
-  printed_digits(whole)
-  prove text.find('/') is none
-  prove text[signed_decimal(whole).size] == '.' and text.find('.') == signed_decimal(whole).size
-  unfold number_in(text)
 }
 
 pub proof fn neighbors_are_coprime(a: Fraction, b: Fraction) {
@@ -69,6 +51,4 @@ pub proof fn padded_digits(n: Int, width: Int) {
   require 1 <= width <= 18, 0 <= n < Int(10).power(width), n <= Int.max_value()
   claim zero_padded(n, width).size == width and are_digits(zero_padded(n, width))
   claim value(zero_padded(n, width)) == n
-
-  number_reads_back(n, width)
 }

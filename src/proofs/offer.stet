@@ -12,10 +12,6 @@ pub spec fn rank(offer: Offer, point: Point) -> Int {
 pub proof fn ranks_are_in_order(offer: Offer, rival: Offer, point: Point) {
   about is_preferred(offer, rival, point)
   claim is_preferred(offer, rival, point) == (rank(offer, point) < rank(rival, point))
-
-  unfold is_preferred(offer, rival, point)
-  unfold rank(offer, point)
-  unfold rank(rival, point)
 }
 
 // An offer that's ahead of one whose rate is no lower stays ahead as the cargo grows.

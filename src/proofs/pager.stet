@@ -107,12 +107,4 @@ proof fn free_page_is_saved(
   require after == freed.reversed() + free_list, 0 <= k < after.size
   require every page in free_list { not images.has(page) }
   claim will_hold(saved, images, after[k], :free(after.get(k + 1)))
-
-  if k < freed.size {
-    prove after[k] == freed[freed.size - 1 - k]
-  } else {
-    j = k - freed.size + saved.free_list.size - free_list.size
-    prove after[k] == saved.free_list[j] and after.get(k + 1) == saved.free_list.get(j + 1)
-    prove saved.says(after[k], :free(saved.free_list.get(j + 1)))
-  }
 }

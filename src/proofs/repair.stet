@@ -132,7 +132,6 @@ proof fn earlier_leads_stand(
 
   if count > 0 {
     prove has_true_crossovers_in(children, row, 0, count)
-    prove leads.are_rising(found)
     prove every m in 0..count {
       children[m].leads_from is none or any lead in found { lead.entry == m }
     }
@@ -176,18 +175,6 @@ proof fn contender_is_ready(
         not row[j].is_ahead_of(row[leader], point) or has_started(children[entry], point)
       }
     }
-
-    prove every j in leader + 1..entry {
-      every point: Point {
-        not row[j].is_ahead_of(row[leader], point) or row[entry].is_ahead_of(row[j], point)
-      }
-    }
-
-    prove every k in 0..found.size {
-      every point: Point {
-        not row[leader].is_ahead_of(row[found[k].entry], point) or has_ended(found, k, point)
-      }
-    }
   }
 }
 
@@ -201,18 +188,6 @@ proof fn last_children_stay_hidden(
   require has_true_crossovers_in(children, row, end, children.size)
   require is_repaired_before(children, row, end, found, children.size, unchanged_leader)
   claim are_true_leads(row, found, children.size)
-
-  if unchanged_leader is some(leader) {
-    prove every j in leader + 1..children.size {
-      every point: Point { not row[j].is_ahead_of(row[leader], point) }
-    }
-
-    prove every k in 0..found.size {
-      every point: Point {
-        not row[leader].is_ahead_of(row[found[k].entry], point) or has_ended(found, k, point)
-      }
-    }
-  }
 }
 
 proof fn true_leads_are_recorded(children: [Child], row: [Subtree], found: [Lead]) {

@@ -50,8 +50,6 @@ proof fn other_children_lack_it(
   claim every k in 0..start { row[k].is_before(tree, offer) }
   claim every k in end..children.size { tree.is_before(offer, children[k].first) }
   claim is_only_within(offer, row, start, end)
-
-  prove end == children.size or row[end].has(children[end].first)
 }
 
 // The new children have no offer but the old ones' and the one that belongs among them.
@@ -73,22 +71,9 @@ proof fn row_is_spliced(
 
   claim is_sound_row(tree, was[..start] + new + was[end..], row[..start] + new_row + row[end..])
 
-  other_children_lack_it(tree, was, row, start, end, offer)
-  prove is_row(tree, was[..start], row[..start]) and is_row(tree, was[end..], row[end..])
-  prove every i in 0..start {
-    every k in 0..new.size { row[i].is_before(tree, new[k].first) }
-  } by {
-    prove new_row[k].has(new[k].first) and any_has(new_row, new[k].first)
-  }
-
-  rows_join(tree, was[..start], row[..start], new, new_row)
   prove every i in 0..new.size {
     every k in end..was.size { new_row[i].is_before(tree, was[k].first) }
-  } by {
-    prove every other: Offer { not new_row[i].has(other) or any_has(new_row, other) }
   }
-
-  rows_join(tree, was[..start] + new, row[..start] + new_row, was[end..], row[end..])
 }
 
 proof fn other_pages_are_kept(
@@ -110,15 +95,9 @@ proof fn other_pages_are_kept(
 
   (start, end) = (edited.start, edited.end)
   pages_differ(before, tree, was)
-  prove now.keeps(before, was[start..end], stored)
   prove every k in 0..was.size {
     start <= k < end or now.slot(was[k].page) == before.slot(was[k].page)
-  } by {
-    prove start <= k < end or not refers_to(was[start..end], was[k].page)
   }
-
-  prove now.row(was[..start]) == before.row(was)[..start]
-  prove now.row(was[end..]) == before.row(was)[end..]
 }
 
 proof fn has_splits(a: [Subtree], b: [Subtree], c: [Subtree]) {
@@ -156,33 +135,18 @@ proof fn children_are_replaced(
   }
 
   row_is_spliced(tree, was, row, start, end, stored, new_row, change.offer())
-  prove row == row[..start] + row[start..end] + row[end..]
-  has_splits(row[..start], row[start..end], row[end..])
   has_splits(row[..start], new_row, row[end..])
-  prove not any_has(row[..start], change.offer()) and not any_has(row[end..], change.offer())
-  prove every offer: Offer {
-    before.subtree_of(:branch(was)).has(offer) == any_has(row, offer)
-  }
 
   prove every offer: Offer {
     now.subtree_of(:branch(children)).has(offer) == any_has(now.row(children), offer)
   }
 
   prove change.is_made(before.subtree_of(:branch(was)), now.subtree_of(:branch(children)))
-  prove every offer: Offer {
-    not taken.subtree_of(edited.node).has(offer) or now.subtree_of(:branch(children)).has(offer)
-  }
 }
 
 proof fn hidden_offer_changes_no_winner(was: Subtree, now: Subtree, change: Edit) {
   require change.is_made(was, now), is_hidden(:by_rate, change.offer(), now)
-  claim every point: Point { was.best_rank(point) == now.best_rank(point) } by {
-    prove any rival: Offer {
-      was.has(rival) and now.has(rival) and rank(rival, point) <= rank(change.offer(), point)
-    }
-
-    prove was.has(was.best(point)) and now.has(now.best(point))
-  }
+  claim every point: Point { was.best_rank(point) == now.best_rank(point) }
 }
 
 proof fn same_winners_keep_crossovers(
@@ -222,17 +186,11 @@ proof fn crossovers_stand(
   at = edited.start
   kept = [children[at]]
   prove now.row(kept) == now.row(stored)
-  prove is_stored(now, tree, kept, taken.subtree_of(edited.node))
-  prove now.keeps(taken, was[at..at + 1] + children_of(edited.node), kept)
   prove children == was[..at] + kept + was[at + 1..]
   children_are_replaced(edited, before, taken, now, tree, was, kept, children, change)
   if tree.has_crossovers {
     (row, new_row) = (before.row(was), now.row(children))
-    prove has_same_offers(new_row[at], taken.subtree_of(edited.node))
-    prove was[at..at + 1] == [was[at]]
-    prove has_same_offers(row[at], group(before, was, at, at + 1))
     hidden_offer_changes_no_winner(row[at], new_row[at], change)
-    prove every k in 0..was.size { k == at or new_row[k] == row[k] }
     same_winners_keep_crossovers(was, row, children, new_row)
   }
 }
@@ -254,12 +212,6 @@ proof fn later_crossovers_move(
   prove every k in new_end..children.size {
     children[k] == was[k - shift] and new_row[k] == row[k - shift]
   }
-
-  prove every m in end..was.size {
-    every point: Point {
-      has_started(was[m], point) == has_started(children[m + shift], point)
-    }
-  }
 }
 
 proof fn earlier_crossovers_stand(
@@ -274,18 +226,6 @@ proof fn earlier_crossovers_stand(
   require every k in 0..last + 1 { children[k] == was[k] and new_row[k] == row[k] }
   claim has_true_crossovers_in(children, new_row, 0, last + 1)
   claim any k in 0..last + 1 { has_started(children[k], tonnage.zero) }
-
-  prove every m in last + 1..was.size {
-    every point: Point {
-      has_started(was[last], point) or not has_started(was[m], point)
-    }
-  }
-
-  prove every j in 0..last + 1 {
-    every point: Point {
-      not (row[j].is_ahead_of(row[last], point) and has_started(was[last], point))
-    }
-  }
 
   prove has_true_crossovers_in(was, row, 0, last + 1)
 }
@@ -315,7 +255,6 @@ proof fn branch_is_repairable(
   if tree.has_crossovers {
     (row, new_row) = (before.row(was), now.row(children))
     later_crossovers_move(was, row, edited.end, children, new_row, new_end)
-    prove every k in 0..edited.start { children[k] == was[k] and new_row[k] == row[k] }
     prove every last in 0..edited.start {
       if children[last].leads_from is not none {
         has_true_crossovers_in(children, new_row, 0, last + 1)

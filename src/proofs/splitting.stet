@@ -55,16 +55,6 @@ spec fn is_all_before(tree: Tree, earlier: Subtree, later: Subtree) -> Bool {
   every offer: Offer { not later.has(offer) or earlier.is_before(tree, offer) }
 }
 
-proof fn first_offer_is_first(whole: Subtree, tree: Tree, first: Offer) {
-  require whole.is_sound(tree), whole.node.first_offer() == first
-  claim whole.starts_with(tree, first)
-
-  if whole.node is :branch(children) {
-    prove whole.below[0].has(first)
-    prove every k in 1..children.size { tree.is_before(first, children[k].first) }
-  }
-}
-
 proof fn joining_keeps_offers(now: Layout, whole: Node, left: Node, right: Node) {
   require is_join_of(whole, left, right)
   claim children_of(whole) == children_of(left) + children_of(right)
@@ -73,8 +63,6 @@ proof fn joining_keeps_offers(now: Layout, whole: Node, left: Node, right: Node)
     now.subtree_of(whole).has(offer)
       == (now.subtree_of(left).has(offer) or now.subtree_of(right).has(offer))
   }
-
-  prove now.row(children_of(whole)) == now.row(children_of(left)) + now.row(children_of(right))
 }
 
 // Two children of a row can't share a page, since they have different offers.
@@ -82,10 +70,6 @@ proof fn pages_differ(now: Layout, tree: Tree, children: [Child]) {
   require is_row(tree, children, now.row(children))
   claim every k in 0..children.size {
     every i in 0..k { children[i].page != children[k].page }
-  }
-
-  prove every k in 0..children.size {
-    every i in 0..k { not now.row(children)[i].has(children[k].first) }
   }
 }
 
@@ -106,7 +90,6 @@ proof fn halves_are_in_order(now: Layout, tree: Tree, whole: Node, left: Node, r
       == (now.subtree_of(left).has(offer) or now.subtree_of(right).has(offer))
   }
 
-  joining_keeps_offers(now, whole, left, right)
   middle = left.entry_count()
   if whole is :leaf(offers) {
     prove left is :leaf(first) and first == offers[..middle]
@@ -118,12 +101,7 @@ proof fn halves_are_in_order(now: Layout, tree: Tree, whole: Node, left: Node, r
     prove children_of(left) == children[..middle] and children_of(right) == children[middle..]
     prove now.row(children_of(left)) == row[..middle]
       and now.row(children_of(right)) == row[middle..]
-    pages_differ(now, tree, children)
-    slice_is_row(tree, children, row, 0, middle)
     slice_is_row(tree, children, row, middle, children.size)
-    prove every k in middle..children.size {
-      every i in 0..middle { is_all_before(tree, row[i], row[k]) }
-    }
   }
 }
 
@@ -152,12 +130,9 @@ proof fn join_is_in_order(now: Layout, tree: Tree, whole: Node, left: Node, righ
   if left is :leaf(first) and right is :leaf(second) {
     prove every offer in first { now.subtree_of(left).has(offer) }
     prove every offer in second { now.subtree_of(right).has(offer) }
-    prove subtree.is_in_order(tree, first + second)
   }
 
   if left is :branch(first) and right is :branch(second) {
-    prove every k in 0..second.size { now.row(second)[k].has(second[k].first) }
-    prove every child in second { now.subtree_of(right).has(child.first) }
     rows_join(tree, first, now.row(first), second, now.row(second))
   }
 }

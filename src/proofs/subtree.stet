@@ -40,5 +40,4 @@ pub proof fn leader_has_the_winner(branch: Subtree, children: [Child], k: Int, p
 
   row = branch.below
   prove every i in 0..row.size { row[k].best_rank(point) <= row[i].best_rank(point) }
-  prove branch.has(row[k].best(point))
 }

@@ -18,7 +18,6 @@ proof fn scaling_keeps_order(a: Tonnage, b: Tonnage) {
   claim if gap == 0 { scaled(a) <= scaled(b) }
 
   both = a.denominator * b.denominator
-  prove 0 < both <= 1 << 126
   prove scaled(a) * both <= a.numerator * b.denominator * (1 << 126)
   prove (scaled(b) + 1) * both > b.numerator * a.denominator * (1 << 126)
   prove if gap > 0 { scaled(a) * both < scaled(b) * both }
@@ -29,9 +28,6 @@ pub proof fn positions_are_in_order(a: Point, b: Point) {
   about precedes(a, b)
   claim precedes(a, b) == (position(a) < position(b))
 
-  unfold precedes(a, b)
-  unfold position(a)
-  unfold position(b)
   scaling_keeps_order(a.tons, b.tons)
   scaling_keeps_order(b.tons, a.tons)
 }
