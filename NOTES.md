@@ -5,6 +5,7 @@
 - **Can a charge or a price be negative?** Taken as no. Either may be zero.
 - **Is zero tons a cargo size?** Taken as yes, so the stretches start at 0.
 - **Is a single tonnage a stretch?** Taken as yes. Where several offers cost the same at one point, the earliest may win there and nowhere else, and leaving it out would make the list disagree with a query.
+- **Does every command have to notice a page that's intact but out of date?** Taken as no, since only a disk that drops a confirmed write leaves one. Commands notice most, and `check` is for the rest. To notice all, each branch would have to record its children's checksums, which changes the file's format and makes every change write its whole path to the root.
 
 ## Rules that must always hold
 1. The winner for my cargo is the one I'd find by comparing every live offer, and a tie goes to the earlier offer.
@@ -12,7 +13,7 @@
 3. An offer that wins nowhere is still kept, and takes over when its betters are withdrawn. A withdrawn offer never wins.
 4. A change that was confirmed survives a crash or a power cut. One that was interrupted is made whole or not at all.
 5. Commands that run at the same time act as if they had taken turns.
-6. A page whose bytes are damaged is reported, and never used for an answer.
+6. A page whose bytes are damaged is reported, and never used for an answer. One that's intact but out of date never crashes or hangs a command.
 
 ## Other rules
 - An offer's number is never used again. Adding the same terms twice makes two offers, and an offer that's withdrawn and added again loses its place in ties.
@@ -23,4 +24,5 @@
 - A command waits, with no time limit, while another has the book. It prints nothing until its change is durable.
 - A batch skips blank lines. Its queries see its earlier changes, and if it fails it prints no answers.
 - If the journal is saved but the pages can't be written, the change succeeds with a warning. Queries see it, and later changes fail until it can be written. So a copy of a book has to include its journal.
+- A query that finds a killed command's journal syncs it first, so a power cut doesn't take back what it showed. If that sync fails, it still answers.
 - The file of pages never shrinks, but freed pages are used again.

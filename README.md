@@ -42,17 +42,34 @@ Build it with `stet build -o tmp/offers`, and put that file on your PATH.
 A million offers take about 100 MB, and `best`, `add` or `withdraw` on them takes a few milliseconds. In a batch, a change takes about 15 µs for random offers and 100 µs if every offer wins somewhere. The slowest case found takes 1 ms: withdrawing the winner among offers that all tie at one tonnage. A batch is held in memory, at about 250 bytes for each offer added.
 
 ## What's proved
-These hold for all amounts and tonnages, whenever the call returns.
-- Comparing two offers is exact and can't overflow. The cheaper one wins, and at equal cost the earlier one.
-- The crossover of two offers is exactly where one starts to beat the other.
-- Among the offers of one leaf, the winner is one that no other beats. The leaf's stretches cover every tonnage once, and none of its offers beats a stretch's own anywhere in that stretch.
-- A commit overwrites no page until its journal has been saved, and applying a journal removes it only after the pages are synced. A command or a batch commits at most once.
+A book is *sound* if its two trees have the same offers in order, every recorded crossover is true, and every number is below the next one to be given (src/subtree.stet and src/book.stet). A new book is sound. A proof can't see into a file, so the next five points are about any sound book, of any size or depth, **provided that each page which is read is that book's**. They cover the calls that succeed, and follow the cache, a batch's unsaved changes and the reuse of free pages.
+- `best` names a live offer that no other beats. The cheaper one wins, and at equal cost the earlier one. It says `no offers` only if there are none.
+- `stretches` lists stretches in order that cover every tonnage once, if there are any offers. None is empty, and each one's offer wins all through it.
+- `list` has every live offer once, from the earliest.
+- `add` and `withdraw` add or remove just that offer, in both trees, and leave the book sound. So a hidden offer is kept and takes over in its turn, and a withdrawn one never wins. An added offer gets the next number, which never goes down. A withdrawal is refused as not live only if no live offer has that number.
+- The pages that a new book is created with are an empty book's. Those that a commit hands to the journal, laid over the old ones, hold the transaction's book, with its next number and its free pages.
+
+These don't depend on what the pages hold.
+- Comparing two offers is exact and can't overflow, and their crossover is exactly where one starts to beat the other.
+- A batch's requests are answered in order, and nothing is saved unless all of them were. The lines that are printed are the book's answers, and come only after the commit.
+- A stretch's brackets include just the tonnages that are in it. Every tonnage, amount and cost is printed exactly, and a tonnage in its lowest terms.
+- A tonnage is read as exactly the number that's written, and is refused only if it's malformed or too large.
+- Finding the winner, the stretches or the list never panics on any page, unless the stack runs out. Their depth is limited to 51 levels. That leaves out opening the book and printing.
+- A page's bytes read back as that page, and aren't used unless they match their checksum.
+- A command locks the book before it reads the journal, and commits only if its lock isn't shared. It commits at most once.
+- A commit overwrites no page until its journal has been saved, and applying a journal removes it only after the pages are synced.
+
+src/layout.stet says how the proofs see the pages, and src/proofs has the lemmas.
 
 ## What's only tested
-- That the branches lead to the right leaf, and so that the whole book's winners and stretches are right and hidden offers come back. Deep trees are compared after each change with a model that tries every live offer, and test/large.py checks a large book with exact fractions.
-- That a kill, a power cut or a failing disk at any step leaves the old book or the new one, and loses nothing that was confirmed.
-- That commands which run at the same time act as if they took turns.
-- Reading and printing numbers, and the bytes of a page.
+- That the journal and the file give back the pages that were committed. This is what joins one command's proof to the next one's. A kill, a power cut or a failing disk at any step leaves the old book or the new one, and loses nothing that was confirmed.
+- That commands which run at the same time act as if they took turns, on a simulated machine and in test/races.py.
+- That commands on a sound book do succeed, and don't panic or call it damaged. Deep trees are compared after each change with a model that tries every live offer, and test/large.py checks a large book with exact fractions.
+- That the trees stay balanced, that nodes fit their pages, that no page is leaked, and that a stretch isn't listed in two pieces.
+- Reading the command line, a batch's words and amounts, choosing the exit code, and whether a cost is printed as a decimal or a fraction.
+- That `check` finds each kind of flaw, and that a page which is out of date makes no change panic.
 
 ## What's checked at run time
-Each page and journal is checked against its checksum as it's read. A page that's intact but out of date, because a disk dropped a write that it had confirmed, is found only by `check`, which works out every crossover again from the offers.
+Each page and journal is checked against its checksum as it's read.
+
+A page can also be intact but out of date, if a disk dropped a write that it had confirmed. The proofs about a sound book then don't apply. A command exits with 3 if it notices: when a page doesn't start with the offer that its parent records, a leaf's rates are out of order, the pages form a loop, or a live offer's number would be given again. **Otherwise it can give a wrong answer, or make a change on top of the damage.** `check` works out every crossover again from the offers and compares the two trees, so run it after a disk has misbehaved.
