@@ -42,18 +42,19 @@ Build it with `stet build -o tmp/offers`, and put that file on your PATH.
 A million offers take about 100 MB, and `best`, `add` or `withdraw` on them takes a few milliseconds. In a batch, a change takes about 15 µs for random offers and 100 µs if every offer wins somewhere. The slowest case found takes 1 ms: withdrawing the winner among offers that all tie at one tonnage. A batch is held in memory, at about 250 bytes for each offer added.
 
 ## What's proved
-A book is *sound* if its two trees have the same offers in order, every recorded crossover is true, and every number is below the next one to be given (src/subtree.stet and src/book.stet). A new book is sound. A proof can't see into a file, so the next five points are about any sound book, of any size or depth, **provided that each page which is read is that book's**. They cover the calls that succeed, and follow the cache, a batch's unsaved changes and the reuse of free pages.
+A book is *sound* if its two trees have the same offers in order, every recorded crossover is true, and every number is below the next one to be given (src/subtree.stet and src/book.stet). A new book is sound. A proof can't see into a file, so these points are about any sound book, of any size or depth, **provided that each page which is read is that book's**. They cover the calls that succeed, and follow the cache, a batch's unsaved changes and the reuse of free pages.
 - `best` names a live offer that no other beats. The cheaper one wins, and at equal cost the earlier one. It says `no offers` only if there are none.
 - `stretches` lists stretches in order that cover every tonnage once, if there are any offers. None is empty, and each one's offer wins all through it.
 - `list` has every live offer once, from the earliest.
 - `add` and `withdraw` add or remove just that offer, in both trees, and leave the book sound. So a hidden offer is kept and takes over in its turn, and a withdrawn one never wins. An added offer gets the next number, which never goes down. A withdrawal is refused as not live only if no live offer has that number.
+- The lines that are printed for each request are those answers.
 - The pages that a new book is created with are an empty book's. Those that a commit hands to the journal, laid over the old ones, hold the transaction's book, with its next number and its free pages.
 
 These don't depend on what the pages hold.
 - Comparing two offers is exact and can't overflow, and their crossover is exactly where one starts to beat the other.
-- A batch's requests are answered in order, and nothing is saved unless all of them were. The lines that are printed are the book's answers, and come only after the commit.
+- A batch's requests are answered in order, and nothing is saved unless all of them were. No answer is printed until after the commit.
 - A stretch's brackets include just the tonnages that are in it. Every tonnage, amount and cost is printed exactly, and a tonnage in its lowest terms.
-- A tonnage is read as exactly the number that's written, and is refused only if it's malformed or too large.
+- A tonnage is read as exactly the number that's written, and is refused only if it's malformed or needs more than 64 bits.
 - Finding the winner, the stretches or the list never panics on any page, unless the stack runs out. Their depth is limited to 51 levels. That leaves out opening the book and printing.
 - A page's bytes read back as that page, and aren't used unless they match their checksum.
 - A command locks the book before it reads the journal, and commits only if its lock isn't shared. It commits at most once.
