@@ -179,6 +179,33 @@ test "a journal that can be neither saved nor removed is reported as in doubt" w
   })
 }
 
+test "a change in doubt that the list doesn't show isn't made by a power cut" with scenarios {
+  with_desk(() => {
+    before = prints("desk list")
+    syncs = each(0..4)
+    main_host().edit_disk(disk => disk.syncs_before_failure = syncs)
+    if run_command("desk withdraw 2").exit_code != 4 { return }
+    main_host().edit_disk(disk => disk.syncs_before_failure = none)
+    expect prints("desk list") == before
+
+    seed = each(0..10)
+    main_host().edit_disk(disk => disk.restart(seed))
+    expect prints("desk list") == before
+  })
+}
+
+test "a query that can't settle a change in doubt answers, with a warning" with scenarios {
+  with_desk(() => {
+    before = prints("desk list")
+    main_host().edit_disk(disk => disk.syncs_before_failure = 1)
+    expect run_command("desk withdraw 2").exit_code == 4
+
+    listed = run_command("desk list")
+    expect listed.exit_code == 0 and listed.stdout == before
+    expect listed.stderr.contains("a power cut could change this answer")
+  })
+}
+
 test "whatever fails, a split is made whole or not at all" with scenarios {
   set_time_limit(120s)
   with_desk(() => {
