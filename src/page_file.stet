@@ -34,6 +34,13 @@ pub fn open(folder: Path, access: Access) -> PageFile {
   claim if succeeds { journal.pending returned _ }
   claim before journal.apply(_, _, _) { io.sync returned _ }
 
+  // Whether or not it finds a journal, a power cut can't change that, or else the user is warned.
+  claim if succeeds {
+    io.sync(folder) returned _ or (access is :query and Log.line called)
+  }
+
+  claim before io.sync(_) { io.File.lock returned _ }
+
   file = match access {
     :query => io.open(path_in(folder))
     :change => io.open_to_write(path_in(folder), create: false)

@@ -106,3 +106,14 @@ test "a journal that can't be synced is read by a query, and stops a change" {
   expect holds(new_pages)
   expect open("book", :change) fails io.Error { .. }
 }
+
+test "whichever steps of a change fail, the pages that are seen next survive a power cut" {
+  create("book", old_pages)
+  Fs.failing_changes = [each(0..14), each(0..3)]
+  replace_pages() catch _ {}
+  Fs.failing_changes = []
+
+  is_new = open("book", each(Access.all)).read(0) == new_pages[0]
+  Disk.restart(each(0..4))
+  expect holds(if is_new { new_pages } else { old_pages })
+}
