@@ -24,5 +24,5 @@
 - A command waits, with no time limit, while another has the book. It prints nothing until its change is durable.
 - A batch skips blank lines. Its queries see its earlier changes, and if it fails it prints no answers.
 - If the journal is saved but the pages can't be written, the change succeeds with a warning. Queries see it, and later changes fail until it can be written. So a copy of a book has to include its journal.
-- A query that finds a killed command's journal syncs it first, so a power cut doesn't take back what it showed. If that sync fails, it still answers.
+- A command syncs the book's folder first, so a power cut doesn't take back what it showed. If that sync fails, a change is refused, and a query answers with a warning.
 - The file of pages never shrinks, but freed pages are used again.

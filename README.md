@@ -58,6 +58,7 @@ These don't depend on what the pages hold.
 - Finding the winner, the stretches or the list never panics on any page, unless the stack runs out. Their depth is limited to 51 levels. That leaves out opening the book and printing.
 - A page's bytes read back as that page, and aren't used unless they match their checksum.
 - A command locks the book before it reads the journal, and commits only if its lock isn't shared. It commits at most once.
+- A command syncs the book's folder before it uses the book. Only a query goes on if that fails, and it logs a line.
 - A commit overwrites no page until its journal has been saved, and applying a journal removes it only after the pages are synced.
 
 src/layout.stet says how the proofs see the pages, and src/proofs has the lemmas.

@@ -47,14 +47,15 @@ pub fn open(folder: Path, access: Access) -> PageFile {
   }
 
   file.lock(shared: access is :query)
-  change = journal.pending(folder) else return PageFile { folder, file, journaled: Map() }
 
-  // Its writer may have been killed before the journal's name was durable. A query goes on even if
-  // it can't mend that, so that a book can still be read from a failing disk.
+  // The last writer may have named or removed its journal without making that durable. A query goes
+  // on even if it can't mend that, so that a book can still be read from a failing disk.
   io.sync(folder) catch cause {
     if access is :change { fail cause }
+    Log.line("the book can't be synced, so a power cut could change this answer: {cause}")
   }
 
+  change = journal.pending(folder) else return PageFile { folder, file, journaled: Map() }
   if access is :query { return PageFile { folder, file, journaled: change.images } }
 
   journal.apply(folder, file, change)
