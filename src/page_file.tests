@@ -1,4 +1,5 @@
 import system { FakeDisk }
+import tasks
 
 with Fs, Disk, FileInfo, FileControl = FakeDisk.new()
 
@@ -116,4 +117,30 @@ test "whichever steps of a change fail, the pages that are seen next survive a p
   is_new = open("book", each(Access.all)).read(0) == new_pages[0]
   Disk.restart(each(0..4))
   expect holds(if is_new { new_pages } else { old_pages })
+}
+
+// Opens the book 20 times in a row, as a loop of commands would.
+fn keep_querying(delay: Duration, each_for: Duration) {
+  _ = tasks.sleep(delay)
+  for _ in 0..20 {
+    _file = open("book", :query)
+    _ = tasks.sleep(each_for)
+  }
+}
+
+fn wait_to_change(delay: Duration) -> Duration {
+  _ = tasks.sleep(delay)
+  start = Clock.monotonic()
+  _file = open("book", :change)
+  Clock.monotonic() - start
+}
+
+test "queries that keep overlapping don't keep a change out" {
+  create("book", old_pages)
+  (_, _, waited) = tasks.all(
+    () => keep_querying(0ms, 100ms),
+    () => keep_querying(50ms, 100ms),
+    () => wait_to_change(70ms),
+  )
+  expect waited < 200ms
 }
