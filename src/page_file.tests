@@ -144,3 +144,17 @@ test "queries that keep overlapping don't keep a change out" {
   )
   expect waited < 200ms
 }
+
+type Millis = Int where 1 <= it <= 300
+
+test "a change waits only for the queries that began before it" (
+  loops: [(Millis, Millis); 4],
+  arrival: Millis,
+) {
+  create("book", old_pages)
+  (_, waited) = tasks.all(
+    () => tasks.map(loops, ((delay, each_for)) => keep_querying(1ms * delay, 1ms * each_for)),
+    () => wait_to_change(1ms * arrival),
+  )
+  expect loops.any(((_, each_for)) => waited <= 1ms * each_for + 10ms)
+}
