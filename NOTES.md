@@ -21,7 +21,7 @@
 - A tonnage is printed as a whole number or a fraction in its lowest terms. A cost is a decimal if four places hold it exactly, and otherwise a fraction.
 - Only `init` creates a book, and it refuses a folder that already has a book's pages or journal.
 - `best` on an empty book prints `no offers`, and succeeds.
-- A command waits, with no time limit, while another has the book. It prints nothing until its change is durable.
+- A command waits, with no time limit, while another has the book. New queries wait behind a change that's waiting, and otherwise waiters are served in no set order. A command prints nothing until its change is durable.
 - A batch skips blank lines. Its queries see its earlier changes, and if it fails it prints no answers.
 - If the journal is saved but the pages can't be written, the change succeeds with a warning. Queries see it, and later changes fail until it can be written. So a copy of a book has to include its journal.
 - A command syncs the book's folder first, so a power cut doesn't take back what it showed. If that sync fails, a change is refused, and a query answers with a warning.

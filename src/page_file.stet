@@ -46,7 +46,11 @@ pub fn open(folder: Path, access: Access) -> PageFile {
     :change => io.open_to_write(path_in(folder), create: false)
   }
 
+  // Overlapping queries would keep a change waiting for ever. So each command passes through a lock
+  // on the folder, and a change that's waiting there lets no new query by.
+  gate = io.lock(folder, shared: access is :query)
   file.lock(shared: access is :query)
+  _ = take gate
 
   // The last writer may have named or removed its journal without making that durable. A query goes
   // on even if it can't mend that, so that a book can still be read from a failing disk.

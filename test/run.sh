@@ -23,3 +23,9 @@ exit code 1
 (1200, 32000/11] offer 3: 4000 + 27.5 per ton
 (32000/11, inf) offer 4: 20000 + 22 per ton
 END
+
+# The folder is locked and synced under any of its names.
+ln -s desk link
+for name in desk/ desk/. ./desk link "$PWD/desk"; do
+  "$PROGRAM" "$name" add 1 1 > /dev/null
+done
