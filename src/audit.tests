@@ -98,6 +98,7 @@ test "a header with a wrong count is named" {
   expect damage_in("sound", 3, 3, roots) is none
   expect damage_in("number to be given again", 3, 2, roots) == wrong_count
   expect damage_in("lost page", 4, 3, roots + [Page.free(none)]) == wrong_count
+  expect damage_in("uncounted page", 3, 3, roots + [Page.free(none)]) == wrong_count
 
   // The count is right, but page 3 is lost and page 5 would be given out again.
   beyond = [

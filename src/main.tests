@@ -320,3 +320,21 @@ test "a header that's out of date doesn't give a live offer's number to another"
     expect run_command("desk add 1 1") == failure(3, mismatch)
   })
 }
+
+test "a header that's out of date doesn't let an addition overwrite other offers" with scenarios {
+  with_desk(() => {
+    fill_leaves()
+    _ = prints("desk batch", "add 1 1\nwithdraw 151\n" + "add 1 1\n".repeat(75))
+    before = prints("desk stretches")
+    plant(0, :header(page.Header {
+      capacity: page.Capacity {},
+      page_count: 3,
+      first_free: none,
+      next_offer: 151,
+    }))
+
+    expect run_command("desk add 1 500")
+      == failure(3, "the book is damaged: page 0 has a wrong count of pages or offers")
+    expect prints("desk stretches") == before
+  })
+}

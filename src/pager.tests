@@ -40,3 +40,11 @@ test "freed pages are used again before the file grows" {
     expect [5, 6, 7].map(number => pager.allocate(leaf(number))) == [2, 1, 4]
   })
 }
+
+test "a free page that's out of date doesn't get a page used twice" {
+  header = Header { capacity: Capacity {}, page_count: 3, first_free: 1, next_offer: 1 }
+  page_file.create("book", [:header(header), :free(2), :free(1)])
+  var pager = open("book", :change)
+  expect [1, 2].map(number => pager.allocate(leaf(number))) == [1, 2]
+  expect pager.allocate(leaf(3)) fails Damaged { page: 1, flaw: :used_twice }
+}
