@@ -2,11 +2,14 @@
 // dropping it leaves the book as it was.
 part proofs/pager
 
+import io
 import lru { Lru }
 import ./journal { Images }
 import ./layout { Contents, Layout, children_of }
 import ./offer { OfferNumber }
-import ./page { Capacity, Child, Damaged, Header, Mismatch, Node, Page, PageNumber, is_image_of }
+import ./page {
+  Capacity, Child, Damaged, Header, Mismatch, Node, Page, PageNumber, is_image_of, page_size,
+}
 import ./page_file { Access, PageFile }
 
 pub const header_page = 0
@@ -190,6 +193,14 @@ pub fn Pager.allocate(edit self, take node: Node) -> PageNumber {
   claim @goes_on_from(old self)
   claim if succeeds and @is_as_expected {
     (old @layout).slot(result).role is :unused and @layout.is_closed(old @layout, result, node)
+  }
+
+  // Even in a damaged book, it overwrites no node of this transaction's or of the file's.
+  claim if succeeds { not (old @changed).has(result) }
+  claim if succeeds {
+    (old @freed).has(result)
+      or page_file.PageFile.read(_, result) returned :free(_)
+      or any io.File.size returned size { size <= result * page_size }
   }
 
   page = @take_unused_page()
