@@ -56,6 +56,7 @@ These don't depend on what the pages hold.
 - A stretch's brackets include just the tonnages that are in it. Every tonnage, amount and cost is printed exactly, and a tonnage in its lowest terms.
 - A tonnage is read as exactly the number that's written, and is refused only if it's malformed or needs more than 64 bits.
 - Finding the winner, the stretches or the list never panics on any page, unless the stack runs out. Their depth is limited to 51 levels. That leaves out opening the book and printing.
+- A new node goes in a page that the transaction freed, one that was read as free, or one beyond the end of the file, and never over another that the transaction has changed.
 - A page's bytes read back as that page, and aren't used unless they match their checksum.
 - A command locks the book before it reads the journal, and commits only if its lock isn't shared. It commits at most once.
 - A command syncs the book's folder before it uses the book. Only a query goes on if that fails, and it logs a line.
@@ -74,4 +75,4 @@ src/layout.stet says how the proofs see the pages, and src/proofs has the lemmas
 ## What's checked at run time
 Each page and journal is checked against its checksum as it's read.
 
-A page can also be intact but out of date, if a disk dropped a write that it had confirmed. The proofs about a sound book then don't apply. A command exits with 3 if it notices: when a page doesn't start with the offer that its parent records, a leaf's rates are out of order, the pages form a loop, or a live offer's number would be given again. **Otherwise it can give a wrong answer, or make a change on top of the damage.** `check` works out every crossover again from the offers and compares the two trees, so run it after a disk has misbehaved.
+A page can also be intact but out of date, if a disk dropped a write that it had confirmed. The proofs about a sound book then don't apply. A command exits with 3 if it notices: when a page doesn't start with the offer that its parent records, a leaf's rates are out of order, the pages form a loop, or a page that's in use or a live offer's number would be given again. **Otherwise it can give a wrong answer, or make a change on top of the damage.** `check` works out every crossover again from the offers and compares the two trees, so run it after a disk has misbehaved.

@@ -33,6 +33,7 @@ pub fn check(edit pages: Pager) -> Summary {
     next_free = pages.next_free(page)
   }
 
+  pages.check_page_count()
   page_count = pages.header.page_count
   insist(seen.size == page_count and seen.all(page => page < page_count), header_page, :wrong_count)
   Summary {

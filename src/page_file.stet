@@ -66,6 +66,9 @@ pub fn open(folder: Path, access: Access) -> PageFile {
   PageFile { folder, file, journaled: Map() }
 }
 
+// In bytes, and without any pages that are only in the journal so far.
+pub fn PageFile.size(self) -> Int { @file.size() }
+
 pub fn PageFile.read(self, number: PageNumber) -> Page {
   claim if succeeds {
     any Page.from_image(_, asked) returned found { asked == number and found == result }

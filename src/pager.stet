@@ -204,6 +204,7 @@ pub fn Pager.allocate(edit self, take node: Node) -> PageNumber {
   }
 
   page = @take_unused_page()
+  if @changed.has(page) { fail Damaged { page, flaw: :used_twice } }
   proof if @is_as_expected {
     layout.closing_is_consistent(@layout, @layout.closed(page, node), page, node)
   }
@@ -231,8 +232,16 @@ fn Pager.take_unused_page(edit self) -> PageNumber {
     return page
   }
 
+  @check_page_count()
   @header.page_count += 1
   @header.page_count - 1
+}
+
+// Fails if the file has more pages than its header counts, as when the header is out of date.
+pub fn Pager.check_page_count(self) {
+  if @file.size() > @header.page_count * page_size {
+    fail Damaged { page: header_page, flaw: :wrong_count }
+  }
 }
 
 // Returns the page that follows this one in the file's free list.
