@@ -227,6 +227,15 @@ test "whatever fails, a book is created whole or not at all" with scenarios {
   scenarios.run(main, autostart: false, () => check_all_or_nothing("desk init", reads: reads))
 }
 
+test "a book that's created but can't be synced is reported as in doubt" with scenarios {
+  scenarios.run(main, autostart: false, () => {
+    main_host().edit_disk(disk => disk.syncs_before_failure = 2)
+    expect run_command("desk init").exit_code == 4
+    expect read_file_bytes("desk/pages") is not none
+    expect run_command("desk init").exit_code == 3
+  })
+}
+
 test "a change with room only for its journal is saved, and the next one finishes it"
     with scenarios {
   set_time_limit(120s)
