@@ -75,6 +75,24 @@ test "a new book replaces neither a book nor its journal" {
   expect create("book", new_pages) fails io.Error { reason: :not_empty, .. }
 }
 
+test "whichever step of creating a book fails, it's in doubt or has changed nothing" {
+  had_a_book = each(false, true)
+  if had_a_book { create("book", old_pages) }
+  Fs.failing_changes = [each(0..12)]
+  create("book", new_pages) catch e {
+    Fs.failing_changes = []
+    match e {
+      io.Error(_) => expect if had_a_book { holds(old_pages) } else { not io.exists("book/pages") }
+      else => expect not had_a_book and "{e}".contains("may or may not")
+    }
+
+    return
+  }
+
+  Fs.failing_changes = []
+  expect not had_a_book and holds(new_pages)
+}
+
 // As a writer leaves it that's killed just after it has given the journal its name.
 fn leave_a_journal_whose_name_isnt_synced() {
   create("book", old_pages)
