@@ -21,7 +21,14 @@ pub fn create(folder: Path, pages: [Page]) {
 
   // A journal that another book left here would be laid over the new one.
   if journal.pending(folder) is not none { fail io.error(folder, :not_empty) }
-  io.save_new(path_in(folder), contents)
+  if io.exists(path_in(folder)) { fail io.error(path_in(folder), :exists) }
+
+  io.save_new(path_in(folder), contents) catch cause {
+    // A save can fail after the file has its name. It stays, since a command may be using it.
+    may_exist = io.exists(path_in(folder)) catch _ { true }
+    if may_exist and cause.reason is not :exists { fail journal.InDoubt { cause } }
+    fail cause
+  }
 }
 
 // Waits for its turn. To change the book, it first finishes a change that was interrupted. A query

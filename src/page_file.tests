@@ -83,7 +83,8 @@ test "whichever step of creating a book fails, it's in doubt or has changed noth
     Fs.failing_changes = []
     match e {
       io.Error(_) => expect if had_a_book { holds(old_pages) } else { not io.exists("book/pages") }
-      else => expect not had_a_book and "{e}".contains("may or may not")
+      journal.InDoubt(_) => expect not had_a_book
+      journal.DamagedJournal(_) => panic("there's no journal")
     }
 
     return
