@@ -156,3 +156,50 @@ test "a page that's out of date fails the check, and never causes a panic" {
     }
   }
 }
+
+const coaster = Offer { number: 1, fixed: 1, rate: 1 }
+
+// Writes a book page by page, with good checksums.
+fn forge(nodes: [page.Node], next_offer: OfferNumber = 2) {
+  header = Header { capacity: tiny, page_count: 1 + nodes.size, first_free: none, next_offer }
+  page_file.create("book", [Page.header(header)] + nodes.map(node => Page.node(node)))
+}
+
+fn branch_to(below: PageNumber, leads_from: [tonnage.Natural]) -> page.Node {
+  :branch(leads_from.map(numerator => page.Child {
+    first: coaster,
+    page: below,
+    leads_from: tonnage.at(Tonnage { numerator, denominator: 1 }),
+  }))
+}
+
+test "a branch with no children, or only one, is reported" {
+  root = branch_to(3, List.filled(each(0, 1), 0))
+  forge([root, root, :leaf([coaster])])
+  var book = open("book", :change)
+  expect book.withdraw(1) fails Damaged { page: 2, flaw: :unbalanced }
+}
+
+test "a header that has given out every number is reported" {
+  forge([:leaf([]), :leaf([])], Int.max_value())
+  var book = open("book", :change)
+  expect book.add(1, 1) fails Damaged { page: 0, flaw: :wrong_count }
+}
+
+// Each level multiplies the work, so a few more would take for ever.
+test "branches that lead to one page many times over are reported" {
+  chain = List.filled_by(6, at => branch_to(at + 3, [0, 5, 0, 5]))
+  forge([chain[0]] + chain + [page.Node.leaf([coaster])])
+  var book = open("book", :query)
+  if each(false, true) {
+    expect book.offers() fails Mismatch {}
+  } else {
+    expect book.stretches() fails Mismatch {}
+  }
+}
+
+test "the check doesn't follow branches deeper than a book can be" {
+  forge(List.filled_by(100, at => branch_to(at + 2, [0, 5])))
+  expect check("book") fails _
+  expect Disk.read_at.calls.size <= 1 + page.max_height
+}
