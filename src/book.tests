@@ -114,8 +114,49 @@ fn versions(market: Market, edit rng: random.Rng) -> (List<u8>, List<u8>) {
 }
 
 fn works_or_reports_damage(work: fn(edit Book) fails Damaged | Mismatch | TooDeep | io.Error) {
+  before = copy Fs.files["book/pages"]
   var book = open("book", :change)
-  work(edit book) catch Damaged(_) | Mismatch(_) | TooDeep(_) {}
+  work(edit book) catch Damaged(_) | Mismatch(_) | TooDeep(_) { return }
+  book.commit()
+  Fs.files["book/pages"] = before
+}
+
+// None may panic, list an offer twice or give two winners for one tonnage.
+fn try_every_request(market: Market, edit rng: random.Rng) {
+  works_or_reports_damage((edit book) => {
+    found = book.offers()
+    for at in 1..found.size { expect found[at - 1].number < found[at].number }
+  })
+
+  works_or_reports_damage((edit book) => {
+    spans = book.stretches().map(stretch => stretch.span)
+    for at in 1..spans.size {
+      expect spans[at - 1].end is some(end) and not spans[at].start.is_before(end)
+    }
+  })
+
+  works_or_reports_damage(
+    (edit book) => for tons in 0..45 {
+      _ = book.winner(Tonnage { numerator: tons, denominator: 1 })
+    }
+  )
+
+  for _ in 0..3 {
+    works_or_reports_damage(
+      (edit book) => for _ in 0..30 {
+        offer = market.offer(edit rng, 1)
+        _ = book.add(offer.fixed, offer.rate)
+      }
+    )
+
+    var numbers = List.filled_by(60, at => OfferNumber(at + 1))
+    rng.shuffle(edit numbers)
+    works_or_reports_damage(
+      (edit book) => for number in numbers {
+        _ = book.withdraw(number) catch NoSuchOffer(_) { continue }
+      }
+    )
+  }
 }
 
 test "a page that's out of date fails the check, and never causes a panic" {
@@ -130,30 +171,7 @@ test "a page that's out of date fails the check, and never causes a panic" {
     Fs.files["book/pages"] = stale
 
     expect check("book") fails Damaged { .. }
-    works_or_reports_damage((edit book) => { _ = book.offers() })
-    works_or_reports_damage((edit book) => { _ = book.stretches() })
-    works_or_reports_damage(
-      (edit book) => for tons in 0..45 {
-        _ = book.winner(Tonnage { numerator: tons, denominator: 1 })
-      }
-    )
-
-    for _ in 0..3 {
-      works_or_reports_damage(
-        (edit book) => for _ in 0..30 {
-          offer = market.offer(edit rng, 1)
-          _ = book.add(offer.fixed, offer.rate)
-        }
-      )
-
-      var numbers = List.filled_by(60, at => OfferNumber(at + 1))
-      rng.shuffle(edit numbers)
-      works_or_reports_damage(
-        (edit book) => for number in numbers {
-          _ = book.withdraw(number) catch NoSuchOffer(_) { continue }
-        }
-      )
-    }
+    try_every_request(market, edit rng)
   }
 }
 
@@ -202,4 +220,36 @@ test "the check doesn't follow branches deeper than a book can be" {
   forge(List.filled_by(100, at => branch_to(at + 2, [0, 5])))
   expect check("book") fails _
   expect Disk.read_at.calls.size <= 1 + page.max_height
+}
+
+// Cuts a node short, or repeats its entries.
+fn resized(node: page.Node, count: Size) -> page.Node {
+  match node {
+    :leaf(offers) => :leaf(List.filled_by(count, at => offers[at % offers.size]))
+    :branch(children) => :branch(List.filled_by(count, at => children[at % children.size]))
+  }
+}
+
+test "a page with any count of entries, or a header at its limits, never causes a panic" {
+  set_time_limit(120s)
+  var rng = random.new(1)
+  count = each(0, 1, 2, 4, 5, 60)
+  (_, sound) = versions(:curved, edit rng)
+  for start in 0..sound.size by page_size {
+    number = PageNumber(start / page_size)
+    forged: Page = match try Page.from_image(sound[start..], number) {
+      :node(node) => :node(resized(node, count))
+      :free(_) => :free(PageNumber(count))
+      :header(header) => :header(Header {
+        ..header,
+        page_count: 1 << 50,
+        next_offer: Int.max_value() - count,
+      })
+    }
+
+    image = forged.image(number)
+    Fs.files["book/pages"] = concat([sound[..start], image, sound[start + image.size..]])
+    _ = check("book") catch _ {}
+    try_every_request(:curved, edit rng)
+  }
 }
