@@ -13,7 +13,7 @@
 3. An offer that wins nowhere is still kept, and takes over when its betters are withdrawn. A withdrawn offer never wins.
 4. A change that was confirmed survives a crash or a power cut. One that was interrupted is made whole or not at all.
 5. Commands that run at the same time act as if they had taken turns.
-6. A page whose bytes are damaged is reported, and never used for an answer. One that's intact but out of date never crashes or hangs a command.
+6. A page whose bytes are damaged is reported, and never used for an answer. One that's intact but out of date or malformed never crashes or hangs a command.
 
 ## Other rules
 - An offer's number is never used again. Adding the same terms twice makes two offers, and an offer that's withdrawn and added again loses its place in ties.

@@ -70,9 +70,9 @@ src/layout.stet says how the proofs see the pages, and src/proofs has the lemmas
 - That commands on a sound book do succeed, and don't panic or call it damaged. Deep trees are compared after each change with a model that tries every live offer, and test/large.py checks a large book with exact fractions.
 - That the trees stay balanced, that nodes fit their pages, that no page is leaked, and that a stretch isn't listed in two pieces.
 - Reading the command line, a batch's words and amounts, choosing the exit code, and whether a cost is printed as a decimal or a fraction.
-- That `check` finds each kind of flaw, and that a page which is out of date makes no change panic.
+- That `check` finds each kind of flaw, and that a page which is out of date or malformed makes no change panic.
 
 ## What's checked at run time
 Each page and journal is checked against its checksum as it's read.
 
-A page can also be intact but out of date, if a disk dropped a write that it had confirmed. The proofs about a sound book then don't apply. A command exits with 3 if it notices: when a page doesn't start with the offer that its parent records, a leaf's rates are out of order, the pages form a loop, or a page that's in use or a live offer's number would be given again. **Otherwise it can give a wrong answer, or make a change on top of the damage.** `check` works out every crossover again from the offers and compares the two trees, so run it after a disk has misbehaved.
+A page can also be intact but out of date, if a disk dropped a write that it had confirmed. The proofs about a sound book then don't apply. A command exits with 3 if it notices: when a page doesn't start with the offer that its parent records, offers or crossovers are out of order, the pages form a loop, or a page that's in use or a live offer's number would be given again. **Otherwise it can give a wrong answer, or make a change on top of the damage.** `check` works out every crossover again from the offers and compares the two trees, so run it after a disk has misbehaved.

@@ -2,7 +2,7 @@
 // disk lost, so this also checks that the pages agree with each other.
 import ./leads
 import ./offer { Offer }
-import ./page { Child, Damaged, Flaw, PageNumber }
+import ./page { Child, Damaged, Flaw, PageNumber, max_height }
 import ./pager { Pager, header_page }
 import ./tonnage { Point }
 import ./tree { Tree }
@@ -55,6 +55,8 @@ fn check_node(
   tree: Tree,
   page: PageNumber,
 ) -> Subtree {
+  max_depth max_height
+
   visit(edit seen, page)
   (node, capacity) = (pages.node(page).value, pages.header.capacity)
   fewest = if page != tree.root {
@@ -69,7 +71,7 @@ fn check_node(
 
   match node {
     :leaf(offers) => {
-      insist(is_in_order(tree, offers), page, :out_of_order)
+      insist(tree.is_sorted(offers), page, :out_of_order)
       Subtree { height: 1, offers, winners: winners_among(tree, offers) }
     }
     :branch(children) => {
@@ -81,7 +83,7 @@ fn check_node(
 
 fn check_branch(tree: Tree, page: PageNumber, children: [Child], subtrees: [Subtree]) -> Subtree {
   offers = subtrees.flat_map(subtree => subtree.offers)
-  insist(is_in_order(tree, offers), page, :out_of_order)
+  insist(tree.is_sorted(offers), page, :out_of_order)
 
   starts = lead_starts(subtrees)
   for at, child in children {
@@ -109,10 +111,6 @@ fn lead_starts(subtrees: [Subtree]) -> List<Point?> {
 
 fn winners_among(tree: Tree, offers: [Offer]) -> List<Offer> {
   if tree.has_crossovers { leads.among(offers).map(lead => offers[lead.entry]) } else { [] }
-}
-
-fn is_in_order(tree: Tree, offers: [Offer]) -> Bool {
-  every at in 1..offers.size { tree.is_before(offers[at - 1], offers[at]) }
 }
 
 fn is_same_point(a: Point?, b: Point?) -> Bool {

@@ -218,7 +218,7 @@ test "branches that lead to one page many times over are reported" {
 
 test "the check doesn't follow branches deeper than a book can be" {
   forge(List.filled_by(100, at => branch_to(at + 2, [0, 5])))
-  expect check("book") fails _
+  expect check("book") fails TooDeep { .. }
   expect Disk.read_at.calls.size <= 1 + page.max_height
 }
 
@@ -240,11 +240,8 @@ test "a page with any count of entries, or a header at its limits, never causes 
     forged: Page = match try Page.from_image(sound[start..], number) {
       :node(node) => :node(resized(node, count))
       :free(_) => :free(PageNumber(count))
-      :header(header) => :header(Header {
-        ..header,
-        page_count: 1 << 50,
-        next_offer: Int.max_value() - count,
-      })
+      :header(header) =>
+        :header(Header { ..header, page_count: 1 << 50, next_offer: Int.max_value() - count })
     }
 
     image = forged.image(number)

@@ -304,12 +304,12 @@ test "a branch that leads to the wrong page, or round a loop, is reported" with 
       leads_from: tonnage.zero,
     }
 
-    plant(1, :node(:branch([child, child])))
+    plant(1, :node(:branch([child, each(child, page.Child { ..child, leads_from: none })])))
     for words in ["best 5", "stretches", "add 1 1", "withdraw 1"] {
       expect run_command("desk {words}") == failure(3, mismatch)
     }
 
-    plant(2, :node(:branch([page.Child { ..child, page: 2 }])))
+    plant(2, :node(:branch(List.filled(2, page.Child { ..child, page: 2 }))))
     for words in ["list", "withdraw 1"] {
       expect run_command("desk {words}") == failure(3, mismatch)
     }

@@ -47,6 +47,11 @@ pub fn Node.max_entries(self, capacity: Capacity) -> Int {
 // A root may have fewer.
 pub fn Node.min_entries(self, capacity: Capacity) -> Int { @max_entries(capacity) / 2 }
 
+// This holds for every node that's saved, even a root.
+pub fn Node.has_possible_count(self, capacity: Capacity) -> Bool {
+  @entry_count() <= @max_entries(capacity) and (self is :leaf(_) or @entry_count() >= 2)
+}
+
 pub fn Node.first_offer(self) -> Offer? {
   match self {
     :leaf(offers) => offers.first()

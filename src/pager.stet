@@ -14,6 +14,7 @@ import ./page_file { Access, PageFile }
 
 pub const header_page = 0
 const cached_nodes = 4096
+const wrong_count = Damaged { page: header_page, flaw: :wrong_count }
 
 pub type Pager {
   file: PageFile,
@@ -113,6 +114,7 @@ pub fn Pager.node(edit self, page: PageNumber) -> Frozen<Node> {
   if @cache.get(page) is some(node) { return node }
 
   :node(stored) = @read(page) else fail Damaged { page, flaw: :wrong_kind }
+  if not stored.has_possible_count(@header.capacity) { fail Damaged { page, flaw: :unbalanced } }
   prove @expected.layout.slot(page).role is :unused
     or @expected.says(page, :node(@expected.layout.slot(page).subtree.node))
   node = Frozen.of(stored)
@@ -233,15 +235,13 @@ fn Pager.take_unused_page(edit self) -> PageNumber {
   }
 
   @check_page_count()
-  @header.page_count += 1
+  @header.page_count = PageNumber.of(@header.page_count + 1) else fail wrong_count
   @header.page_count - 1
 }
 
 // Fails if the file has more pages than its header counts, as when the header is out of date.
 pub fn Pager.check_page_count(self) {
-  if @file.size() > @header.page_count * page_size {
-    fail Damaged { page: header_page, flaw: :wrong_count }
-  }
+  if @file.size() > @header.page_count * page_size { fail wrong_count }
 }
 
 // Returns the page that follows this one in the file's free list.
@@ -262,10 +262,17 @@ pub fn Pager.free(edit self, page: PageNumber) {
 
 // A number is never given out again, even after its offer is withdrawn.
 pub fn Pager.take_offer_number(edit self) -> OfferNumber {
-  claim result == old @header.next_offer and @header.next_offer == result + 1
+  claim if succeeds {
+    result == old @header.next_offer and @header.next_offer == result + 1
+  }
+
+  claim if fails {
+    old @header.next_offer == Int.max_value() and @header == old @header
+  }
+
   claim identical(@layout, old @layout) and @is_as_expected == old @is_as_expected
 
-  @header.next_offer += 1
+  @header.next_offer = @header.next_offer.checked_add(1) else fail wrong_count
   @header.next_offer - 1
 }
 

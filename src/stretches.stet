@@ -4,7 +4,7 @@ part proofs/stretches
 import ./crossovers
 import ./leads { Lead, are_rising, covers }
 import ./offer { Offer }
-import ./page { Child, Node, max_height }
+import ./page { Child, Mismatch, Node, max_height }
 import ./pager { Pager }
 import ./subtree { Subtree }
 import ./tonnage { Point, Tonnage, position, precedes }
@@ -104,6 +104,10 @@ fn within(edit pages: Pager, node: Node, window: Span) -> List<Stretch> {
     :leaf(offers) => in_leaf(offers, window)
     :branch(children) => {
       recorded = crossovers.recorded_leads(children)
+      if any at in 1..recorded.size { not recorded[at - 1].start.is_before(recorded[at].start) } {
+        fail Mismatch {}
+      }
+
       parts = shares(recorded, window)
       proof if is_sound { branch_is_shared(whole, children, recorded, parts, window) }
 

@@ -51,6 +51,10 @@ pub fn Tree.is_before(self, a: Offer, b: Offer) -> Bool {
   if self is :by_rate and a.rate != b.rate { a.rate > b.rate } else { a.number < b.number }
 }
 
+pub fn Tree.is_sorted(self, offers: [Offer]) -> Bool {
+  every at in 1..offers.size { @is_before(offers[at - 1], offers[at]) }
+}
+
 fn Tree.position_in(self, offers: [Offer], offer: Offer) -> Size {
   offers.partition_point(other => @is_before(other, offer))
 }
@@ -147,6 +151,7 @@ fn Tree.offers_below(self, edit pages: Pager, node: Node) -> List<Offer> {
         found.append(more)
       }
 
+      if not @is_sorted(found) { fail Mismatch {} }
       found
     }
   }

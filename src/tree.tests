@@ -46,7 +46,7 @@ test "a leaf whose sibling is a branch is reported, and not joined to it" {
     Child { first: offers[2], page: 1, leads_from: none },
   ]
   pager.create("book", Capacity { leaf: 4, branch: 4 }, [
-    :branch([children[1]]),
+    :branch([children[1], children[1]]),
     :branch(children),
     :leaf(offers[..2]),
   ])
