@@ -52,7 +52,7 @@ A book is *sound* if its two trees have the same offers in order, every recorded
 
 These don't depend on what the pages hold.
 - Comparing two offers is exact and can't overflow, and their crossover is exactly where one starts to beat the other.
-- A batch's requests are answered in order, and nothing is saved unless all of them were. No answer is printed until after the commit.
+- A batch's requests are answered in order, with no answer dropped, and nothing is saved unless all of them were. No answer is printed until after the commit.
 - A stretch's brackets include just the tonnages that are in it. Every tonnage, amount and cost is printed exactly, and a tonnage in its lowest terms.
 - A tonnage is read as exactly the number that's written, and is refused only if it's malformed or needs more than 64 bits.
 - Finding the winner, the stretches or the list never panics on any page, unless the stack runs out. Their depth is limited to 51 levels. That leaves out opening the book and printing.
@@ -60,7 +60,7 @@ These don't depend on what the pages hold.
 - A page's bytes read back as that page, and aren't used unless they match their checksum.
 - A command locks the book before it reads the journal, and commits only if its lock isn't shared. It commits at most once.
 - A command syncs the book's folder before it uses the book. Only a query goes on if that fails, and it logs a line.
-- A commit overwrites no page until its journal has been saved, and applying a journal removes it only after the pages are synced.
+- A commit overwrites no page until a journal of just its pages has been saved durably. If it reports a plain failure to save the journal, that has been removed. Applying a journal removes it only after a write to each of its pages, and a sync.
 
 src/layout.stet says how the proofs see the pages, and src/proofs has the lemmas.
 

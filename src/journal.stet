@@ -40,7 +40,14 @@ pub fn pending(folder: Path) -> Change? {
 
 // Makes the change durable. If this fails, other than with InDoubt, nothing has changed.
 pub fn commit(folder: Path, change: Change) {
-  claim if succeeds { io.save returned _ }
+  claim if succeeds { io.save(path_in(folder), durable: true) returned _ }
+  claim before io.save(_, saved, _) {
+    saved.size >= 4
+      and saved.le32(0) == crc.crc32c(0, saved[4..])
+      and bytes.spells(saved[4..], change)
+  }
+
+  claim if fails io.Error(_) { io.remove(path_in(folder), durable: true) returned _ }
 
   body = bytes.encode(change)
   io.save(path_in(folder), concat([crc.crc32c(0, body).le_bytes(), body])) catch cause {
@@ -54,11 +61,17 @@ pub fn commit(folder: Path, change: Change) {
 pub fn apply(folder: Path, pages: io.File, change: Change) {
   claim before io.remove(_, _) { io.File.sync returned _ }
   claim before io.File.write_at(_, _, _) { io.File.sync never called }
+  claim before io.remove(_, _) {
+    every number, _ in change.images { io.File.write_at(_, number * page_size, _) returned _ }
+  }
 
   // A block that was added before a failed sync may never reach the disk, unless it's cut off
   // first.
   if pages.size() > change.old_file_size { pages.resize(change.old_file_size) }
-  for number in change.images.keys().sorted() {
+  numbers = change.images.keys().sorted()
+  for done, number in numbers {
+    invariant every k in 0..done { io.File.write_at(_, numbers[k] * page_size, _) returned _ }
+
     var block = copy change.images[number]
     block.grow_to(page_size, 0)
     pages.write_at(number * page_size, block)

@@ -96,6 +96,8 @@ pub fn PageFile.read(self, number: PageNumber) -> Page {
 pub fn PageFile.commit(take self, take images: Images) {
   claim before io.File.write_at(_, _, _) { journal.commit returned _ }
   claim if succeeds { journal.commit returned _ }
+  claim before journal.commit(_, saved) { saved.images == images }
+  claim before journal.apply(_, _, applied) { journal.commit(_, applied) returned _ }
 
   change = Change { old_file_size: @file.size(), images }
   journal.commit(@folder, change)

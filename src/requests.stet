@@ -78,12 +78,24 @@ pub fn run(
   claim before answer(_, request, _) { requests.get(answer.calls.size) == request }
   claim before journal.commit(_, _) { answer.calls.size == requests.size and answer never failed }
   claim if succeeds { answer.calls.size == requests.size }
+
+  // The result is their answers, with nothing added or dropped.
+  claim before answer(_, _, so_far) {
+    if answer.calls.size == 0 {
+      so_far == ""
+    } else {
+      last answer(_, _, out) returned _ and out == so_far
+    }
+  }
+
+  claim if succeeds and requests.is_empty() { result == "" }
   claim if succeeds and requests.size > 0 { last answer(_, _, out) returned _ and out == result }
 
   is_change = requests.any(changes_book)
   var opened = book.open(folder, if is_change { :change } else { :query }, expected), answers = ""
   for done, request in requests {
     invariant opened.is_sound() and answer.calls.size == done
+    invariant done > 0 or answers == ""
     invariant done == 0 or (last answer(_, _, out) returned _ and out == answers)
 
     answer(edit opened, request, edit answers)
