@@ -5,7 +5,9 @@
 - **Can a charge or a price be negative?** Taken as no. Either may be zero.
 - **Is zero tons a cargo size?** Taken as yes, so the stretches start at 0.
 - **Is a single tonnage a stretch?** Taken as yes. Where several offers cost the same at one point, the earliest may win there and nowhere else, and leaving it out would make the list disagree with a query.
-- **Does every command have to notice a page that's intact but out of date?** Taken as no, since only a disk that drops a confirmed write leaves one. Commands notice most, and `check` is for the rest. To notice all, each branch would have to record its children's checksums, which changes the file's format and makes every change write its whole path to the root.
+- **Does every command have to notice a page that's intact but out of date?** Taken as no, since only a disk that drops a confirmed write leaves one, or a copy made during a change. Such a book can name a withdrawn offer as the winner, or give a withdrawn offer's number out again, and `check` doesn't always notice. To notice any one such page, the header and each branch would have to record the checksums of the pages below them, which changes the file's format and makes every change write its whole path to the root.
+- **Should a query answer if the book can't be synced?** Taken as yes, with a warning and exit code 0, so that a failing disk can still be read. A power cut could then change the answer. The alternative is to exit with 3.
+- **Does a batch have to mark its end?** Taken as no. If the program that feeds it dies, what has arrived is saved, even `add 1000 3` cut from `add 1000 30`. Requiring a closing line would catch that, and refuse today's batches.
 
 ## Rules that must always hold
 1. The winner for my cargo is the one I'd find by comparing every live offer, and a tie goes to the earlier offer.
@@ -24,5 +26,5 @@
 - A command waits, with no time limit, while another has the book. New queries wait behind a change that's waiting, and otherwise waiters are served in no set order. A command prints nothing until its change is durable.
 - A batch skips blank lines. Its queries see its earlier changes, and if it fails it prints no answers.
 - If the journal is saved but the pages can't be written, the change succeeds with a warning. Queries see it, and later changes fail until it can be written. So a copy of a book has to include its journal.
-- A command syncs the book's folder first, so a power cut doesn't take back what it showed. If that sync fails, a change is refused, and a query answers with a warning.
+- A command syncs the book's folder first, so a power cut doesn't take back what it showed. If that sync fails, a change is refused.
 - The file of pages never shrinks, but freed pages are used again.

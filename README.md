@@ -22,7 +22,7 @@ Build it with `stet build -o tmp/offers`, and put that file on your PATH.
     $ offers desk check
     ok: 2 offers (2 winning) in 3 pages (0 free)
 
-- `desk` is the folder that holds the book.
+- `desk` is the folder that holds the book. To copy it while it may be changing, hold its lock and copy to a new folder, as in `flock -s desk/pages cp -a desk backup`.
 - An amount has up to four decimal places. A tonnage is written as `1200`, `12.5` or `2500/3`.
 - In a stretch, a square bracket includes its tonnage and a round one doesn't.
 - `batch` reads `add`, `withdraw`, `best`, `stretches` and `list` from standard input, one to a line, and saves all of its changes or none.
@@ -66,13 +66,13 @@ src/layout.stet says how the proofs see the pages, and src/proofs has the lemmas
 
 ## What's only tested
 - That the journal and the file give back the pages that were committed. This is what joins one command's proof to the next one's. A kill, a power cut or a failing disk at any step leaves the old book or the new one, and loses nothing that was confirmed.
-- That commands which run at the same time act as if they took turns, on a simulated machine and in test/races.py.
+- That commands which run at the same time act as if they took turns, on a simulated machine and in test/races.py, and that a stream of queries doesn't keep a change out.
 - That commands on a sound book do succeed, and don't panic or call it damaged. Deep trees are compared after each change with a model that tries every live offer, and test/large.py checks a large book with exact fractions.
 - That the trees stay balanced, that nodes fit their pages, that no page is leaked, and that a stretch isn't listed in two pieces.
-- Reading the command line, a batch's words and amounts, choosing the exit code, and whether a cost is printed as a decimal or a fraction.
+- Turning the command line into a request, reading a batch's words and amounts, choosing the exit code, and whether a cost is printed as a decimal or a fraction.
 - That `check` finds each kind of flaw, and that a page which is out of date or malformed makes no change panic.
 
 ## What's checked at run time
 Each page and journal is checked against its checksum as it's read.
 
-A page can also be intact but out of date, if a disk dropped a write that it had confirmed. The proofs about a sound book then don't apply. A command exits with 3 if it notices: when a page doesn't start with the offer that its parent records, offers or crossovers are out of order, the pages form a loop, or a page that's in use or a live offer's number would be given again. **Otherwise it can give a wrong answer, or make a change on top of the damage.** `check` works out every crossover again from the offers and compares the two trees, so run it after a disk has misbehaved.
+A page can also be intact but out of date, if a disk dropped a write that it had confirmed. The proofs about a sound book then don't apply. A command exits with 3 if it notices: when a page doesn't start with the offer that its parent records, offers or crossovers are out of order, the pages form a loop, or a page that's in use or a live offer's number would be given again. **Otherwise it can give a wrong answer, or make a change on top of the damage.** `check` works out every crossover again from the offers and compares the two trees, so run it after a disk has misbehaved. It can't notice old pages that still make a sound book, such as a header from before some offers that have all been withdrawn.
