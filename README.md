@@ -60,7 +60,7 @@ These don't depend on what the pages hold.
 - A page's bytes read back as that page, and aren't used unless they match their checksum.
 - A command locks the book before it reads the journal, and commits only if its lock isn't shared. It commits at most once.
 - A command syncs the book's folder before it uses the book. Only a query goes on if that fails, and it logs a line.
-- A commit overwrites no page until a journal of just its pages has been saved durably. If it reports a plain failure to save the journal, that has been removed. Applying a journal removes it only after a write to each of its pages, and a sync.
+- A commit overwrites no page until a journal of just its pages has been saved durably. If saving the journal fails, it's removed or the change is reported as in doubt. Applying a journal removes it only after a write to each of its pages, and a sync.
 
 src/layout.stet says how the proofs see the pages, and src/proofs has the lemmas.
 
