@@ -25,6 +25,10 @@ fn failure(exit_code: u8, message: Str) -> CommandResult {
   CommandResult { exit_code, stderr: "offers: {message}\n" }
 }
 
+fn cut_off(line: Int) -> CommandResult {
+  failure(2, "line {line} doesn't end with a newline, so the batch may have been cut off")
+}
+
 test "a hidden offer comes back when its better is withdrawn" with scenarios {
   with_desk(() => {
     expect prints("desk stretches").lines() == [
@@ -117,6 +121,39 @@ test "a batch with a mistake does nothing, and confirms nothing" with scenarios 
     }
 
     expect prints("desk list") == before
+  })
+}
+
+test "a batch that's cut off in a line does nothing, and uses up no number" with scenarios {
+  with_desk(() => {
+    before = read_file_bytes("desk/pages")
+    expect run_command("desk batch", input: "add 1000 30\nadd 3500 2") == cut_off(2)
+    expect run_command("desk batch", input: "withdraw 1") == cut_off(1)
+    expect read_file_bytes("desk/pages") == before
+    expect prints("desk batch", "add 3500 27\n") == "added offer 5: 3500 + 27 per ton\n"
+  })
+}
+
+test "only a newline ends a batch's line, and the first bad line is reported" with scenarios {
+  scenarios.run(main, autostart: false, () => {
+    _ = prints("desk init")
+    expect run_command("desk batch", input: "add 1000 30\nadd 3500 2") == cut_off(2)
+    expect prints("desk batch", "add 1000 30\r\n\nadd 3500 27\n \t").lines()
+      == ["added offer 1: 1000 + 30 per ton", "added offer 2: 3500 + 27 per ton"]
+    expect run_command("desk batch", input: "withdraw 1") == cut_off(1)
+    expect run_command("desk batch", input: "add 4000 27.5\nwithdraw 9\n\nbest 200") == cut_off(4)
+    expect run_command("desk batch", input: "withdraw 2\r\nadd 4000 27.5\r") == cut_off(2)
+    expect run_command("desk batch", input: "add 4000\nadd 3000 2") == failure(
+      2,
+      "line 1 isn't a valid add FIXED RATE, withdraw OFFER, best TONS, stretches or list",
+    )
+    expect prints("desk batch", "add 4000 27.5\nlist\nbest 2000\n").lines() == [
+      "added offer 3: 4000 + 27.5 per ton",
+      "offer 1: 1000 + 30 per ton",
+      "offer 2: 3500 + 27 per ton",
+      "offer 3: 4000 + 27.5 per ton",
+      "offer 2: 3500 + 27 per ton, 57500 in all",
+    ]
   })
 }
 
