@@ -32,6 +32,12 @@ table Exit      | code: u8 {
 }
 
 fn run(folder: Path, command: Command) -> Text {
+  // A batch goes to the book only if all of its input was accepted, and just as it was read.
+  claim before requests.run(_, asked, _) {
+    command is not :batch
+      or any io.read_stdin(_) returned input { requests.parse_batch(input) returned asked }
+  }
+
   match command {
     :init => {
       book.create(folder)

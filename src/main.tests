@@ -157,6 +157,34 @@ test "only a newline ends a batch's line, and the first bad line is reported" wi
   })
 }
 
+test "wherever a batch is cut, it's refused or just its whole lines are done" with scenarios {
+  batch = "add 35 2.5\r\n\n withdraw 12\nbest 20 \n"
+  answers = [
+    "added offer 13: 35 + 2.5 per ton\n",
+    "",
+    "withdrew offer 12: 900 + 9 per ton\n",
+    "offer 13: 35 + 2.5 per ton, 85 in all\n",
+  ]
+
+  arrived = batch[..each(0..=batch.size)]
+  whole = arrived.count("\n")
+  scenarios.run(main, autostart: false, () => {
+    _ = prints("desk init")
+    _ = prints("desk batch", "add 900 9\n".repeat(12))
+    before = read_file_bytes("desk/pages")
+    result = run_command("desk batch", input: arrived)
+    if arrived.is_empty() or arrived.ends_with("\n") or arrived.ends_with("\n ") {
+      expect result == CommandResult { stdout: answers[..whole].join("") }
+      listed = prints("desk list")
+      expect listed.contains("offer 13: 35 + 2.5 per ton\n") == (whole >= 1)
+      expect listed.contains("offer 12:") == (whole < 3)
+    } else {
+      expect result == cut_off(whole + 1)
+      expect read_file_bytes("desk/pages") == before and read_file_bytes("desk/journal") is none
+    }
+  })
+}
+
 test "crossovers that no float could tell apart are exact" with scenarios {
   with_desk(() => {
     _ = prints("wide init")

@@ -1,4 +1,6 @@
 // What a user can ask of a book, and the words of each answer.
+part proofs/requests
+
 import io
 import ./book { Book }
 import ./journal
@@ -31,19 +33,38 @@ pub BadLine is Shown {
   }
 }
 
-// Reads one request from each line that isn't blank.
+// Reads one request from each whole line that isn't blank. A line is whole if a newline ends it.
 pub fn parse_batch(batch: [u8]) -> List<Request> {
+  spec lines = batch.parts('\n')
+  claim succeeds == (are_valid(whole_lines(batch)) and is_blank(lines[lines.size - 1]))
+  claim if succeeds { result == requests_in(whole_lines(batch)) }
+
   var requests = List<Request>(), number = 0
   for line in batch.split('\n') {
     number += 1
-    text = line.utf8() else fail BadLine { number }
-    if text.is_blank() { continue }
-    request = parse(text.words().list()) else fail BadLine { number }
-    requests.push(request)
+    if not is_blank(line) { requests.push(parse_line(line) else fail BadLine { number }) }
   }
 
   requests
 }
+
+// The lines that end with a newline, each without it.
+spec fn whole_lines(batch: [u8]) -> [[u8]] {
+  lines = batch.parts('\n')
+  lines[..lines.size - 1]
+}
+
+spec fn are_valid(lines: [[u8]]) -> Bool {
+  every line in lines { is_blank(line) or parse_line(line) is not none }
+}
+
+spec fn requests_in(lines: [[u8]]) -> [Request] {
+  lines.filter(line => not is_blank(line)).filter_map(line => parse_line(line))
+}
+
+fn is_blank(line: [u8]) -> Bool { line.utf8() is some(text) and text.is_blank() }
+
+fn parse_line(line: [u8]) -> Request? { parse((try line.utf8()).words().list()) }
 
 fn parse(words: [Str]) -> Request? {
   match words {
