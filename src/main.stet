@@ -71,7 +71,7 @@ fn main() -> u8 {
   answers = run(arguments.book.path(), arguments.command) catch e {
     exit: Exit = match e {
       book.NoSuchOffer(_) => :no_such_offer
-      requests.BadLine(_) => :bad_input
+      requests.BadLine(_) | requests.CutOff(_) => :bad_input
       io.Error(_) | page.Damaged(_) | page.Mismatch(_) | journal.DamagedJournal(_) => :bad_storage
       TooDeep(_) => return io.report(Exit.bad_storage.code, "offers: {page.Mismatch {}}")
       journal.InDoubt(_) => :in_doubt

@@ -95,7 +95,8 @@ test "a damaged page gives no answer" with scenarios {
 
 test "a batch sees its own changes, and saves them" with scenarios {
   with_desk(() => {
-    expect prints("desk batch", "add 0 31\r\n\n  best\t10\nwithdraw 5\nwithdraw 1\nbest 10").lines()
+    expect prints("desk batch", "add 0 31\r\n\n  best\t10\nwithdraw 5\nwithdraw 1\nbest 10\n")
+        .lines()
       == [
         "added offer 5: 0 + 31 per ton",
         "offer 5: 0 + 31 per ton, 310 in all",
@@ -104,7 +105,8 @@ test "a batch sees its own changes, and saves them" with scenarios {
         "offer 2: 3500 + 27 per ton, 3770 in all",
       ]
     expect prints("desk list").starts_with("offer 2:")
-    expect prints("desk batch", "list\nstretches") == prints("desk list") + prints("desk stretches")
+    expect prints("desk batch", "list\nstretches\n")
+      == prints("desk list") + prints("desk stretches")
     expect prints("desk batch", "") == ""
   })
 }

@@ -33,18 +33,37 @@ pub BadLine is Shown {
   }
 }
 
+pub data CutOff { number: Int }
+
+pub CutOff is Shown {
+  fn text(self) -> LogLine {
+    "line {@number} doesn't end with a newline, so the batch may have been cut off"
+  }
+}
+
 // Reads one request from each whole line that isn't blank. A line is whole if a newline ends it.
 pub fn parse_batch(batch: [u8]) -> List<Request> {
   spec lines = batch.parts('\n')
   claim succeeds == (are_valid(whole_lines(batch)) and is_blank(lines[lines.size - 1]))
   claim if succeeds { result == requests_in(whole_lines(batch)) }
 
-  var requests = List<Request>(), number = 0
-  for line in batch.split('\n') {
-    number += 1
-    if not is_blank(line) { requests.push(parse_line(line) else fail BadLine { number }) }
+  // The first line that's at fault is the one reported.
+  claim if fails CutOff { number } { number == lines.size and are_valid(whole_lines(batch)) }
+  claim if fails BadLine { number } {
+    1 <= number < lines.size and are_valid(lines[..number - 1]) and not are_valid(lines[..number])
   }
 
+  var requests = List<Request>(), rest = batch, number = 1
+  while rest.cut('\n') is (line, some(after)) {
+    invariant 1 <= number <= lines.size and lines[number - 1..] == rest.parts('\n')
+    invariant are_valid(lines[..number - 1]) and requests == requests_in(lines[..number - 1])
+
+    if not is_blank(line) { requests.push(parse_line(line) else fail BadLine { number }) }
+    rest = after
+    number += 1
+  }
+
+  if not is_blank(rest) { fail CutOff { number } }
   requests
 }
 

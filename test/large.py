@@ -14,7 +14,8 @@ rng = random.Random(1)
 
 
 def run(command, lines=()):
-    done = subprocess.run([os.environ["PROGRAM"], "book", command], input="\n".join(lines),
+    batch = "".join(f"{line}\n" for line in lines)
+    done = subprocess.run([os.environ["PROGRAM"], "book", command], input=batch,
                           stdout=subprocess.PIPE, text=True, check=True)
     return done.stdout.splitlines()
 
