@@ -1,13 +1,7 @@
 # Notes
 
 ## Open questions about the spec
-- **How is an offer named?** The spec doesn't say. The book numbers its offers 1, 2, 3 and so on as they arrive, and "earlier" means the lower number. It keeps no label, such as a ship's name.
-- **Can a charge or a price be negative?** Taken as no. Either may be zero.
-- **Is zero tons a cargo size?** Taken as yes, so the stretches start at 0.
-- **Is a single tonnage a stretch?** Taken as yes. Where several offers cost the same at one point, the earliest may win there and nowhere else, and leaving it out would make the list disagree with a query.
-- **Does every command have to notice a page that's intact but out of date?** Taken as no, since only a disk that drops a confirmed write leaves one, or a copy made during a change. Such a book can name a withdrawn offer as the winner, or give a withdrawn offer's number out again, and `check` doesn't always notice. To notice any one such page, the header and each branch would have to record the checksums of the pages below them, which changes the file's format and makes every change write its whole path to the root.
-- **Should a query answer if the book can't be synced?** Taken as yes, with a warning and exit code 0, so that a failing disk can still be read. A power cut could then change the answer. The alternative is to exit with 3.
-- **Does a batch have to mark its end?** Taken as no. If the program that feeds it dies, what has arrived is saved, even `add 1000 3` cut from `add 1000 30`. Requiring a closing line would catch that, and refuse today's batches.
+None.
 
 ## Rules that must always hold
 1. The winner for my cargo is the one I'd find by comparing every live offer, and a tie goes to the earlier offer.
@@ -16,8 +10,12 @@
 4. A change that was confirmed survives a crash or a power cut. One that was interrupted is made whole or not at all.
 5. Commands that run at the same time act as if they had taken turns.
 6. A page whose bytes are damaged is reported, and never used for an answer. One that's intact but out of date or malformed never crashes or hangs a command.
+7. Wherever a batch's input is cut off, either it's refused and the book is unchanged, or just the whole lines before the cut are carried out. No request is ever carried out in a shortened form.
 
 ## Other rules
+- An offer is known only by its number. The book gives out 1, 2, 3 and so on, and the earlier offer is the one with the lower number.
+- A negative charge or price is refused. Either may be zero.
+- Zero tons is a cargo, so the stretches start at 0. A single tonnage can be a stretch, where an offer wins a tie there and wins nowhere else.
 - An offer's number is never used again. Adding the same terms twice makes two offers, and an offer that's withdrawn and added again loses its place in ties.
 - Numbers have 64 bits. An amount is at most 922,337,203,685,477.5807, and a tonnage's numerator and denominator, as written, are each below 2^63. Anything larger or finer is refused, and never rounded.
 - A tonnage is printed as a whole number or a fraction in its lowest terms. A cost is a decimal if four places hold it exactly, and otherwise a fraction.
@@ -25,6 +23,8 @@
 - `best` on an empty book prints `no offers`, and succeeds.
 - A command waits, with no time limit, while another has the book. New queries wait behind a change that's waiting, and otherwise waiters are served in no set order. A command prints nothing until its change is durable.
 - A batch skips blank lines. Its queries see its earlier changes, and if it fails it prints no answers.
+- A batch's lines are all read before any is carried out, so a bad or unfinished line exits with 2 even if an earlier one withdraws an offer that isn't live. The first such line is reported, and blank lines count toward its number.
+- A carriage return and a newline end a line, but a carriage return alone doesn't. What follows the last newline is accepted only if it would be a blank line, which may have Unicode's spaces too.
 - If the journal is saved but the pages can't be written, the change succeeds with a warning. Queries see it, and later changes fail until it can be written. So a copy of a book has to include its journal.
-- A command syncs the book's folder first, so a power cut doesn't take back what it showed. If that sync fails, a change is refused.
+- A command syncs the book's folder first, so a power cut doesn't take back what it showed. If that sync fails, a change is refused, and a query answers with a warning and exit code 0.
 - The file of pages never shrinks, but freed pages are used again.

@@ -26,12 +26,13 @@ Build it with `stet build -o tmp/offers`, and put that file on your PATH.
 - An amount has up to four decimal places. A tonnage is written as `1200`, `12.5` or `2500/3`.
 - In a stretch, a square bracket includes its tonnage and a round one doesn't.
 - `batch` reads `add`, `withdraw`, `best`, `stretches` and `list` from standard input, one to a line, and saves all of its changes or none.
+- Every line of a batch has to end with a newline, even the last. If anything but white space is left without one, the batch may have been cut off, so it's refused with exit code 2. A batch has no closing line, so **one that's cut exactly between two lines can't be told from a shorter batch, and is saved.** So is one that's cut in the white space at the start of a line.
 
 | Exit code | Meaning | Was the change saved? |
 |-|-|-|
 | 0 | Done | Yes |
 | 1 | The offer to withdraw isn't live | No |
-| 2 | A bad argument or batch line | No |
+| 2 | A bad argument, or a batch line that's bad or unfinished | No |
 | 3 | A file can't be read or written, or is damaged | No |
 | 4 | The disk failed just as the change was committed | Unknown, so `list` before you add again, as after a crash |
 | 5 | The output was lost | Yes |
@@ -52,6 +53,7 @@ A book is *sound* if its two trees have the same offers in order, every recorded
 
 These don't depend on what the pages hold.
 - Comparing two offers is exact and can't overflow, and their crossover is exactly where one starts to beat the other.
+- A batch is accepted just when each line that ends with a newline is blank or a valid request, and what follows the last of them is blank. Its requests are those of its whole lines, in order, so cutting a valid batch off never alters one. Otherwise none of it is run, and the refusal has the number of the first line at fault.
 - A batch's requests are answered in order, with no answer dropped, and nothing is saved unless all of them were. No answer is printed until after the commit.
 - A stretch's brackets include just the tonnages that are in it. Every tonnage, amount and cost is printed exactly, and a tonnage in its lowest terms.
 - A tonnage is read as exactly the number that's written, and is refused only if it's malformed or needs more than 64 bits.
@@ -69,7 +71,7 @@ src/layout.stet says how the proofs see the pages, and src/proofs has the lemmas
 - That commands which run at the same time act as if they took turns, on a simulated machine and in test/races.py, and that a stream of queries doesn't keep a change out.
 - That commands on a sound book do succeed, and don't panic or call it damaged. Deep trees are compared after each change with a model that tries every live offer, and test/large.py checks a large book with exact fractions.
 - That the trees stay balanced, that nodes fit their pages, that no page is leaked, and that a stretch isn't listed in two pieces.
-- Turning the command line into a request, reading a batch's words and amounts, choosing the exit code, and whether a cost is printed as a decimal or a fraction.
+- Turning the command line into a request, whether a batch's line is blank, reading its words and amounts, choosing the exit code and the error's words, and whether a cost is printed as a decimal or a fraction.
 - That `check` finds each kind of flaw, and that a page which is out of date or malformed makes no change panic.
 
 ## What's checked at run time
