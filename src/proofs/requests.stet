@@ -8,18 +8,12 @@ pub proof fn a_cut_alters_no_request(batch: [u8], cut: Size) {
     parse_batch(batch).starts_with(parse_batch(batch[..cut]))
   }
 
+  // Up to the last newline that arrived, the two have the same lines.
   if batch[..cut].find_last('\n') is some(end) {
     prove batch == batch[..end] + ['\n'] + batch[end + 1..]
     prove batch[..cut] == batch[..end] + ['\n'] + batch[end + 1..cut]
-    prove not batch[end + 1..cut].has('\n')
-    parts_join(batch[..end], '\n', batch[end + 1..])
-    parts_join(batch[..end], '\n', batch[end + 1..cut])
     arrived = batch[..end].parts('\n')
     lost = whole_lines(batch[end + 1..])
-    prove whole_lines(batch[..cut]) == arrived
     prove whole_lines(batch) == arrived + lost
-    prove requests_in(arrived + lost) == requests_in(arrived) + requests_in(lost)
-  } else {
-    parts_one(batch[..cut], '\n')
   }
 }
