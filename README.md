@@ -53,7 +53,7 @@ A book is *sound* if its two trees have the same offers in order, every recorded
 
 These don't depend on what the pages hold.
 - Comparing two offers is exact and can't overflow, and their crossover is exactly where one starts to beat the other.
-- A batch is accepted just when each line that ends with a newline is blank or a valid request, and what follows the last of them is blank. Its requests are those of its whole lines, in order, so cutting a valid batch off never alters one. Otherwise none of it is run, and the refusal has the number of the first line at fault.
+- A batch is accepted just when each line that ends with a newline is blank or a valid request, and what follows the last of them is blank. Its requests are those of its whole lines, in order, so cutting a valid batch off never alters one. If a batch isn't accepted, none of it is run, and the refusal has the number of the first line at fault.
 - A batch's requests are answered in order, with no answer dropped, and nothing is saved unless all of them were. No answer is printed until after the commit.
 - A stretch's brackets include just the tonnages that are in it. Every tonnage, amount and cost is printed exactly, and a tonnage in its lowest terms.
 - A tonnage is read as exactly the number that's written, and is refused only if it's malformed or needs more than 64 bits.
