@@ -4,23 +4,28 @@
 None.
 
 ## Rules that must always hold
-1. The winner for my cargo is the one I'd find by comparing every live offer, and a tie goes to the earlier offer.
-2. Crossover points are exact. The stretches cover every tonnage once, and each names the offer that wins all through it.
+1. No offer ever wins a cargo outside its limits. The winner for my cargo is the one I'd find by comparing every live offer that takes it, and a tie goes to the earlier offer. I'm told that none takes it only when that's so.
+2. Crossover points are exact. The stretches cover every tonnage once, gaps included, and agree with `best` at each.
 3. An offer that wins nowhere is still kept, and takes over when its betters are withdrawn. A withdrawn offer never wins.
 4. A change that was confirmed survives a crash or a power cut. One that was interrupted is made whole or not at all.
 5. Commands that run at the same time act as if they had taken turns.
 6. A page whose bytes are damaged is reported, and never used for an answer. One that's intact but out of date or malformed never crashes or hangs a command.
 7. Wherever a batch's input is cut off, either it's refused and the book is unchanged, or just the whole lines before the cut are carried out. No request is ever carried out in a shortened form.
+8. A book whose offers have no limits gives the answers that it gave before offers had limits, and as fast. A book that was written then opens as it is, even with a journal.
+9. An offer's limits are as safe as the rest of it from crashes, damage and commands that run at once.
 
 ## Other rules
 - An offer is known only by its number. The book gives out 1, 2, 3 and so on, and the earlier offer is the one with the lower number.
 - A negative charge or price is refused. Either may be zero.
+- An offer takes every cargo from its min to its max, both included. They may be equal, and may be zero. A min of zero, however it's written, is no min, and isn't printed.
+- A min above the max, a limit that's given twice, or a missing or bad tonnage is refused with exit code 2. In a batch it makes the line invalid.
+- Neighboring stretches never name the same offer, or both say `no offer`. An offer may win several, and `check` counts it once.
 - Zero tons is a cargo, so the stretches start at 0. A single tonnage can be a stretch, where an offer wins a tie there and wins nowhere else.
 - An offer's number is never used again. Adding the same terms twice makes two offers, and an offer that's withdrawn and added again loses its place in ties.
 - Numbers have 64 bits. An amount is at most 922,337,203,685,477.5807, and a tonnage's numerator and denominator, as written, are each below 2^63. Anything larger or finer is refused, and never rounded.
 - A tonnage is printed as a whole number or a fraction in its lowest terms. A cost is a decimal if four places hold it exactly, and otherwise a fraction.
 - Only `init` creates a book, and it refuses a folder that already has a book's pages or journal.
-- `best` on an empty book prints `no offers`, and succeeds.
+- `best` prints `no offers` on an empty book, which has no stretches, and `no offer takes that cargo` if there are live offers but none does. Both succeed.
 - A command waits, with no time limit, while another has the book. New queries wait behind a change that's waiting, and otherwise waiters are served in no set order. A command prints nothing until its change is durable.
 - A batch skips blank lines. Its queries see its earlier changes, and if it fails it prints no answers.
 - A batch's lines are all read before any is carried out, so a bad or unfinished line exits with 2 even if an earlier one withdraws an offer that isn't live. The first such line is reported, and blank lines count toward its number.
