@@ -10,7 +10,45 @@ pub type Amount = Money where it >= 0
 // Offers are numbered as they arrive, so the earlier of two has the lower number.
 pub type OfferNumber = Positive
 
-pub data Offer { number: OfferNumber, fixed: Amount, rate: Amount }
+// The least and the greatest cargo that an offer takes. Both are included.
+pub data Limits { min: Tonnage? = none, max: Tonnage? = none } where is_range(min, max)
+
+pub fn is_range(min: Tonnage?, max: Tonnage?) -> Bool {
+  (some(least), some(greatest)) = (min, max) else return true
+  not tonnage.at(greatest).is_before(tonnage.at(least))
+}
+
+pub data Offer {
+  number: OfferNumber,
+  fixed: Amount,
+  rate: Amount,
+  limits: Frozen<Limits>? = none,  // Behind a pointer, so that an offer without any stays small.
+}
+
+pub fn Offer.has_limits(self) -> Bool { @limits is not none }
+
+// The first point that it takes.
+pub fn Offer.start(self) -> Point {
+  if @limits is some(limits) and limits.min is some(min) { tonnage.at(min) } else { tonnage.zero }
+}
+
+// The first point that's too much for it, if any is.
+pub fn Offer.end(self) -> Point? { Point { tons: try (try @limits).max, is_just_above: true } }
+
+pub fn Offer.takes(self, point: Point) -> Bool {
+  claim never panics
+  claim result == is_taken(self, point)
+
+  not point.is_before(@start()) and (@end() is not some(end) or point.is_before(end))
+}
+
+// Only the offers that take a cargo compete for it.
+pub spec fn is_taken(offer: Offer, point: Point) -> Bool {
+  opaque
+  limits = offer.limits else return true
+  (limits.min is not some(min) or not precedes(point, tonnage.at(min)))
+    and (limits.max is not some(max) or not precedes(tonnage.at(max), point))
+}
 
 // The rule that every claim is judged by. The cheaper offer is preferred, and at equal cost the
 // earlier one. Just above a tonnage at which they cost the same, the lower rate is the cheaper.
@@ -118,4 +156,16 @@ pub proof fn nobody_is_passed_over(winner: Offer, rival: Offer, tons: Tonnage) {
     + (rival.rate.units - winner.rate.units) * tons.numerator
   claim extra >= 0
   claim if rival.number < winner.number { extra > 0 }
+}
+
+// The harm that limits have to prevent: a ship that's given a cargo it can't lift or won't sail
+// for, or that's denied one it would take.
+pub proof fn limits_are_kept(offer: Offer, limits: Limits, tons: Tonnage) {
+  require offer.limits is some(own) and own.value == limits
+
+  spec is_too_little =
+    limits.min is some(min) and tons.numerator * min.denominator < min.numerator * tons.denominator
+  spec is_too_much =
+    limits.max is some(max) and tons.numerator * max.denominator > max.numerator * tons.denominator
+  claim is_taken(offer, tonnage.at(tons)) == not (is_too_little or is_too_much)
 }

@@ -51,3 +51,19 @@ test "a cost is a decimal if four places hold it, and otherwise a fraction" (
       "{scaled / divisor}/{10_000 * denominator / divisor}"
     }
 }
+
+test "an offer takes every cargo from its min to its max, both included" {
+  ship = Offer { ..handy, limits: Frozen.of(Limits { min: tons("8000"), max: tons("12500.5") }) }
+  for cargo in ["8000", "16000/2", "9000", "25001/2"] { expect ship.takes(tonnage.at(tons(cargo))) }
+  for cargo in ["0", "7999.9999", "12500.5001"] { expect not ship.takes(tonnage.at(tons(cargo))) }
+  expect ship.takes(Point { tons: tons("8000"), is_just_above: true })
+  expect not ship.takes(Point { tons: tons("12500.5"), is_just_above: true })
+}
+
+test "an offer without limits takes any cargo" (point: Point) { expect coaster.takes(point) }
+
+test "a min may equal the max, but not be above it" {
+  expect is_range(tons("1/3"), tons("2/6")) and is_range(tons("0"), tons("0"))
+  expect is_range(none, tons("0")) and is_range(tons("5"), none)
+  expect not is_range(tons("0.3334"), tons("1/3"))
+}

@@ -3,7 +3,7 @@
 // A page's image is a checksum, a length and the encoded Page. Zeros fill the rest of the page.
 import bytes { Bytes }
 import crc
-import ./offer { Offer, OfferNumber }
+import ./offer { Amount, Offer, OfferNumber }
 import ./tonnage { Point }
 
 pub const page_size = 4096
@@ -14,6 +14,9 @@ pub type PageNumber = Int where 0 <= it <= 1 << 50
 // How many entries a node may have. The defaults are what fits in a page when every number is as
 // large as it can be. Tests use less, to get deep trees from a few offers.
 pub data Capacity { leaf: Int = 150, branch: Int = 56 } where 4 <= leaf <= 150 and 4 <= branch <= 56
+
+// What fits if the offers have limits.
+const capacity_with_limits = Capacity { leaf: 56, branch: 36 }
 
 pub data Header {
   capacity: Capacity,
@@ -38,9 +41,21 @@ pub fn Node.entry_count(self) -> Size {
 }
 
 pub fn Node.max_entries(self, capacity: Capacity) -> Int {
+  most = if @has_limits() { capacity_with_limits } else { capacity }
   match self {
-    :leaf(_) => capacity.leaf
-    :branch(_) => capacity.branch
+    :leaf(_) => min(capacity.leaf, most.leaf)
+    :branch(_) => min(capacity.branch, most.branch)
+  }
+}
+
+// A tree's offers all have limits, or none does.
+pub fn Node.has_limits(self) -> Bool { @first_offer() is some(first) and first.has_limits() }
+
+pub fn Node.is_mixed(self) -> Bool {
+  has_limits = @has_limits()
+  match self {
+    :leaf(offers) => offers.any(offer => offer.has_limits() != has_limits)
+    :branch(children) => children.any(child => child.first.has_limits() != has_limits)
   }
 }
 
@@ -59,6 +74,48 @@ pub fn Node.first_offer(self) -> Offer? {
   }
 }
 
+// A full leaf has no room for even a byte to say that each offer has no limits. So a node without
+// any is written as it was before offers could have them.
+type SavedNode =
+  | leaf(List<PlainOffer>)
+  | branch(List<PlainChild>)
+  | leaf_with_limits(List<Offer>)
+  | branch_with_limits(List<Child>)
+
+data PlainOffer { number: OfferNumber, fixed: Amount, rate: Amount }
+data PlainChild { first: PlainOffer, page: PageNumber, leads_from: Point? }
+
+fn plain(offer: Offer) -> PlainOffer {
+  PlainOffer { number: offer.number, fixed: offer.fixed, rate: offer.rate }
+}
+
+fn PlainOffer.offer(self) -> Offer { Offer { number: @number, fixed: @fixed, rate: @rate } }
+
+pub Node is StandIn {
+  fn stand_in(self) -> SavedNode {
+    match self {
+      :leaf(offers) if offers.any(offer => offer.has_limits()) => :leaf_with_limits(offers)
+      :leaf(offers) => :leaf(offers.map(offer => plain(offer)))
+      :branch(children) if children.any(child => child.first.has_limits()) =>
+        :branch_with_limits(children)
+      :branch(children) => :branch(children.map(child => {
+        PlainChild { first: plain(child.first), page: child.page, leads_from: child.leads_from }
+      }))
+    }
+  }
+
+  fn from_stand_in(take saved: SavedNode) -> Node? {
+    match take saved {
+      :leaf_with_limits(offers) => Node.leaf(offers)
+      :leaf(offers) => Node.leaf(offers.map(offer => offer.offer()))
+      :branch_with_limits(children) => Node.branch(children)
+      :branch(children) => Node.branch(children.map(child => {
+        Child { first: child.first.offer(), page: child.page, leads_from: child.leads_from }
+      }))
+    }
+  }
+}
+
 pub type Page = header(Header) | node(Node) | free(next: PageNumber?)
 
 Page is Bytes { is_saved = true }
@@ -71,6 +128,7 @@ pub table Flaw     | wording: Literal {
   used_twice       | "is used twice"
   unbalanced       | "is out of balance"
   out_of_order     | "has offers out of order"
+  mixed            | "has offers both with limits and without"
   wrong_crossover  | "has a wrong crossover point"
   wrong_count      | "has a wrong count of pages or offers"
 }

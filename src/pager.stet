@@ -115,6 +115,7 @@ pub fn Pager.node(edit self, page: PageNumber) -> Frozen<Node> {
 
   :node(stored) = @read(page) else fail Damaged { page, flaw: :wrong_kind }
   if not stored.has_possible_count(@header.capacity) { fail Damaged { page, flaw: :unbalanced } }
+  if stored.is_mixed() { fail Damaged { page, flaw: :mixed } }
   prove @expected.layout.slot(page).role is :unused
     or @expected.says(page, :node(@expected.layout.slot(page).subtree.node))
   node = Frozen.of(stored)

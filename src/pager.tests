@@ -1,5 +1,5 @@
 import system { FakeDisk }
-import ./offer { Offer }
+import ./offer { Limits, Offer }
 
 with Fs, Disk, FileInfo, FileControl = FakeDisk.new()
 
@@ -47,4 +47,14 @@ test "a free page that's out of date doesn't get a page used twice" {
   var pager = open("book", :change)
   expect [1, 2].map(number => pager.allocate(leaf(number))) == [1, 2]
   expect pager.allocate(leaf(3)) fails Damaged { page: 1, flaw: :used_twice }
+}
+
+test "a node that has offers both with limits and without is reported" {
+  plain = Offer { number: 1, fixed: 1, rate: 1 }
+  var offers = [plain, Offer { ..plain, number: 2, limits: Frozen.of(Limits {}) }]
+  if each(false, true) { offers.reverse() }
+  children = offers.map(first => Child { first, page: 1, leads_from: none })
+  create("book", Capacity {}, [:leaf(copy offers[..]), :branch(children)])
+  var pager = open("book", :query)
+  for page in 1..=2 { expect pager.node(page) fails Damaged { flaw: :mixed, .. } }
 }
