@@ -15,7 +15,7 @@ pub fn winner(edit pages: Pager, node: Node, point: Point) -> Offer? {
   spec layout = (old pages).layout
   claim pages.has_only_read(old pages)
   claim if succeeds and pages.is_as_expected and layout.is_sound_below(node, :by_rate) {
-    layout.subtree_of(node).is_won_by(result, point)
+    layout.subtree_of(node).is_led_by(result, point)
   }
 
   match node {

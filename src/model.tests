@@ -1,38 +1,57 @@
 // The spec, done the slow way on small whole numbers. It calls none of the engine's code.
 import random
-import ./offer { Money, Offer, OfferNumber }
+import ./offer { Limits, Money, Offer, OfferNumber }
 import ./tonnage { Tonnage }
 
-// Compares every live offer. A tie goes to the earlier one.
+fn is_less(a: Tonnage, b: Tonnage) -> Bool {
+  a.numerator * b.denominator < b.numerator * a.denominator
+}
+
+fn takes(offer: Offer, tons: Tonnage) -> Bool {
+  if offer.limits?.min is some(min) and is_less(tons, min) { return false }
+  if offer.limits?.max is some(max) and is_less(max, tons) { return false }
+  true
+}
+
+// Compares every live offer that takes the cargo. A tie goes to the earlier one.
 pub fn winner(live: [Offer], tons: Tonnage) -> Offer? {
-  live.min_by(offer => {
+  live.filter(offer => takes(offer, tons)).min_by(offer => {
     (offer.fixed.units * tons.denominator + offer.rate.units * tons.numerator, offer.number)
   })
 }
 
-// Zero, and every tonnage at which two offers cost the same, in order and in lowest terms.
+fn reduced(numerator: Int, denominator: Int) -> Tonnage {
+  divisor = numerator.gcd(denominator)
+  Tonnage { numerator: numerator / divisor, denominator: denominator / divisor }
+}
+
+// Zero, every limit, and every tonnage at which two offers cost the same, in order and in lowest
+// terms.
 pub fn ties(live: [Offer]) -> List<Tonnage> {
   var found = Set.of([Tonnage { numerator: 0, denominator: 1 }])
   for a in live {
+    for limit in [a.limits?.min, a.limits?.max] {
+      if limit is some(tons) { found.add(reduced(tons.numerator, tons.denominator)) }
+    }
+
     for b in live {
       (charge, saving) = ((b.fixed - a.fixed).units, (a.rate - b.rate).units)
-      if charge <= 0 or saving <= 0 { continue }
-      divisor = charge.gcd(saving)
-      found.add(Tonnage { numerator: charge / divisor, denominator: saving / divisor })
+      if charge > 0 and saving > 0 { found.add(reduced(charge, saving)) }
     }
   }
 
   var ordered = found.keys()
-  ordered.sort_with((a, b) => a.numerator * b.denominator < b.numerator * a.denominator)
+  ordered.sort_with(is_less)
   ordered
 }
 
-// Each stretch as it's printed, with its winner. The winner can change only at a tie, so this tries
-// each tie, and one tonnage between it and the next.
-pub fn stretches(live: [Offer]) -> List<(Text, Offer)> {
+// Each stretch as it's printed, with its winner. The winner can change only at a tie or a limit, so
+// this tries each of those, and one tonnage between it and the next.
+pub fn stretches(live: [Offer]) -> List<(Text, Offer?)> {
+  if live.is_empty() { return [] }
   all_ties = ties(live)
-  var leader = winner(live, all_ties[0]) else return []
-  var found = List<(Text, Offer)>(), opening = "[0"
+  var leader = winner(live, all_ties[0])
+  var found = List<(Text, Offer?)>(), opening = "[0"
   for at, tie in all_ties {
     next = all_ties.get(at + 1) else Tonnage { numerator: tie.numerator + 1, denominator: 1 }
     between = Tonnage {
@@ -43,7 +62,7 @@ pub fn stretches(live: [Offer]) -> List<(Text, Offer)> {
     written = "{tie.numerator}/{tie.denominator}"
     tons = written.trim_suffix("/1")
     for (sample, closes, opens) in [(tie, ")", "["), (between, "]", "(")] {
-      best = winner(live, sample) else panic("there are offers")
+      best = winner(live, sample)
       if best == leader { continue }
       found.push(("{opening}, {tons}{closes}", leader))
       (opening, leader) = ("{opens}{tons}", best)
@@ -73,4 +92,23 @@ pub fn Market.offer(self, edit rng: random.Rng, number: OfferNumber) -> Offer {
   }
 
   Offer { number, fixed: Money(fixed), rate: Money(rate) }
+}
+
+// Ways of giving offers limits.
+pub type Fleet =
+  | unlimited
+  | mixed   // Half have limits, which are often equal to each other or to a crossover.
+  | narrow  // All have limits, and there are gaps between them.
+
+pub fn Fleet.limits(self, edit rng: random.Rng) -> Frozen<Limits>? {
+  if self is :unlimited or (self is :mixed and rng.below(2) == 0) { return none }
+  least = rng.below(60)
+  greatest = least + rng.below(if self is :narrow { 4 } else { 40 })
+  min = Tonnage { numerator: least, denominator: 2 }
+  max = Tonnage { numerator: 3 * greatest, denominator: 6 }
+  Frozen.of(match if self is :narrow { 2 } else { rng.below(4) } {
+    0 => Limits { min }
+    1 => Limits { max }
+    else => Limits { min, max }
+  })
 }

@@ -216,9 +216,13 @@ fn add_offers(edit out: Text, offers: [Offer]) {
 }
 
 fn stretch_line(stretch: Stretch) -> Text {
-  claim result == "{stretch.span} {describe(stretch.winner)}\n"
+  claim result == match stretch.winner {
+    some(winner) => "{stretch.span} {describe(winner)}\n"
+    none => "{stretch.span} no offer\n"
+  }
 
-  "{stretch.span} {describe(stretch.winner)}\n"
+  winner = stretch.winner else return "{stretch.span} no offer\n"
+  "{stretch.span} {describe(winner)}\n"
 }
 
 fn offer_line(offer: Offer) -> Text {

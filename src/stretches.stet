@@ -20,6 +20,10 @@ pub spec fn Span.ends_before(self, later: Span) -> Bool {
   @end is some(end) and position(end) <= position(later.start)
 }
 
+pub fn Span.is_over_at(self, point: Point) -> Bool {
+  @end is some(end) and not point.is_before(end)
+}
+
 // A square bracket includes its tonnage, and a round one doesn't.
 pub Span is Shown {
   fn text(self) -> Text {
@@ -53,7 +57,8 @@ spec fn is_within(low: Tonnage, high: Tonnage, may_be_equal: Bool) -> Bool {
   gap > 0 or (gap == 0 and may_be_equal)
 }
 
-pub data Stretch { span: Span, winner: Offer }
+// There's no winner where no offer takes the cargo.
+pub data Stretch { span: Span, winner: Offer? }
 
 // The stretches are in order, none is empty, and each names the offer that wins all through it.
 // They cover the window exactly, unless there are no offers.
@@ -65,13 +70,13 @@ pub spec fn are_stretches_of(found: [Stretch], subtree: Subtree, window: Span) -
     and (every stretch in found {
       every point: Point {
         if stretch.span.has(point) {
-          window.has(point) and subtree.is_won_by(stretch.winner, point)
+          window.has(point) and subtree.is_led_by(stretch.winner, point)
         }
       }
     })
     and (every point: Point {
       if window.has(point) {
-        subtree.is_won_by(none, point) or any stretch in found { stretch.span.has(point) }
+        subtree.is_led_by(none, point) or any stretch in found { stretch.span.has(point) }
       }
     })
 }

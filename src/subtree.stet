@@ -1,7 +1,7 @@
 // What a tree of offers means, and when it's sound. Only claims use this module.
 part proofs/subtree
 
-import ./offer { Offer, is_preferred, rank }
+import ./offer { Offer, is_preferred, is_taken, rank }
 import ./page { Child, Node }
 import ./tonnage { Point, position }
 import ./tree { Tree }
@@ -16,8 +16,17 @@ pub spec fn Subtree.has(self, offer: Offer) -> Bool {
   }
 }
 
-// This is the offer that comparing every one would find, or none if there are no offers.
+// This is the offer that comparing every one that takes the cargo would find, or none if none does.
 pub spec fn Subtree.is_won_by(self, winner: Offer?, point: Point) -> Bool {
+  found = winner else return every offer: Offer { not (@has(offer) and is_taken(offer, point)) }
+  @has(found) and is_taken(found, point) and every rival: Offer {
+    not (@has(rival) and is_taken(rival, point) and is_preferred(rival, found, point))
+  }
+}
+
+// The same, but with no regard to limits. Crossovers go by this, so they're kept only among offers
+// that have none.
+pub spec fn Subtree.is_led_by(self, winner: Offer?, point: Point) -> Bool {
   found = winner else return every offer: Offer { not @has(offer) }
   @has(found) and every rival: Offer { not (@has(rival) and is_preferred(rival, found, point)) }
 }

@@ -89,7 +89,7 @@ spec fn fills(found: [Stretch], branch: Subtree, parts: [Share], count: Int) -> 
     and (every stretch in found {
       every point: Point {
         if stretch.span.has(point) {
-          branch.is_won_by(stretch.winner, point) and any k in 0..count { parts[k].span.has(point) }
+          branch.is_led_by(stretch.winner, point) and any k in 0..count { parts[k].span.has(point) }
         }
       }
     })
@@ -122,7 +122,7 @@ proof fn next_part_is_filled(
 
   prove every stretch in more {
     every point: Point {
-      not stretch.span.has(point) or branch.is_won_by(stretch.winner, point)
+      not stretch.span.has(point) or branch.is_led_by(stretch.winner, point)
     }
   }
 }

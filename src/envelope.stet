@@ -1,0 +1,143 @@
+// Works out who wins where among offers that may have limits.
+//
+// Such an offer can win many stretches, and the lead can pass back to a higher rate, so a branch
+// has no room to record where it does. The stretches of each half of the offers are found instead,
+// and then merged.
+import ./offer { Offer, is_preferred }
+import ./page { Mismatch }
+import ./stretches { Span, Stretch, all_cargoes }
+import ./subtree { Subtree }
+import ./tonnage { Point }
+
+// Every point is in exactly one of the stretches. They're in order, and none is empty.
+pub spec fn cover_all(found: [Stretch]) -> Bool {
+  are_in_order(found) and every point: Point {
+    any stretch in found { stretch.span.has(point) }
+  }
+}
+
+pub spec fn are_in_order(found: [Stretch]) -> Bool {
+  (every stretch in found { stretch.span.has(stretch.span.start) }) and every k in 0..found.size {
+    every i in 0..k { found[i].span.ends_before(found[k].span) }
+  }
+}
+
+// Each names the offer that wins all through it, or none if no offer takes any of it.
+pub spec fn name_winners(found: [Stretch], whole: Subtree) -> Bool {
+  every stretch in found {
+    every point: Point {
+      not stretch.span.has(point) or whole.is_won_by(stretch.winner, point)
+    }
+  }
+}
+
+pub spec fn neighbors_differ(found: [Stretch]) -> Bool {
+  every k in 1..found.size { found[k - 1].winner != found[k].winner }
+}
+
+// The offers may be in any order.
+pub fn among(offers: [Offer]) -> List<Stretch> {
+  claim if succeeds { cover_all(result) and neighbors_differ(result) }
+  claim if succeeds {
+    name_winners(result, Subtree { node: :leaf(offers), below: [] })
+  }
+
+  match offers {
+    [] => [Stretch { span: all_cargoes, winner: none }]
+    [only] => alone(only)
+    else => merged(among(offers[..offers.size / 2]), among(offers[offers.size / 2..]))
+  }
+}
+
+fn alone(offer: Offer) -> List<Stretch> {
+  claim cover_all(result) and neighbors_differ(result)
+  claim name_winners(result, Subtree { node: :leaf([offer]), below: [] })
+
+  span = Span { start: offer.start(), end: offer.end() }
+  var found = List<Stretch>()
+  if tonnage.zero.is_before(span.start) {
+    found.push(Stretch { span: Span { start: tonnage.zero, end: span.start }, winner: none })
+  }
+
+  found.push(Stretch { span, winner: offer })
+  if span.end is some(start) {
+    found.push(Stretch { span: Span { start, end: none }, winner: none })
+  }
+
+  found
+}
+
+// Takes the stretches of two groups of offers, and returns those of all of them together.
+pub fn merged(first: [Stretch], second: [Stretch]) -> List<Stretch> {
+  claim if succeeds and cover_all(first) and cover_all(second) {
+    cover_all(result) and neighbors_differ(result) and choose_from(result, first, second)
+  }
+
+  var found = List<Stretch>(), start = tonnage.zero, in_first: Size = 0, in_second: Size = 0
+  loop {
+    // Stretches that were read from damaged pages may stop short.
+    ours = first.get(in_first) else fail Mismatch {}
+    theirs = second.get(in_second) else fail Mismatch {}
+    (winner, overtaken) = duel(ours.winner, theirs.winner, start)
+    end = tonnage.earlier(overtaken, tonnage.earlier(ours.span.end, theirs.span.end))
+    extend(edit found, Stretch { span: Span { start, end }, winner })
+
+    start = end else return found
+    if ours.span.is_over_at(start) { in_first += 1 }
+    if theirs.span.is_over_at(start) { in_second += 1 }
+  }
+}
+
+// At every point, the winner is the better of the two groups' winners.
+pub spec fn choose_from(found: [Stretch], first: [Stretch], second: [Stretch]) -> Bool {
+  every stretch in found {
+    every point: Point {
+      if stretch.span.has(point) { is_chosen_at(stretch.winner, first, second, point) }
+    }
+  }
+}
+
+pub spec fn is_chosen_at(
+  winner: Offer?,
+  first: [Stretch],
+  second: [Stretch],
+  point: Point,
+) -> Bool {
+  any ours in first {
+    any theirs in second {
+      ours.span.has(point)
+        and theirs.span.has(point)
+        and is_better_of(winner, ours.winner, theirs.winner, point)
+    }
+  }
+}
+
+pub spec fn is_better_of(winner: Offer?, ours: Offer?, theirs: Offer?, point: Point) -> Bool {
+  a = ours else return winner == theirs
+  b = theirs else return winner == ours
+  (winner == a and not is_preferred(b, a, point)) or (winner == b and not is_preferred(a, b, point))
+}
+
+// Returns the better of two offers at a point, and the later point at which the other overtakes it.
+fn duel(ours: Offer?, theirs: Offer?, start: Point) -> (Offer?, Point?) {
+  spec span = Span { start, end: result.1 }
+  claim span.has(start)
+  claim every point: Point {
+    not span.has(point) or is_better_of(result.0, ours, theirs, point)
+  }
+
+  a = ours else return (theirs, none)
+  b = theirs else return (ours, none)
+  (steep, flat) = if a.rate >= b.rate { (a, b) } else { (b, a) }
+  crossover = flat.overtakes(steep) else return (steep, none)
+  if start.is_before(crossover) { (steep, crossover) } else { (flat, none) }
+}
+
+// Adds the next stretch, or lengthens the last one if it has the same winner.
+fn extend(edit found: List<Stretch>, take next: Stretch) {
+  if edit found.last() is some(last) and last.winner == next.winner {
+    last.span.end = next.span.end
+  } else {
+    found.push(next)
+  }
+}
