@@ -20,10 +20,10 @@ fn insist(holds: Bool, page: PageNumber, flaw: Flaw) {
 pub fn check(edit pages: Pager) -> Summary {
   var seen = Set<PageNumber>()
   visit(edit seen, header_page)
-  by_rate = check_node(edit pages, edit seen, :by_rate, Tree.by_rate.root)
-  by_number = check_node(edit pages, edit seen, :by_number, Tree.by_number.root)
+  by_rate = check_node(edit pages, edit seen, :by_rate, Tree.by_rate.root())
+  by_number = check_node(edit pages, edit seen, :by_number, Tree.by_number.root())
   offers = by_rate.offers.sorted_by(offer => offer.number)
-  insist(offers == by_number.offers, Tree.by_rate.root, :different_offers)
+  insist(offers == by_number.offers, Tree.by_rate.root(), :different_offers)
   insist(offers.all(offer => offer.number < pages.header.next_offer), header_page, :wrong_count)
 
   pages_in_use = seen.size
@@ -59,7 +59,7 @@ fn check_node(
 
   visit(edit seen, page)
   (node, capacity) = (pages.node(page).value, pages.header.capacity)
-  fewest = if page != tree.root {
+  fewest = if page != tree.root() {
     node.min_entries(capacity)
   } else if node is :leaf(_) {
     0
@@ -110,7 +110,7 @@ fn lead_starts(subtrees: [Subtree]) -> List<Point?> {
 }
 
 fn winners_among(tree: Tree, offers: [Offer]) -> List<Offer> {
-  if tree.has_crossovers { leads.among(offers).map(lead => offers[lead.entry]) } else { [] }
+  if tree.has_crossovers() { leads.among(offers).map(lead => offers[lead.entry]) } else { [] }
 }
 
 fn is_same_point(a: Point?, b: Point?) -> Bool {

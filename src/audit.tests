@@ -39,9 +39,9 @@ test "a page whose write was lost is noticed, though its checksum is good" {
 
 fn flaw_after(tamper: fn(edit List<Child>)) -> Flaw? {
   var pages = pager.open("book", :query)
-  var root = pages.node(Tree.by_rate.root).value
+  var root = pages.node(Tree.by_rate.root()).value
   if edit root is :branch(children) { tamper(edit children) }
-  pages.write(Tree.by_rate.root, root)
+  pages.write(Tree.by_rate.root(), root)
   _ = check(edit pages) catch Damaged(damage) { return damage.flaw }
   none
 }
@@ -51,7 +51,7 @@ test "each kind of wrong branch is named" {
   expect flaw_after(_ => {}) is none
   expect flaw_after(children => children.swap(0, 1)) == :out_of_order
   expect flaw_after(children => children[1].first.number += 1) == :out_of_order
-  expect flaw_after(children => children[1].page = Tree.by_rate.root) == :used_twice
+  expect flaw_after(children => children[1].page = Tree.by_rate.root()) == :used_twice
   expect flaw_after(children => children.truncate(1)) == :unbalanced
   expect flaw_after(children => children[1].leads_from = none) == :wrong_crossover
   expect flaw_after(children => if edit children[1].leads_from is some(start) {
@@ -69,7 +69,7 @@ fn leaf(numbers: [offer.OfferNumber]) -> Page {
 fn branch(tree: Tree, children: [(offer.OfferNumber, PageNumber)]) -> Page {
   var row =
     children.map(((first, page)) => Child { first: numbered(first), page, leads_from: none })
-  if tree.has_crossovers { row[0].leads_from = tonnage.zero }
+  if tree.has_crossovers() { row[0].leads_from = tonnage.zero }
   :node(:branch(row))
 }
 

@@ -167,7 +167,7 @@ pub fn Book.winner(edit self, tons: Tonnage) -> Offer? {
     @live().is_won_by(result, tonnage.at(tons))
   }
 
-  crossovers.winner(edit @pages, @pages.node(Tree.by_rate.root).value, tonnage.at(tons))
+  crossovers.winner(edit @pages, @pages.node(Tree.by_rate.root()).value, tonnage.at(tons))
 }
 
 // From the smallest cargo to the largest.
@@ -178,7 +178,7 @@ pub fn Book.stretches(edit self) -> List<Stretch> {
     stretches.are_stretches_of(result, @live(), stretches.all_cargoes)
   }
 
-  stretches.below(edit @pages, @pages.node(Tree.by_rate.root).value)
+  stretches.below(edit @pages, @pages.node(Tree.by_rate.root()).value)
 }
 
 // Every live offer, hidden or not, from the earliest.

@@ -8,7 +8,7 @@ import ./tree { Tree }
 with Fs, Disk, FileInfo, FileControl = FakeDisk.new()
 
 fn expect_winners(edit pages: Pager, live: [Offer]) {
-  root = pages.node(Tree.by_rate.root)
+  root = pages.node(Tree.by_rate.root())
   for half_tons in 0..90 {
     tons = Tonnage { numerator: half_tons, denominator: 2 }
     expect winner(edit pages, root.value, tonnage.at(tons)) == model.winner(live, tons)

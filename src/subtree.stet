@@ -39,7 +39,7 @@ pub spec fn Subtree.is_sound(self, tree: Tree) -> Bool {
       (every lower in @below { lower.is_sound(tree) })
         and children.size > 0
         and is_row(tree, children, @below)
-        and (not tree.has_crossovers or has_true_crossovers(children, @below))
+        and (not tree.has_crossovers() or has_true_crossovers(children, @below))
     }
   }
 }

@@ -1,4 +1,4 @@
-// A B+ tree of offers. A book has two of them, with the same offers in different orders.
+// A B+ tree of offers. A book keeps each offer in two of them, in different orders.
 part proofs/splitting, proofs/editing, proofs/replacing
 
 import ./crossovers
@@ -13,15 +13,23 @@ import ./subtree {
 }
 import ./tonnage { Point }
 
+// The first two have the offers without limits, and the others have those with them.
+pub type Tree = by_rate | by_number | by_min(root: PageNumber) | limited_by_number(root: PageNumber)
+
 // A root stays in its page as the tree grows and shrinks.
-pub table Tree | root: PageNumber | has_crossovers: Bool {
-  by_rate      | 1                | true
-  by_number    | 2                | false
+pub fn Tree.root(self) -> PageNumber {
+  match self {
+    :by_rate => 1
+    :by_number => 2
+    :by_min(root) | :limited_by_number(root) => root
+  }
 }
+
+pub fn Tree.has_crossovers(self) -> Bool { self is :by_rate }
 
 pub type Edit = insert(Offer) | remove(Offer)
 
-fn Edit.offer(self) -> Offer {
+pub fn Edit.offer(self) -> Offer {
   (:insert(offer) | :remove(offer)) = self
   offer
 }
@@ -35,20 +43,25 @@ pub spec fn Edit.is_made(self, before: Subtree, after: Subtree) -> Bool {
     }
 }
 
-pub spec fn Tree.contents(self, now: Layout) -> Subtree { now.slot(@root).subtree }
+pub spec fn Tree.contents(self, now: Layout) -> Subtree { now.slot(@root()).subtree }
 
 pub spec fn Tree.is_sound_in(self, now: Layout) -> Bool {
-  now.slot(@root).role is :loose and @contents(now).is_sound(self)
+  now.slot(@root()).role is :loose and @contents(now).is_sound(self)
 }
 
-// Creates a book's file, with each tree empty.
+// Creates a book's file, with an empty tree by rate and an empty one by number.
 pub fn create_all(folder: Path, capacity: Capacity) {
-  pager.create(folder, capacity, Tree.all.map(_ => Node.leaf([])))
+  pager.create(folder, capacity, [:leaf([]), :leaf([])])
 }
 
 // The highest rate comes first, so that the lead passes from left to right as the cargo grows.
 pub fn Tree.is_before(self, a: Offer, b: Offer) -> Bool {
-  if self is :by_rate and a.rate != b.rate { a.rate > b.rate } else { a.number < b.number }
+  match self {
+    :by_rate if a.rate != b.rate => a.rate > b.rate
+    :by_min(_) if a.start().is_before(b.start()) => true
+    :by_min(_) if b.start().is_before(a.start()) => false
+    else => a.number < b.number
+  }
 }
 
 pub fn Tree.is_sorted(self, offers: [Offer]) -> Bool {
@@ -73,7 +86,7 @@ pub fn Tree.find(self, edit pages: Pager, probe: Offer) -> Offer? {
     @finds(@contents(before), probe, result)
   }
 
-  @find_below(edit pages, pages.node(@root).value, probe)
+  @find_below(edit pages, pages.node(@root()).value, probe)
 }
 
 // `found` is the one offer that has the probe's place, or none if no offer has it.
@@ -112,7 +125,7 @@ pub fn Tree.offers(self, edit pages: Pager) -> List<Offer> {
     @lists(@contents(before), result)
   }
 
-  @offers_below(edit pages, pages.node(@root).value)
+  @offers_below(edit pages, pages.node(@root()).value)
 }
 
 // These are all of its offers, once each and in order.
@@ -169,14 +182,20 @@ pub fn Tree.apply(self, edit pages: Pager, change: Edit) {
   // The other tree is left alone.
   claim if succeeds and pages.is_as_expected {
     every page: PageNumber {
-      if page != @root and before.is_held(page) { pages.layout.slot(page) == before.slot(page) }
+      if page != @root() and before.is_held(page) { pages.layout.slot(page) == before.slot(page) }
     }
   }
 
-  var root = pages.take_root(@root)
+  var root = pages.take_root(@root())
+
+  // A node that had offers both with limits and without might not fit in its page.
+  if root.entry_count() > 0 and root.has_limits() != change.offer().has_limits() {
+    fail Mismatch {}
+  }
+
   _ = @edit_below(edit pages, edit root, change)
   @fit_root(edit pages, edit root)
-  pages.write(@root, root)
+  pages.write(@root(), root)
 }
 
 // A root that's too large moves down a level, and a root's only child takes its place.
@@ -233,11 +252,11 @@ fn Tree.edit_leaf(self, edit offers: List<Offer>, change: Edit) -> Bool {
       offers.insert(at, offer)
     }
     :remove(offer) => if offers.get(at) != offer {
-      fail Damaged { page: @root, flaw: :different_offers }
+      fail Damaged { page: @root(), flaw: :different_offers }
     }
   }
 
-  has_a_lead = @has_crossovers and leads_somewhere(offers, at)
+  has_a_lead = @has_crossovers() and leads_somewhere(offers, at)
   if change is :remove(_) { offers.remove(at) }
   has_a_lead
 }
@@ -351,7 +370,7 @@ fn Tree.edit_branch(self, edit pages: Pager, edit children: List<Child>, change:
     )
   }
 
-  if @has_crossovers { crossovers.repair(edit pages, edit children, start, new_end) }
+  if @has_crossovers() { crossovers.repair(edit pages, edit children, start, new_end) }
   proof if pages.is_as_expected {
     branch_is_repaired(
       before,
@@ -384,7 +403,7 @@ fn Tree.renew_crossovers(self, edit pages: Pager, edit node: Node) {
       and node.first_offer() == (old node).first_offer()
   }
 
-  if @has_crossovers and edit node is :branch(children) {
+  if @has_crossovers() and edit node is :branch(children) {
     crossovers.repair(edit pages, edit children, 0, children.size)
   }
 

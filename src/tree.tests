@@ -1,16 +1,19 @@
 import random
 import system { FakeDisk }
-import ./offer { Money }
+import ./model { Fleet }
+import ./offer { Limits, Money }
 
 with Fs, Disk, FileInfo, FileControl = FakeDisk.new()
 
 test "a tree keeps its offers in order as it grows deep and shrinks to nothing" {
-  tree = each(Tree.all)
+  tree = each(Tree.by_rate, Tree.by_number, Tree.by_min(1), Tree.limited_by_number(2))
+  fleet: Fleet = if tree is :by_rate | :by_number { :unlimited } else { :narrow }
   var rng = random.new(each(1, 2, 3))
   create_all("book", Capacity { leaf: 4, branch: 4 })
   var pages = pager.open("book", :change), live = List<Offer>()
-  var offers =
-    List.filled_by(100, i => Offer { number: i + 1, fixed: 5, rate: Money(rng.below(20)) })
+  var offers = List.filled_by(100, i => {
+    Offer { number: i + 1, fixed: 5, rate: Money(rng.below(20)), limits: fleet.limits(edit rng) }
+  })
 
   for is_growing in [true, false] {
     rng.shuffle(edit offers)
@@ -20,12 +23,13 @@ test "a tree keeps its offers in order as it grows deep and shrinks to nothing" 
 
       live.sort_by(other => other.number)
       if tree is :by_rate { live.sort_by(other => -other.rate) }
+      if tree is :by_min(_) { live.sort_by(other => other.limits?.min?.numerator else 0) }
       expect tree.offers(edit pages) == live
       expect tree.find(edit pages, offer) == live.first_where(other => other == offer)
     }
   }
 
-  expect pages.node(tree.root).value == :leaf([])
+  expect pages.node(tree.root()).value == :leaf([])
 }
 
 test "removing an offer that the tree lacks is reported" {
@@ -52,4 +56,20 @@ test "a leaf whose sibling is a branch is reported, and not joined to it" {
   ])
   var pages = pager.open("book", :change)
   expect Tree.by_number.apply(edit pages, :remove(offers[0])) fails Mismatch {}
+}
+
+test "an offer with limits is never put among offers without them, or the other way round" {
+  create_all("book", Capacity {})
+  var pages = pager.open("book", :change)
+  limits = [none, some(Frozen.of(Limits {}))]
+  first = each(0, 1)
+  Tree.by_number.apply(edit pages, :insert(Offer {
+    number: 1,
+    fixed: 5,
+    rate: 1,
+    limits: limits[first],
+  }))
+
+  other = Offer { number: 2, fixed: 5, rate: 1, limits: limits[1 - first] }
+  expect Tree.by_number.apply(edit pages, :insert(other)) fails Mismatch {}
 }

@@ -10,7 +10,7 @@ spec fn is_sound_node(now: Layout, tree: Tree, node: Node) -> Bool {
 
 // No crossover depends on the offer, since at every point some other is as good.
 spec fn is_hidden(tree: Tree, offer: Offer, whole: Subtree) -> Bool {
-  not tree.has_crossovers or every point: Point {
+  not tree.has_crossovers() or every point: Point {
     any rival: Offer {
       whole.has(rival) and rival != offer and rank(rival, point) <= rank(offer, point)
     }

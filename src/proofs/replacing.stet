@@ -188,7 +188,7 @@ proof fn crossovers_stand(
   prove now.row(kept) == now.row(stored)
   prove children == was[..at] + kept + was[at + 1..]
   children_are_replaced(edited, before, taken, now, tree, was, kept, children, change)
-  if tree.has_crossovers {
+  if tree.has_crossovers() {
     (row, new_row) = (before.row(was), now.row(children))
     hidden_offer_changes_no_winner(row[at], new_row[at], change)
     same_winners_keep_crossovers(was, row, children, new_row)
@@ -248,11 +248,11 @@ proof fn branch_is_repairable(
   claim is_replaced(before, now, tree, was, children, change, edited.has_new_winners)
   claim is_only_within(change.offer(), before.row(was), edited.start, edited.end)
   claim is_only_within(change.offer(), now.row(children), edited.start, new_end)
-  claim not tree.has_crossovers
+  claim not tree.has_crossovers()
     or crossovers.is_repairable(children, now.row(children), edited.start, new_end)
 
   children_are_replaced(edited, before, taken, now, tree, was, stored, children, change)
-  if tree.has_crossovers {
+  if tree.has_crossovers() {
     (row, new_row) = (before.row(was), now.row(children))
     later_crossovers_move(was, row, edited.end, children, new_row, new_end)
     prove every last in 0..edited.start {
@@ -334,7 +334,7 @@ proof fn branch_is_repaired(
   require is_only_within(change.offer(), now.row(unrepaired), start, new_end)
   require have_same_pages(children, unrepaired),
     every k in 0..children.size { children[k].first == unrepaired[k].first }
-  require not tree.has_crossovers or has_true_crossovers(children, now.row(unrepaired))
+  require not tree.has_crossovers() or has_true_crossovers(children, now.row(unrepaired))
   claim is_edited(
     before,
     now,
@@ -349,7 +349,9 @@ proof fn branch_is_repaired(
   prove now.row(children) == now.row(unrepaired)
   prove has_same_offers(later, now.subtree_of(:branch(unrepaired)))
   prove later.is_sound(tree) and change.is_made(earlier, later)
-  if tree.has_crossovers and are_hidden(was, start, end) and are_hidden(children, start, new_end) {
+  if tree.has_crossovers()
+      and are_hidden(was, start, end)
+      and are_hidden(children, start, new_end) {
     if change is :insert(offer) {
       hidden_children_hide_their_offers(later, children, start, new_end, offer)
     }
