@@ -4,6 +4,7 @@ import ./leads
 import ./offer { Offer }
 import ./page { Child, Damaged, Flaw, PageNumber, max_height }
 import ./pager { Pager, header_page }
+import ./section { Section }
 import ./tonnage { Point }
 import ./tree { Tree }
 
@@ -20,11 +21,14 @@ fn insist(holds: Bool, page: PageNumber, flaw: Flaw) {
 pub fn check(edit pages: Pager) -> Summary {
   var seen = Set<PageNumber>()
   visit(edit seen, header_page)
-  by_rate = check_node(edit pages, edit seen, :by_rate, Tree.by_rate.root())
-  by_number = check_node(edit pages, edit seen, :by_number, Tree.by_number.root())
-  offers = by_rate.offers.sorted_by(offer => offer.number)
-  insist(offers == by_number.offers, Tree.by_rate.root(), :different_offers)
-  insist(offers.all(offer => offer.number < pages.header.next_offer), header_page, :wrong_count)
+  by_rate = check_section(edit pages, edit seen, section.unlimited)
+  var limited = List<Offer>()
+  if section.limited(pages.header) is some(other) {
+    limited = check_section(edit pages, edit seen, other).offers
+    numbers = Set.of(limited.map(offer => offer.number))
+    is_shared = by_rate.offers.any(offer => numbers.has(offer.number))
+    insist(not is_shared, other.by_number.root(), :shared_number)
+  }
 
   pages_in_use = seen.size
   var next_free = pages.header.first_free
@@ -37,11 +41,23 @@ pub fn check(edit pages: Pager) -> Summary {
   page_count = pages.header.page_count
   insist(seen.size == page_count and seen.all(page => page < page_count), header_page, :wrong_count)
   Summary {
-    offers: offers.size,
+    offers: by_rate.offers.size + limited.size,
     winners: by_rate.winners.size,
     pages: page_count,
     free_pages: page_count - pages_in_use,
   }
+}
+
+// Returns what its index has.
+fn check_section(edit pages: Pager, edit seen: Set<PageNumber>, checked: Section) -> Subtree {
+  root = checked.index.root()
+  index = check_node(edit pages, edit seen, checked.index, root)
+  by_number = check_node(edit pages, edit seen, checked.by_number, checked.by_number.root())
+  offers = index.offers.sorted_by(offer => offer.number)
+  insist(offers == by_number.offers, root, :different_offers)
+  insist(offers.all(offer => offer.has_limits() == checked.has_limits), root, :wrong_kind)
+  insist(offers.all(offer => offer.number < pages.header.next_offer), header_page, :wrong_count)
+  index
 }
 
 fn visit(edit seen: Set<PageNumber>, page: PageNumber) {

@@ -1,8 +1,8 @@
 import system { FakeDisk }
 import ./book
-import ./offer { Money }
+import ./offer { Limits, Money }
 import ./page_file
-import ./page { Capacity, Header, Node, Page, page_size }
+import ./page { Capacity, Header, Node, Page, Roots, page_size }
 
 with Fs, Disk, FileInfo, FileControl = FakeDisk.new()
 
@@ -79,12 +79,14 @@ fn damage_in(
   page_count: PageNumber,
   next_offer: offer.OfferNumber,
   pages: List<Page>,
+  limited: Roots? = none,
 ) -> Damaged? {
   header = Header {
     capacity: Capacity { leaf: 4, branch: 4 },
     page_count,
     first_free: none,
     next_offer,
+    limited,
   }
 
   page_file.create(folder, [Page.header(header)] + pages)
@@ -126,4 +128,35 @@ test "a leaf that's too full or out of order, or a lopsided tree, is named" {
     leaf([5, 6]),
   ]
   expect damage_in("lopsided", 7, 7, lopsided) == Damaged { page: 1, flaw: :unbalanced }
+}
+
+// Takes each offer's number and min.
+fn limited_leaf(offers: [(offer.OfferNumber, tonnage.Natural)]) -> Page {
+  :node(:leaf(offers.map(((number, numerator)) => {
+    min = tonnage.Tonnage { numerator, denominator: 1 }
+    Offer { ..numbered(number), limits: Frozen.of(Limits { min }) }
+  })))
+}
+
+// Offer 1 has no limits, and the next number is 4.
+fn damage_among_limited(folder: Path, by_min: Page, by_number: Page) -> Damaged? {
+  pages = [leaf([1]), leaf([1]), by_min, by_number]
+  damage_in(folder, 5, 4, pages, Roots { by_min: 3, by_number: 4 })
+}
+
+test "each flaw among the offers with limits is named" {
+  (by_min, by_number) = (limited_leaf([(3, 5), (2, 9)]), limited_leaf([(2, 9), (3, 5)]))
+  expect damage_among_limited("sound", by_min, by_number) is none
+  expect damage_among_limited("unsorted", by_number, by_number)
+    == Damaged { page: 3, flaw: :out_of_order }
+  expect damage_among_limited("other limit", by_min, limited_leaf([(2, 9), (3, 6)]))
+    == Damaged { page: 3, flaw: :different_offers }
+  expect damage_among_limited("no limits", leaf([2]), leaf([2]))
+    == Damaged { page: 3, flaw: :wrong_kind }
+
+  (taken, not_given) = (limited_leaf([(1, 5)]), limited_leaf([(4, 5)]))
+  expect damage_among_limited("taken", taken, taken) == Damaged { page: 4, flaw: :shared_number }
+  expect damage_among_limited("not given", not_given, not_given)
+    == Damaged { page: 0, flaw: :wrong_count }
+  expect damage_in("limits by rate", 3, 2, [taken, taken]) == Damaged { page: 1, flaw: :wrong_kind }
 }

@@ -3,10 +3,11 @@
 import ./audit { Summary }
 import ./crossovers
 import ./layout { Contents, Layout, Slot }
-import ./offer { Amount, Offer, OfferNumber }
-import ./page { Capacity, Header, Page, PageNumber }
+import ./offer { Amount, Limits, Offer, OfferNumber }
+import ./page { Capacity, Header, Mismatch, Page, PageNumber, Roots }
 import ./page_file { Access }
 import ./pager { Pager }
+import ./section { unlimited }
 import ./stretches { Stretch }
 import ./subtree { Subtree }
 import ./tonnage { Tonnage }
@@ -17,13 +18,29 @@ pub type Book { pages: Pager }
   claim every pub method { @next_number() >= (old self).next_number() }
   claim every pub method { (old self).is_as_expected() or not @is_as_expected() }
 
-// Both trees are sound and have the same offers, whose numbers have all been given out.
+// Both sections are sound and apart, and every offer's number has been given out, just to it.
 pub spec fn is_sound_book(header: Header, now: Layout) -> Bool {
-  Tree.by_rate.is_sound_in(now) and Tree.by_number.is_sound_in(now) and every offer: Offer {
-    is_live = Tree.by_number.contents(now).has(offer)
-    Tree.by_rate.contents(now).has(offer) == is_live
-      and (not is_live or offer.number < header.next_offer)
+  unlimited.is_sound_in(now)
+    and (every offer: Offer {
+      not live_in(header, now).has(offer) or offer.number < header.next_offer
+    })
+    and if section.limited(header) is some(limited) {
+      limited.is_sound_in(now)
+        and not unlimited.has_root(limited.index.root())
+        and not unlimited.has_root(limited.by_number.root())
+        and share_no_number(unlimited.contents(now), limited.contents(now))
+    }
+}
+
+pub spec fn share_no_number(first: Subtree, second: Subtree) -> Bool {
+  every a: Offer {
+    every b: Offer { not (first.has(a) and second.has(b)) or a.number != b.number }
   }
+}
+
+pub spec fn live_in(header: Header, now: Layout) -> Subtree {
+  limited = section.limited(header) else return unlimited.contents(now)
+  unlimited.contents(now).with_offers_of(limited.contents(now))
 }
 
 // Every page that was read is what `open` was told to expect. The claims below are about such a
@@ -35,7 +52,7 @@ pub spec fn Book.is_sound(self) -> Bool {
 }
 
 // The live offers.
-pub spec fn Book.live(self) -> Subtree { Tree.by_number.contents(@pages.layout) }
+pub spec fn Book.live(self) -> Subtree { live_in(@pages.header, @pages.layout) }
 
 pub spec fn Book.next_number(self) -> Int { @pages.header.next_offer }
 
@@ -71,7 +88,7 @@ pub spec fn new_book(capacity: Capacity) -> Contents {
 pub proof fn a_new_book_is_sound_and_empty(capacity: Capacity) {
   spec new = new_book(capacity)
   claim pager.is_well_formed(new) and is_sound_book(new.header, new.layout)
-  claim every offer: Offer { not Tree.by_number.contents(new.layout).has(offer) }
+  claim every offer: Offer { not live_in(new.header, new.layout).has(offer) }
 }
 
 // `expected` is only for proofs. It can be any sound book at all, and changes nothing that runs.
@@ -101,17 +118,17 @@ pub fn Book.commit(take self) {
     not @is_as_expected()
       or (@pages.is_saved_by(images)
         and is_sound_book(saved.header, saved.layout)
-        and Tree.by_number.contents(saved.layout) == @live()
+        and live_in(saved.header, saved.layout) == @live()
         and saved.header.next_offer == @next_number())
   }
 
   (take @pages).commit()
 }
 
-pub fn Book.add(edit self, fixed: Amount, rate: Amount) -> Offer {
+pub fn Book.add(edit self, fixed: Amount, rate: Amount, limits: Frozen<Limits>? = none) -> Offer {
   proved require @is_sound()
   claim if succeeds {
-    @is_sound() and result.fixed == fixed and result.rate == rate
+    @is_sound() and result.fixed == fixed and result.rate == rate and result.limits == limits
   }
 
   // Its number was never given before, and never will be again.
@@ -124,9 +141,28 @@ pub fn Book.add(edit self, fixed: Amount, rate: Amount) -> Offer {
     not (old self).live().has(result) and Edit.insert(result).is_made((old self).live(), @live())
   }
 
-  offer = Offer { number: @pages.take_offer_number(), fixed, rate }
+  offer = Offer { number: @pages.take_offer_number(), fixed, rate, limits }
+
+  // A header that's out of date would give a live offer's number out again. The offer's own section
+  // notices that as it's inserted.
+  if @find(offer.number, has_limits: not offer.has_limits()) is not none { fail Mismatch {} }
+  if offer.has_limits() and @pages.header.limited is none { @make_limited_section() }
   @apply(:insert(offer))
   offer
+}
+
+fn Book.make_limited_section(edit self) {
+  proved require @is_sound() and @pages.header.limited is none
+  claim @next_number() == (old self).next_number()
+  claim (old self).is_as_expected() or not @is_as_expected()
+  claim if succeeds { @is_sound() and @pages.header.limited is not none }
+  claim if succeeds and @is_as_expected() {
+    every offer: Offer { @live().has(offer) == (old self).live().has(offer) }
+  }
+
+  by_min = @pages.allocate(:leaf([]))
+  by_number = @pages.allocate(:leaf([]))
+  @pages.record_limited(Roots { by_min, by_number })
 }
 
 pub fn Book.withdraw(edit self, number: OfferNumber) -> Offer {
@@ -143,20 +179,40 @@ pub fn Book.withdraw(edit self, number: OfferNumber) -> Offer {
     every offer: Offer { not @live().has(offer) or offer.number != number }
   }
 
-  probe = Offer { number, fixed: 0, rate: 0 }
-  offer = Tree.by_number.find(edit @pages, probe) else fail NoSuchOffer { number }
+  offer = @find(number, has_limits: false)
+    else @find(number, has_limits: true)
+    else fail NoSuchOffer { number }
   @apply(:remove(offer))
   offer
 }
 
+// Looks in one section.
+fn Book.find(edit self, number: OfferNumber, has_limits: Bool) -> Offer? {
+  claim @has_only_read(old self)
+  claim if succeeds and @is_as_expected() and @is_sound() {
+    every offer: Offer {
+      (result == offer)
+        == (@live().has(offer) and offer.number == number and offer.has_limits() == has_limits)
+    }
+  }
+
+  searched = try section.of(@pages.header, has_limits)
+  searched.by_number.find(edit @pages, Offer { number, fixed: 0, rate: 0 })
+}
+
 fn Book.apply(edit self, change: Edit) {
-  proved require @is_sound() and (change is not :insert(offer) or offer.number < @next_number())
+  proved require @is_sound()
+  proved require if @is_as_expected() and change is :insert(offer) {
+    offer.number < @next_number()
+      and every other: Offer { not @live().has(other) or other.number != offer.number }
+  }
+
   claim @pages.goes_on_from(old @pages)
   claim if succeeds { @is_sound() }
   claim if succeeds and @is_as_expected() { change.is_made((old self).live(), @live()) }
 
-  Tree.by_rate.apply(edit @pages, change)
-  Tree.by_number.apply(edit @pages, change)
+  own = section.of(@pages.header, change.offer().has_limits()) else fail Mismatch {}
+  own.apply(edit @pages, change)
 }
 
 // Returns none if there's no live offer.
@@ -191,5 +247,10 @@ pub fn Book.offers(edit self) -> List<Offer> {
     every k in 1..result.size { result[k - 1].number < result[k].number }
   }
 
-  Tree.by_number.offers(edit @pages)
+  found = unlimited.by_number.offers(edit @pages)
+  limited = section.limited(@pages.header) else return found
+  var all = found + limited.by_number.offers(edit @pages)
+  all.sort_by(offer => offer.number)
+  if not Tree.by_number.is_sorted(all) { fail Mismatch {} }
+  all
 }

@@ -1,7 +1,7 @@
 import io
 import random
 import system { FakeDisk }
-import ./model { Market }
+import ./model { Fleet, Market }
 import ./offer { Money }
 import ./page { Damaged, Mismatch, page_size }
 
@@ -248,5 +248,33 @@ test "a page with any count of entries, or a header at its limits, never causes 
     Fs.files["book/pages"] = concat([sound[..start], image, sound[start + image.size..]])
     _ = check("book") catch _ {}
     try_every_request(:curved, edit rng)
+  }
+}
+
+test "offers with limits are kept, listed and withdrawn like any other" {
+  create("book", each(tiny, Capacity {}))
+  var live = List<Offer>(), rng = random.new(1), added = 0
+  for (withdrawn, adds) in [(0, 1), (0, 200), (150, 50), (101, 0), (0, 3)] {
+    var book = open("book", :change)
+    for _ in 0..withdrawn {
+      offer = live.remove(rng.below(live.size))
+      expect book.withdraw(offer.number) == offer
+      expect book.withdraw(offer.number) fails NoSuchOffer { .. }
+    }
+
+    for _ in 0..adds {
+      added += 1
+      offer = Offer {
+        ..Market.scattered.offer(edit rng, added),
+        limits: Fleet.mixed.limits(edit rng),
+      }
+
+      expect book.add(offer.fixed, offer.rate, offer.limits) == offer
+      live.push(offer)
+    }
+
+    expect book.offers() == live
+    book.commit()
+    expect check("book").offers == live.size
   }
 }

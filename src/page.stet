@@ -23,7 +23,11 @@ pub data Header {
   page_count: PageNumber,
   first_free: PageNumber?,
   next_offer: OfferNumber,
+  limited: Roots? = none,  // There are none until the book first has an offer with limits.
 }
+
+// Where the two trees of the offers with limits start.
+pub data Roots { by_min: PageNumber, by_number: PageNumber }
 
 pub data Child {
   first: Offer,  // The first offer below it, in the tree's order.
@@ -129,6 +133,7 @@ pub table Flaw     | wording: Literal {
   unbalanced       | "is out of balance"
   out_of_order     | "has offers out of order"
   mixed            | "has offers both with limits and without"
+  shared_number    | "has an offer whose number another has"
   wrong_crossover  | "has a wrong crossover point"
   wrong_count      | "has a wrong count of pages or offers"
 }

@@ -8,7 +8,7 @@ import ./journal { Images }
 import ./layout { Contents, Layout, children_of }
 import ./offer { OfferNumber }
 import ./page {
-  Capacity, Child, Damaged, Header, Mismatch, Node, Page, PageNumber, is_image_of, page_size,
+  Capacity, Child, Damaged, Header, Mismatch, Node, Page, PageNumber, Roots, is_image_of, page_size,
 }
 import ./page_file { Access, PageFile }
 
@@ -53,9 +53,12 @@ pub spec fn is_well_formed(saved: Contents) -> Bool {
     and accounts_for_pages(saved.header, saved.layout, saved.free_list, [])
 }
 
-// A read that wasn't as expected is never forgotten, and no offer's number was taken.
+// A read that wasn't as expected is never forgotten, no offer's number was taken, and no root
+// was added.
 pub spec fn Pager.goes_on_from(self, before: Pager) -> Bool {
-  @header.next_offer == before.header.next_offer and (before.is_as_expected or not @is_as_expected)
+  @header.next_offer == before.header.next_offer
+    and @header.limited == before.header.limited
+    and (before.is_as_expected or not @is_as_expected)
 }
 
 pub spec fn Pager.has_only_read(self, before: Pager) -> Bool {
@@ -272,9 +275,17 @@ pub fn Pager.take_offer_number(edit self) -> OfferNumber {
   }
 
   claim identical(@layout, old @layout) and @is_as_expected == old @is_as_expected
+  claim @header.limited == old @header.limited
 
   @header.next_offer = @header.next_offer.checked_add(1) else fail wrong_count
   @header.next_offer - 1
+}
+
+pub fn Pager.record_limited(edit self, roots: Roots) {
+  claim @header == Header { ..old @header, limited: roots }
+  claim identical(@layout, old @layout) and @is_as_expected == old @is_as_expected
+
+  @header.limited = roots
 }
 
 pub fn Pager.commit(take self) {

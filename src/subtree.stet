@@ -16,6 +16,15 @@ pub spec fn Subtree.has(self, offer: Offer) -> Bool {
   }
 }
 
+// The offers of both. It's no tree that a book could have, so only ask what it has and who wins.
+pub spec fn Subtree.with_offers_of(self, other: Subtree) -> Subtree {
+  opaque
+
+  claim every offer: Offer { result.has(offer) == (@has(offer) or other.has(offer)) }
+
+  Subtree { node: :branch([]), below: [self, other] }
+}
+
 // This is the offer that comparing every one that takes the cargo would find, or none if none does.
 pub spec fn Subtree.is_won_by(self, winner: Offer?, point: Point) -> Bool {
   found = winner else return every offer: Offer { not (@has(offer) and is_taken(offer, point)) }
