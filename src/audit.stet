@@ -1,5 +1,6 @@
 // Checks a whole book. A checksum can't show that a page is out of date, as after a write that the
 // disk lost, so this also checks that the pages agree with each other.
+import ./envelope
 import ./leads
 import ./offer { Offer }
 import ./page { Child, Damaged, Flaw, PageNumber, max_height }
@@ -42,10 +43,16 @@ pub fn check(edit pages: Pager) -> Summary {
   insist(seen.size == page_count and seen.all(page => page < page_count), header_page, :wrong_count)
   Summary {
     offers: by_rate.offers.size + limited.size,
-    winners: by_rate.winners.size,
+    winners: count_winners(by_rate.winners, limited),
     pages: page_count,
     free_pages: page_count - pages_in_use,
   }
+}
+
+// An offer that's hidden among those without limits is hidden among all, so it's left out.
+fn count_winners(leaders: [Offer], limited: [Offer]) -> Size {
+  if limited.is_empty() { return leaders.size }
+  Set.of(envelope.among(leaders + limited).filter_map(stretch => stretch.winner?.number)).size
 }
 
 // Returns what its index has.

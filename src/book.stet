@@ -1,9 +1,11 @@
 // The engine's interface. An open Book is one transaction: it sees its own changes, and none of
 // them is saved until `commit`. After a failure other than NoSuchOffer, it has to be dropped.
 import ./audit { Summary }
+import ./by_min
 import ./crossovers
+import ./envelope
 import ./layout { Contents, Layout, Slot }
-import ./offer { Amount, Limits, Offer, OfferNumber }
+import ./offer { Amount, Limits, Offer, OfferNumber, better }
 import ./page { Capacity, Header, Mismatch, Page, PageNumber, Roots }
 import ./page_file { Access }
 import ./pager { Pager }
@@ -160,9 +162,8 @@ fn Book.make_limited_section(edit self) {
     every offer: Offer { @live().has(offer) == (old self).live().has(offer) }
   }
 
-  by_min = @pages.allocate(:leaf([]))
-  by_number = @pages.allocate(:leaf([]))
-  @pages.record_limited(Roots { by_min, by_number })
+  roots = Roots { by_min: @pages.allocate(:leaf([])), by_number: @pages.allocate(:leaf([])) }
+  @pages.record_limited(roots)
 }
 
 pub fn Book.withdraw(edit self, number: OfferNumber) -> Offer {
@@ -215,7 +216,19 @@ fn Book.apply(edit self, change: Edit) {
   own.apply(edit @pages, change)
 }
 
-// Returns none if there's no live offer.
+pub fn Book.is_empty(edit self) -> Bool {
+  claim never panics
+  claim @has_only_read(old self)
+  claim if succeeds and @is_as_expected() and @is_sound() {
+    result == every offer: Offer { not @live().has(offer) }
+  }
+
+  if @pages.node(unlimited.index.root()).entry_count() > 0 { return false }
+  limited = section.limited(@pages.header) else return true
+  @pages.node(limited.index.root()).entry_count() == 0
+}
+
+// Returns none if no live offer takes the cargo.
 pub fn Book.winner(edit self, tons: Tonnage) -> Offer? {
   claim never panics except ["deep recursion"]
   claim @has_only_read(old self)
@@ -223,18 +236,28 @@ pub fn Book.winner(edit self, tons: Tonnage) -> Offer? {
     @live().is_won_by(result, tonnage.at(tons))
   }
 
-  crossovers.winner(edit @pages, @pages.node(Tree.by_rate.root()).value, tonnage.at(tons))
+  point = tonnage.at(tons)
+  leader = crossovers.winner(edit @pages, @pages.node(unlimited.index.root()).value, point)
+  limited = section.limited(@pages.header) else return leader
+  better(leader, by_min.winner(edit @pages, limited.index, point), point)
 }
 
-// From the smallest cargo to the largest.
+// From the smallest cargo to the largest, with the gaps that no offer takes. An empty book has
+// none.
 pub fn Book.stretches(edit self) -> List<Stretch> {
   claim never panics except ["deep recursion"]
   claim @has_only_read(old self)
   claim if succeeds and @is_as_expected() and @is_sound() {
-    stretches.are_stretches_of(result, @live(), stretches.all_cargoes)
+    envelope.are_all_stretches_of(result, @live())
   }
 
-  stretches.below(edit @pages, @pages.node(Tree.by_rate.root()).value)
+  leaders = stretches.below(edit @pages, @pages.node(unlimited.index.root()).value)
+  limited = section.limited(@pages.header) else return leaders
+  offers = limited.index.offers(edit @pages)
+  if offers.is_empty() { return leaders }
+
+  others = envelope.among(offers)
+  if leaders.is_empty() { others } else { envelope.merged(leaders, others) }
 }
 
 // Every live offer, hidden or not, from the earliest.

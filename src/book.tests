@@ -12,20 +12,20 @@ const tiny = Capacity { leaf: 4, branch: 4 }
 fn Book.expect_to_hold(edit self, live: [Offer]) {
   expect @offers() == live
   expect @stretches().map(stretch => ("{stretch.span}", stretch.winner)) == model.stretches(live)
+  expect @is_empty() == live.is_empty()
   for tons in model.ties(live) { expect @winner(tons) == model.winner(live, tons) }
 }
 
-test "a deep book agrees with the model, as it grows and empties over many transactions" {
-  market = each(Market.all)
-  create("book", each(tiny, Capacity { leaf: 5, branch: 7 }))
-  var live = List<Offer>(), rng = random.new(each(1, 2)), added = 0
+fn grow_and_empty(market: Market, fleet: Fleet, capacity: Capacity, seed: u64) {
+  create("book", capacity)
+  var live = List<Offer>(), rng = random.new(seed), added = 0
   for adds_in_ten in [9, 9, 9, 9, 5, 5, 2, 1, 0, 0, 0, 7] {
     var book = open("book", :change)
     for _ in 0..20 {
       if rng.below(10) < adds_in_ten {
         added += 1
-        offer = market.offer(edit rng, added)
-        expect book.add(offer.fixed, offer.rate) == offer
+        offer = Offer { ..market.offer(edit rng, added), limits: fleet.limits(edit rng) }
+        expect book.add(offer.fixed, offer.rate, offer.limits) == offer
         live.push(offer)
       } else if not live.is_empty() {
         offer = live.remove(rng.below(live.size))
@@ -37,12 +37,35 @@ test "a deep book agrees with the model, as it grows and empties over many trans
 
     book.commit()
     summary = check("book")
-    expect summary.offers == live.size and summary.winners == model.stretches(live).size
+    winners = Set.of(model.stretches(live).filter_map(((_, winner)) => winner?.number))
+    expect summary.offers == live.size and summary.winners == winners.size
   }
 }
 
+test "a deep book agrees with the model, as it grows and empties over many transactions" {
+  grow_and_empty(
+    each(Market.all),
+    :unlimited,
+    each(tiny, Capacity { leaf: 5, branch: 7 }),
+    each(1, 2),
+  )
+}
+
+test "a deep book of offers with limits agrees with the model too" {
+  set_time_limit(120s)
+  grow_and_empty(each(Market.all), each(Fleet.mixed, Fleet.narrow), tiny, 1)
+}
+
+fn whole_tons(numerator: tonnage.Natural) -> Tonnage { Tonnage { numerator, denominator: 1 } }
+
 type Few = Int where 0 <= it <= 12
-type Step = add(fixed: u8, rate: Few) | withdraw(Few) | commit | abandon
+
+type Step =
+  | add(fixed: u8, rate: Few)
+  | add_limited(fixed: u8, rate: Few, min: Few, range: Few?)
+  | withdraw(Few)
+  | commit
+  | abandon
 
 test "any steps give what the model gives" (steps: List<Step>) {
   create("book", tiny)
@@ -53,6 +76,13 @@ test "any steps give what the model gives" (steps: List<Step>) {
         added += 1
         live.push(Offer { number: added, fixed: Money(fixed), rate: Money(rate) })
         expect book.add(Money(fixed), Money(rate)) == live.last()
+      }
+      :add_limited(fixed, rate, min, range) => {
+        added += 1
+        max = range.map(more => whole_tons(min + more))
+        limits = Frozen.of(Limits { min: whole_tons(min), max })
+        live.push(Offer { number: added, fixed: Money(fixed), rate: Money(rate), limits })
+        expect book.add(Money(fixed), Money(rate), limits) == live.last()
       }
       :withdraw(skipped) => {
         number = 1 + skipped
@@ -178,8 +208,15 @@ test "a page that's out of date fails the check, and never causes a panic" {
 const coaster = Offer { number: 1, fixed: 1, rate: 1 }
 
 // Writes a book page by page, with good checksums.
-fn forge(nodes: [page.Node], next_offer: OfferNumber = 2) {
-  header = Header { capacity: tiny, page_count: 1 + nodes.size, first_free: none, next_offer }
+fn forge(nodes: [page.Node], next_offer: OfferNumber = 2, limited: Roots? = none) {
+  header = Header {
+    capacity: tiny,
+    page_count: 1 + nodes.size,
+    first_free: none,
+    next_offer,
+    limited,
+  }
+
   page_file.create("book", [Page.header(header)] + nodes.map(node => Page.node(node)))
 }
 
@@ -277,4 +314,21 @@ test "offers with limits are kept, listed and withdrawn like any other" {
     book.commit()
     expect check("book").offers == live.size
   }
+}
+
+test "branches of offers with limits that lead to one page many times over are reported" {
+  ship = Offer { ..coaster, limits: Frozen.of(Limits { max: whole_tons(9) }) }
+  chain = List.filled_by(20, at => {
+    page.Node.branch(List.filled(4, page.Child { first: ship, page: at + 4, leads_from: none }))
+  })
+
+  forge([page.Node.leaf([]), page.Node.leaf([])] + chain + [page.Node.leaf([ship])], 2, Roots {
+    by_min: 3,
+    by_number: 3,
+  })
+
+  var book = open("book", :query)
+  expect book.winner(whole_tons(5)) fails Mismatch {}
+  expect book.stretches() fails Mismatch {}
+  expect book.offers() fails Mismatch {}
 }

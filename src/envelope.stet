@@ -3,11 +3,20 @@
 // Such an offer can win many stretches, and the lead can pass back to a higher rate, so a branch
 // has no room to record where it does. The stretches of each half of the offers are found instead,
 // and then merged.
-import ./offer { Offer, is_preferred }
+import ./offer { Offer, is_better_of }
 import ./page { Mismatch }
 import ./stretches { Span, Stretch, all_cargoes }
 import ./subtree { Subtree }
 import ./tonnage { Point }
+
+// These are a book's stretches. It has none if it has no offers.
+pub spec fn are_all_stretches_of(found: [Stretch], whole: Subtree) -> Bool {
+  if every offer: Offer { not whole.has(offer) } { return found.is_empty() }
+  cover_all(found)
+    and name_winners(found, whole)
+    and (neighbors_differ(found)
+      or every offer: Offer { not (whole.has(offer) and offer.has_limits()) })
+}
 
 // Every point is in exactly one of the stretches. They're in order, and none is empty.
 pub spec fn cover_all(found: [Stretch]) -> Bool {
@@ -110,12 +119,6 @@ pub spec fn is_chosen_at(
         and is_better_of(winner, ours.winner, theirs.winner, point)
     }
   }
-}
-
-pub spec fn is_better_of(winner: Offer?, ours: Offer?, theirs: Offer?, point: Point) -> Bool {
-  a = ours else return winner == theirs
-  b = theirs else return winner == ours
-  (winner == a and not is_preferred(b, a, point)) or (winner == b and not is_preferred(a, b, point))
 }
 
 // Returns the better of two offers at a point, and the later point at which the other overtakes it.

@@ -147,6 +147,20 @@ pub fn cheapest(offers: [Offer], point: Point) -> Offer? {
   winner
 }
 
+// Chooses between the winners of two groups of offers, either of which may have had none.
+pub fn better(ours: Offer?, theirs: Offer?, point: Point) -> Offer? {
+  claim is_better_of(result, ours, theirs, point)
+
+  a = ours else return theirs
+  if theirs is some(b) and b.beats(a, point) { b } else { a }
+}
+
+pub spec fn is_better_of(winner: Offer?, ours: Offer?, theirs: Offer?, point: Point) -> Bool {
+  a = ours else return winner == theirs
+  b = theirs else return winner == ours
+  (winner == a and not is_preferred(b, a, point)) or (winner == b and not is_preferred(a, b, point))
+}
+
 // The harm that the rule has to prevent: passing over a rival that costs less, or one that costs
 // the same and came first.
 pub proof fn nobody_is_passed_over(winner: Offer, rival: Offer, tons: Tonnage) {

@@ -3,6 +3,7 @@ part proofs/requests
 
 import io
 import ./book { Book }
+import ./envelope
 import ./journal
 import ./layout { Contents }
 import ./numerals { spells }
@@ -169,16 +170,20 @@ fn answer(edit opened: Book, request: Request, edit out: Text) {
   }
 
   claim if succeeds and opened.is_as_expected() and request is :best(tons) {
-    (was.is_won_by(none, tonnage.at(tons)) and out == old out + "no offers\n")
-      or any winner: Offer {
-        was.is_won_by(winner, tonnage.at(tons))
-          and out == old out + "{describe(winner)}, {winner.cost_text(tons)} in all\n"
-      }
+    if every offer: Offer { not was.has(offer) } {
+      out == old out + "no offers\n"
+    } else {
+      (was.is_won_by(none, tonnage.at(tons)) and out == old out + "no offer takes that cargo\n")
+        or any winner: Offer {
+          was.is_won_by(winner, tonnage.at(tons))
+            and out == old out + "{describe(winner)}, {winner.cost_text(tons)} in all\n"
+        }
+    }
   }
 
   claim if succeeds and opened.is_as_expected() and request is :stretches {
     any found: List<Stretch> {
-      stretches.are_stretches_of(found, was, stretches.all_cargoes)
+      envelope.are_all_stretches_of(found, was)
         and out == old out + found.flat_map(stretch => stretch_line(stretch).bytes)
     }
   }
@@ -195,8 +200,10 @@ fn answer(edit opened: Book, request: Request, edit out: Text) {
     :withdraw(number) => out.add("withdrew {describe(opened.withdraw(number))}\n")
     :best(tons) => if opened.winner(tons) is some(winner) {
       out.add("{describe(winner)}, {winner.cost_text(tons)} in all\n")
-    } else {
+    } else if opened.is_empty() {
       out.add("no offers\n")
+    } else {
+      out.add("no offer takes that cargo\n")
     }
     :stretches => add_stretches(edit out, opened.stretches())
     :list => add_offers(edit out, opened.offers())
