@@ -3,7 +3,7 @@ import cli
 import io
 import ./book
 import ./journal
-import ./offer { Amount, OfferNumber }
+import ./offer { Amount, Limits, OfferNumber }
 import ./page
 import ./requests
 import ./tonnage { Tonnage }
@@ -14,14 +14,22 @@ data Arguments { book: cli.File, command: Command }
 Arguments is cli.Cli { book as "BOOK", command as "COMMAND" }
 
 type Command =
-  | init                              // create an empty book
-  | add(fixed: Amount, rate: Amount)  // add an offer of a fixed charge plus a price per ton
-  | withdraw(offer: OfferNumber)      // withdraw the offer with this number
-  | best(tons: Tonnage)               // name the winner for a cargo, such as 1200, 12.5 or 2500/3
-  | stretches                         // list who wins where
-  | list                              // list every live offer, hidden or not
-  | batch                             // run commands from standard input, all or none
-  | check                             // verify every page and every crossover point
+  | init  // create an empty book
+  // add an offer of a fixed charge plus a price per ton, with any --min TONS and --max TONS
+  | add(fixed: Amount, rate: Amount, Cargo)
+  | withdraw(offer: OfferNumber)  // withdraw the offer with this number
+  | best(tons: Tonnage)           // name the winner for a cargo, such as 1200, 12.5 or 2500/3
+  | stretches                     // list who wins where
+  | list                          // list every live offer, hidden or not
+  | batch                         // run commands from standard input, all or none
+  | check                         // verify every page and every crossover point
+
+data Cargo {
+  min: Tonnage?,  // the least cargo that the offer takes
+  max: Tonnage?,  // the greatest cargo that the offer takes
+} where offer.is_range(min, max), "--min is above --max"
+
+Cargo is cli.Cli { min as "--min TONS", max as "--max TONS" }
 
 table Exit      | code: u8 {
   no_such_offer | 1
@@ -43,7 +51,8 @@ fn run(folder: Path, command: Command) -> Text {
       book.create(folder)
       ""
     }
-    :add(fixed, rate) => requests.run(folder, [:add(fixed, rate)])
+    :add(fixed, rate, Cargo { min, max }) =>
+      requests.run(folder, [:add(fixed, rate, Limits { min, max }.kept())])
     :withdraw(number) => requests.run(folder, [:withdraw(number)])
     :best(tons) => requests.run(folder, [:best(tons)])
     :stretches => requests.run(folder, [:stretches])
@@ -67,7 +76,7 @@ fn main() -> u8 {
 
   claim before io.with_stdout(_) { run returned _ }
 
-  arguments = cli.read<Arguments>("offers") catch e { return cli.report(e) }
+  arguments = cli.read<Arguments>("offers", reject_repeats: true) catch e { return cli.report(e) }
   answers = run(arguments.book.path(), arguments.command) catch e {
     exit: Exit = match e {
       book.NoSuchOffer(_) => :no_such_offer

@@ -7,7 +7,7 @@ import ./envelope
 import ./journal
 import ./layout { Contents }
 import ./numerals { spells }
-import ./offer { Amount, Money, Offer, OfferNumber }
+import ./offer { Amount, Limits, Money, Offer, OfferNumber }
 import ./page_file
 import ./pager
 import ./stretches { Stretch }
@@ -15,14 +15,14 @@ import ./tonnage { Tonnage }
 import ./tree { Edit, Tree }
 
 pub type Request =
-  | add(fixed: Amount, rate: Amount)
+  | add(fixed: Amount, rate: Amount, limits: Frozen<Limits>?)
   | withdraw(OfferNumber)
   | best(Tonnage)
   | stretches
   | list
 
 table changes_book(request: Request) -> Bool {
-  :add(_, _) or :withdraw(_)      => true
+  :add(_, _, _) or :withdraw(_)   => true
   :best(_) or :stretches or :list => false
 }
 
@@ -88,7 +88,8 @@ fn parse_line(line: [u8]) -> Request? { parse((try line.utf8()).words().list()) 
 
 fn parse(words: [Str]) -> Request? {
   match words {
-    ["add", fixed, rate] => :add(try parse_amount(fixed), try parse_amount(rate))
+    ["add", fixed, rate, ..] =>
+      :add(try parse_amount(fixed), try parse_amount(rate), (try parse_limits(words[3..])).kept())
     ["withdraw", number] => :withdraw(try OfferNumber.of(try number.to_int()))
     ["best", tons] => :best(try Tonnage.read(tons))
     ["stretches"] => :stretches
@@ -98,6 +99,19 @@ fn parse(words: [Str]) -> Request? {
 }
 
 fn parse_amount(text: Str) -> Amount? { Amount.of(try Money.read(text)) }
+
+fn parse_limits(words: [Str]) -> Limits? {
+  match words {
+    [] => Limits {}
+    ["--min", min] => Limits { min: try Tonnage.read(min) }
+    ["--max", max] => Limits { max: try Tonnage.read(max) }
+    ["--min", min, "--max", max] | ["--max", max, "--min", min] => {
+      (least, greatest) = (try Tonnage.read(min), try Tonnage.read(max))
+      if offer.is_range(least, greatest) { Limits { min: least, max: greatest } } else { none }
+    }
+    else => none
+  }
+}
 
 // Carries out the requests as one transaction. The answers are returned only once it's durable and
 // the book is unlocked, so a slow reader of them holds nobody up.
@@ -151,11 +165,12 @@ fn answer(edit opened: Book, request: Request, edit out: Text) {
   proved require opened.is_sound()
   claim if succeeds { opened.is_sound() }
   claim changes_book(request) or opened.has_only_read(old opened)
-  claim if succeeds and opened.is_as_expected() and request is :add(fixed, rate) {
+  claim if succeeds and opened.is_as_expected() and request is :add(fixed, rate, limits) {
     any offer: Offer {
       offer.number == (old opened).next_number()
         and offer.fixed == fixed
         and offer.rate == rate
+        and offer.limits == limits
         and Edit.insert(offer).is_made(was, opened.live())
         and out == old out + "added {describe(offer)}\n"
     }
@@ -196,7 +211,7 @@ fn answer(edit opened: Book, request: Request, edit out: Text) {
   }
 
   match request {
-    :add(fixed, rate) => out.add("added {describe(opened.add(fixed, rate))}\n")
+    :add(fixed, rate, limits) => out.add("added {describe(opened.add(fixed, rate, limits))}\n")
     :withdraw(number) => out.add("withdrew {describe(opened.withdraw(number))}\n")
     :best(tons) => if opened.winner(tons) is some(winner) {
       out.add("{describe(winner)}, {winner.cost_text(tons)} in all\n")
@@ -243,11 +258,17 @@ fn describe(offer: Offer) -> Text {
     any rate: Text {
       spells(fixed, offer.fixed.units, 10_000)
         and spells(rate, offer.rate.units, 10_000)
-        and result == "offer {offer.number}: {fixed} + {rate} per ton"
+        and result
+          == "offer {offer.number}: {fixed} + {rate} per ton"
+            + (if offer.limits?.min is some(min) { ", min {min}" } else { "" })
+            + (if offer.limits?.max is some(max) { ", max {max}" } else { "" })
     }
   }
 
-  "offer {offer.number}: {amount_text(offer.fixed)} + {amount_text(offer.rate)} per ton"
+  var text = "offer {offer.number}: {amount_text(offer.fixed)} + {amount_text(offer.rate)} per ton"
+  if offer.limits?.min is some(min) { text.add(", min {min}") }
+  if offer.limits?.max is some(max) { text.add(", max {max}") }
+  text
 }
 
 fn amount_text(amount: Amount) -> Text { offer.money_text(amount.units) }
