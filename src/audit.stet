@@ -55,13 +55,13 @@ fn count_winners(leaders: [Offer], limited: [Offer]) -> Size {
   Set.of(envelope.among(leaders + limited).filter_map(stretch => stretch.winner?.number)).size
 }
 
-// Returns what its index has.
+// Returns its offers from the earliest, and the winners in its index.
 fn check_section(edit pages: Pager, edit seen: Set<PageNumber>, checked: Section) -> Subtree {
   root = checked.index.root()
-  index = check_node(edit pages, edit seen, checked.index, root)
-  by_number = check_node(edit pages, edit seen, checked.by_number, checked.by_number.root())
-  offers = index.offers.sorted_by(offer => offer.number)
-  insist(offers == by_number.offers, root, :different_offers)
+  var index = check_node(edit pages, edit seen, checked.index, root)
+  offers = check_node(edit pages, edit seen, checked.by_number, checked.by_number.root()).offers
+  index.offers.sort_by_int(offer => offer.number)
+  insist(index.offers == offers, root, :different_offers)
   insist(offers.all(offer => offer.has_limits() == checked.has_limits), root, :wrong_kind)
   insist(offers.all(offer => offer.number < pages.header.next_offer), header_page, :wrong_count)
   index

@@ -107,16 +107,24 @@ pub spec fn Layout.keeps(self, before: Layout, given: [Child], returned: [Child]
   }
 }
 
-pub spec fn Layout.opened(self, page: PageNumber) -> Layout {
+// `left` is what the page holds while it's open.
+pub spec fn Layout.opened(self, page: PageNumber, left: Node) -> Layout {
   opaque
 
-  claim if @has_subtree(page) { result.is_opened(self, page) }
+  claim if @has_subtree(page) {
+    result.is_opened(self, page) and result.slot(page).subtree.node == left
+  }
 
-  Layout { slots: range_list(0, @slots.size).map(other => @opened_slot(page, other)) }
+  open = Slot { role: :open, subtree: Subtree { node: left, below: [] } }
+  Layout {
+    slots: range_list(0, @slots.size)
+      .map(other => if other == page { open } else { @let_go(page, other) }),
+  }
 }
 
 pub spec fn Layout.is_opened(self, before: Layout, page: PageNumber) -> Bool {
-  every other: PageNumber { @slot(other) == before.opened_slot(page, other) }
+  @slot(page).role is :open
+    and every other: PageNumber { other == page or @slot(other) == before.let_go(page, other) }
 }
 
 // The page was opened, and this node of its has loose children that make the same subtree.
@@ -126,9 +134,9 @@ pub spec fn Layout.has_taken_out(self, before: Layout, page: PageNumber, node: N
     and every child in children_of(node) { before.slot(child.page).role == :under(page) }
 }
 
-pub spec fn Layout.opened_slot(self, page: PageNumber, other: Int) -> Slot {
+// Another page's slot, once this page no longer refers to it.
+pub spec fn Layout.let_go(self, page: PageNumber, other: Int) -> Slot {
   slot = @slot(other)
-  if other == page { return Slot { ..slot, role: :open } }
   if slot.role == :under(page) { Slot { ..slot, role: :loose } } else { slot }
 }
 

@@ -149,12 +149,16 @@ pub fn cheapest(offers: [Offer], point: Point) -> Offer? {
     offers.has(winner) and every rival in offers { not is_preferred(rival, winner, point) }
   }
 
-  var winner: Offer = try offers.first()
-  for offer in offers {
-    if offer.beats(winner, point) { winner = offer }
+  // Repairing crossovers spends most of its time here, so each cost is worked out just once.
+  var best: Size = 0, lowest = (try offers.first()).scaled_cost(point.tons)
+  for at, offer in offers {
+    cost = offer.scaled_cost(point.tons)
+    if cost < lowest or (cost == lowest and offer.beats(offers[best], point)) {
+      (best, lowest) = (at, cost)
+    }
   }
 
-  winner
+  offers[best]
 }
 
 // Chooses between the winners of two groups of offers, either of which may have had none.

@@ -146,7 +146,7 @@ pub fn Pager.take_root(edit self, page: PageNumber) -> Node {
   claim @goes_on_from(old self)
   claim if succeeds and @is_as_expected { @layout.has_taken_out(old @layout, page, result) }
 
-  @open_page(page, @node(page).value)
+  @open_page(page, @node(page))
 }
 
 // Returns a child's node to be changed. Its page then has to be written or freed.
@@ -155,24 +155,27 @@ pub fn Pager.take_child(edit self, child: Child) -> Node {
   claim @goes_on_from(old self)
   claim if succeeds and @is_as_expected { @layout.has_taken_out(old @layout, child.page, result) }
 
-  @open_page(child.page, @child(child).value)
+  @open_page(child.page, @child(child))
 }
 
-// Only proofs see a page being opened.
-fn Pager.open_page(edit self, page: PageNumber, take node: Node) -> Node {
+// A node that this transaction has already changed is moved out, which saves a batch from copying
+// it for each change. Its page holds an empty leaf until it's written or freed.
+fn Pager.open_page(edit self, page: PageNumber, take node: Frozen<Node>) -> Node {
   proved require if @is_as_expected {
-    @layout.slot(page).role is :loose and node == @layout.slot(page).subtree.node
+    @layout.slot(page).role is :loose and node.value == @layout.slot(page).subtree.node
   }
 
   claim @goes_on_from(old self)
   claim if @is_as_expected { @layout.has_taken_out(old @layout, page, result) }
 
+  spec left: Node = if @changed.has(page) { :leaf([]) } else { node.value }
   proof if @is_as_expected {
-    layout.opening_is_consistent(@layout, @layout.opened(page), page)
+    layout.opening_is_consistent(@layout, @layout.opened(page, left), page)
   }
 
-  @layout = proof_only(@layout.opened(page))
-  node
+  @layout = proof_only(@layout.opened(page, left))
+  if edit @changed.get(page) is some(held) { held = Frozen.of(Node.leaf([])) }
+  node.into_owned()
 }
 
 // Puts a node in a page whose own was taken out.
