@@ -124,6 +124,25 @@ test "a query reads one page at each level, and a hidden offer changes only its 
   expect Disk.write_at.calls.size - writes == 4  // The journal, the header and two leaves.
 }
 
+test "best skips the leaves whose mins are too large, and a batch reads the others just twice" {
+  create("book")
+  var book = open("book", :change)
+  for step in 1..=2800 {
+    _ = book.add(Money(3000 - step), 1, Limits { min: whole_tons(step) }.kept())
+  }
+
+  book.commit()
+
+  book = open("book", :query)
+  reads = List.filled_by(3, _ => {
+    before = Disk.read_at.calls.size
+    expect book.winner(whole_tons(280))?.number == 280
+    Disk.read_at.calls.size - before
+  })
+
+  expect reads == [13, 10, 0]  // Two roots, a branch and ten leaves.
+}
+
 // Two versions of a book's file, between which most of its pages were changed, freed or used again.
 fn versions(market: Market, edit rng: random.Rng) -> (List<u8>, List<u8>) {
   create("book", tiny)

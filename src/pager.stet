@@ -20,6 +20,7 @@ pub type Pager {
   file: PageFile,
   pub readonly header: Header,
   cache: Lru<PageNumber, Frozen<Node>>,  // Nodes as they are in the file.
+  read_once: Set<PageNumber> = Set(),
   changed: Map<PageNumber, Frozen<Node>> = Map(),
   freed: List<PageNumber> = [],  // These join the file's free list at the commit.
 
@@ -122,7 +123,14 @@ pub fn Pager.node(edit self, page: PageNumber) -> Frozen<Node> {
   prove @expected.layout.slot(page).role is :unused
     or @expected.says(page, :node(@expected.layout.slot(page).subtree.node))
   node = Frozen.of(stored)
-  _ = @cache.put(page, node, 0)
+
+  // One `best` reads thousands of leaves with limits, and keeping them would add half to its time.
+  if node.value is :leaf(_) and node.has_limits() and not @read_once.has(page) {
+    @read_once.add(page)
+  } else {
+    _ = @cache.put(page, node, 0)
+  }
+
   node
 }
 
