@@ -144,14 +144,14 @@ test "best skips the leaves whose mins are too large, and a batch reads the othe
 }
 
 // Two versions of a book's file, between which most of its pages were changed, freed or used again.
-fn versions(market: Market, edit rng: random.Rng) -> (List<u8>, List<u8>) {
+fn versions(market: Market, fleet: Fleet, edit rng: random.Rng) -> (List<u8>, List<u8>) {
   create("book", tiny)
   var book = open("book", :change), files = List<List<u8>>(), live = List<OfferNumber>()
   for (withdrawn, added) in [(0, 40), (25, 20)] {
     for _ in 0..withdrawn { _ = book.withdraw(live.remove(rng.below(live.size))) }
     for _ in 0..added {
       offer = market.offer(edit rng, 1)
-      live.push(book.add(offer.fixed, offer.rate).number)
+      live.push(book.add(offer.fixed, offer.rate, fleet.limits(edit rng)).number)
     }
 
     book.commit()
@@ -171,7 +171,7 @@ fn works_or_reports_damage(work: fn(edit Book) fails Damaged | Mismatch | TooDee
 }
 
 // None may panic, list an offer twice or give two winners for one tonnage.
-fn try_every_request(market: Market, edit rng: random.Rng) {
+fn try_every_request(market: Market, fleet: Fleet, edit rng: random.Rng) {
   works_or_reports_damage((edit book) => {
     found = book.offers()
     for at in 1..found.size { expect found[at - 1].number < found[at].number }
@@ -194,7 +194,7 @@ fn try_every_request(market: Market, edit rng: random.Rng) {
     works_or_reports_damage(
       (edit book) => for _ in 0..30 {
         offer = market.offer(edit rng, 1)
-        _ = book.add(offer.fixed, offer.rate)
+        _ = book.add(offer.fixed, offer.rate, fleet.limits(edit rng))
       }
     )
 
@@ -208,11 +208,9 @@ fn try_every_request(market: Market, edit rng: random.Rng) {
   }
 }
 
-test "a page that's out of date fails the check, and never causes a panic" {
-  set_time_limit(120s)
-  var rng = random.new(each(1, 2))
-  market = each(Market.all)
-  (before, after) = versions(market, edit rng)
+fn try_each_stale_page(market: Market, fleet: Fleet, seed: u64) {
+  var rng = random.new(seed)
+  (before, after) = versions(market, fleet, edit rng)
   for start in 0..before.size by page_size {
     var stale = copy after
     stale[start..start + page_size].copy_from(before[start..start + page_size])
@@ -220,8 +218,18 @@ test "a page that's out of date fails the check, and never causes a panic" {
     Fs.files["book/pages"] = stale
 
     expect check("book") fails Damaged { .. }
-    try_every_request(market, edit rng)
+    try_every_request(market, fleet, edit rng)
   }
+}
+
+test "a page that's out of date fails the check, and never causes a panic" {
+  set_time_limit(120s)
+  try_each_stale_page(each(Market.all), :unlimited, each(1, 2))
+}
+
+test "a page that's out of date among offers with limits fails the check too, with no panic" {
+  set_time_limit(120s)
+  try_each_stale_page(:curved, each(Fleet.mixed, Fleet.narrow), each(1, 2))
 }
 
 const coaster = Offer { number: 1, fixed: 1, rate: 1 }
@@ -290,7 +298,8 @@ test "a page with any count of entries, or a header at its limits, never causes 
   set_time_limit(120s)
   var rng = random.new(1)
   count = each(0, 1, 2, 4, 5, 60)
-  (_, sound) = versions(:curved, edit rng)
+  fleet = each(Fleet.unlimited, Fleet.mixed)
+  (_, sound) = versions(:curved, fleet, edit rng)
   for start in 0..sound.size by page_size {
     number = PageNumber(start / page_size)
     forged: Page = match try Page.from_image(sound[start..], number) {
@@ -303,7 +312,7 @@ test "a page with any count of entries, or a header at its limits, never causes 
     image = forged.image(number)
     Fs.files["book/pages"] = concat([sound[..start], image, sound[start + image.size..]])
     _ = check("book") catch _ {}
-    try_every_request(:curved, edit rng)
+    try_every_request(:curved, fleet, edit rng)
   }
 }
 

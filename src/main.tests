@@ -1,4 +1,5 @@
 // These tests run the real main on a simulated machine.
+import codec
 import server/scenarios {
   CommandResult, check_all_or_nothing, check_concurrent, main_host, power_loss, read_file_bytes,
   run_command, write_file,
@@ -574,5 +575,97 @@ test "a header that's out of date doesn't let an addition overwrite other offers
     expect run_command("desk add 1 500")
       == failure(3, "the book is damaged: page 0 has a wrong count of pages or offers")
     expect prints("desk stretches") == before
+  })
+}
+
+// The program from before offers had limits wrote these. It had added two offers, and had got
+// partway through applying a batch that adds a third and withdraws the first.
+const old_pages: List<Text> = [
+  "db5db5ac1800c1e830845e9943a191a555b103e082c28f1deb1838189604",
+  "d8c90f682100c1ccffc11deba203e432766b0ce81ae09304011a8096981ab01e04021bc00e1602",
+  "3991d9a72100c1ccffc11deba203e432766b0ce81ae09304011a8096981ab01e04021bc00e1602",
+]
+
+const old_journal: List<Text> = [
+  "60d73017824a497c9719003066015828e27cfbee2200c1ccffc11deba203e432766b0ce81a383204",
+  "031b005a62021ab01e04021bc00e160202582854b68ed22200c1ccffc11deba203e432766b0ce81a",
+  "b01e04021bc00e16021a383204031b005a620200581edb5db5ac1800c1e830845e9943a191a555b1",
+  "03e082c28f1deb1838189604",
+]
+
+fn from_hex(text: Str) -> List<u8> { codec.from_hex(text) else panic("the test gives hex") }
+
+fn with_old_desk(scene: fn()) {
+  scenarios.run(main, autostart: false, () => {
+    _ = prints("desk init")
+    blocks = old_pages.map(image => image.pad_end(2 * page.page_size, '0'))
+    write_file("desk/pages", from_hex(blocks.join("")))
+    write_file("desk/journal", from_hex(old_journal.join("")))
+    scene()
+  })
+}
+
+test "an old book with a journal opens as it is, and accepts offers with limits" with scenarios {
+  with_old_desk(() => {
+    expect prints("desk list") == "offer 2: 3500 + 27 per ton\noffer 3: 4000 + 27.5 per ton\n"
+    expect prints("desk check") == "ok: 2 offers (1 winning) in 3 pages (0 free)\n"
+
+    _ = prints("desk add 100 20 --min 5 --max 9")
+    expect prints("desk stretches").lines() == [
+      "[0, 5) offer 2: 3500 + 27 per ton",
+      "[5, 9] offer 4: 100 + 20 per ton, min 5, max 9",
+      "(9, inf) offer 2: 3500 + 27 per ton",
+    ]
+    expect prints("desk check") == "ok: 3 offers (2 winning) in 5 pages (0 free)\n"
+  })
+}
+
+test "whatever fails, a book's first offer with limits is added whole or not at all"
+    with scenarios {
+  set_time_limit(120s)
+  with_old_desk(() => check_all_or_nothing("desk add 100 20 --min 5 --max 9", reads: reads))
+}
+
+// Adds as many offers with limits as one leaf holds.
+fn fill_limited_leaves() {
+  lines = List.filled_by(56, step => "add {step} 1 --min {3 * step} --max {3 * step + 1}\n")
+  _ = prints("desk batch", lines.join(""))
+}
+
+test "one more offer with limits than a leaf holds splits both of their roots" with scenarios {
+  with_desk(() => {
+    fill_limited_leaves()
+    expect prints("desk check").ends_with("in 5 pages (0 free)\n")
+    _ = prints("desk add 0 1 --min 2.5 --max 7")
+    expect prints("desk check").ends_with("in 9 pages (0 free)\n")
+  })
+}
+
+test "whatever fails, a split among offers with limits is made whole or not at all" with scenarios {
+  set_time_limit(120s)
+  with_desk(() => {
+    fill_limited_leaves()
+    check_all_or_nothing("desk add 0 1 --min 2.5 --max 7", reads: reads)
+  })
+}
+
+test "a command that runs with the first offer with limits takes its turn" with scenarios {
+  other =
+    each("desk add 7 7 --max 90", "desk add 7 7", "desk withdraw 5", "desk best 60", "desk check")
+  with_desk(() => check_concurrent("desk add 5 5 --min 50", other, reads: reads))
+}
+
+test "a damaged limit gives no answer" with scenarios {
+  with_desk(() => {
+    _ = prints("desk add 5 5 --min 50 --max 90")
+    var contents = read_file_bytes("desk/pages") else panic("there's a book")
+    start = 3 * page.page_size
+    at = contents[start + 6..].find(90) else panic("the page has the max")
+    contents[start + 6 + at] ^= 1
+    write_file("desk/pages", contents)
+    for words in ["best 91", "stretches", "add 1 1 --max 1", "withdraw 5", "check"] {
+      expect run_command("desk {words}")
+        == failure(3, "the book is damaged: page 3 isn't as it was written")
+    }
   })
 }
