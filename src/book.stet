@@ -15,7 +15,7 @@ import ./subtree { Subtree }
 import ./tonnage { Tonnage }
 import ./tree { Edit, Tree }
 
-pub type Book { pages: Pager }
+pub type Book { pages: Pager, has_added: Bool = false }
   // A number that has been given out stays given out.
   claim every pub method { @next_number() >= (old self).next_number() }
   claim every pub method { (old self).is_as_expected() or not @is_as_expected() }
@@ -148,6 +148,12 @@ pub fn Book.add(edit self, fixed: Amount, rate: Amount, limits: Frozen<Limits>? 
   // A header that's out of date would give a live offer's number out again. The offer's own section
   // notices that as it's inserted.
   if @find(offer.number, has_limits: not offer.has_limits()) is not none { fail Mismatch {} }
+
+  // One from before the first offer with limits doesn't lead to them, but has their pages as
+  // unused.
+  if not @has_added and @pages.header.limited is none { @pages.check_unused_pages() }
+  @has_added = true
+
   if offer.has_limits() and @pages.header.limited is none { @make_limited_section() }
   @apply(:insert(offer))
   offer

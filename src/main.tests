@@ -669,3 +669,35 @@ test "a damaged limit gives no answer" with scenarios {
     }
   })
 }
+
+// Runs a batch, and then puts the header back as it was.
+fn lose_header_of(batch: Str) {
+  before = read_file_bytes("desk/pages") else panic("there's a book")
+  _ = prints("desk batch", batch)
+  after = read_file_bytes("desk/pages") else panic("there's a book")
+  write_file("desk/pages", concat([before[..page.page_size], after[page.page_size..]]))
+}
+
+test "an old header doesn't give out a number that's live in the other section" with scenarios {
+  (lost, next) = each(("add 1 1 --max 5", "add 2 2"), ("add 2 2", "add 1 1 --max 5"))
+  with_desk(() => {
+    _ = prints("desk add 9 9 --min 9")
+    lose_header_of("{lost}\n")
+    expect run_command("desk {next}") == failure(3, mismatch)
+  })
+}
+
+test "a header from before the first offer with limits gives out no number" with scenarios {
+  has_free_pages = each(false, true)
+  with_desk(() => {
+    if has_free_pages {
+      fill_leaves()
+      _ = prints("desk batch", "add 500 28\nwithdraw 151\nwithdraw 2\n")
+    }
+
+    lose_header_of("add 1 1 --max 5\n")
+    for words in ["add 2 2", "add 2 2 --max 6", "check"] {
+      expect run_command("desk {words}") is CommandResult { exit_code: 3, stdout: "", .. }
+    }
+  })
+}

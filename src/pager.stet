@@ -259,6 +259,14 @@ pub fn Pager.check_page_count(self) {
   if @file.size() > @header.page_count * page_size { fail wrong_count }
 }
 
+// Fails if a page that the header would give out next is already in use.
+pub fn Pager.check_unused_pages(edit self) {
+  claim @has_only_read(old self)
+
+  @check_page_count()
+  if @header.first_free is some(page) { _ = @next_free(page) }
+}
+
 // Returns the page that follows this one in the file's free list.
 pub fn Pager.next_free(edit self, page: PageNumber) -> PageNumber? {
   :free(next) = @read(page) else fail Damaged { page, flaw: :wrong_kind }
