@@ -32,7 +32,9 @@ def work(desk):
     for fixed in range(desk * ROUNDS, (desk + 1) * ROUNDS):
         with subprocess.Popen([PROGRAM, "book", "batch"], stdin=subprocess.PIPE,
                               stdout=subprocess.PIPE, text=True) as adding:
-            adding.stdin.write("".join(f"add {fixed} {rng.randrange(500)}\n" for _ in range(BATCH)))
+            for at in range(BATCH):
+                limits = f" --min {rng.randrange(50)} --max {50 + at}" if at % 2 else ""
+                adding.stdin.write(f"add {fixed} {rng.randrange(500)}{limits}\n")
             adding.stdin.close()
             is_killed = rng.randrange(3) == 0
             if is_killed:

@@ -1,0 +1,77 @@
+#!/usr/bin/env python3
+"""Runs 100,000 offers that all have different limits, and all win somewhere, through the program."""
+import os
+import random
+import re
+import resource
+import subprocess
+from fractions import Fraction
+
+COUNT = 100_000
+STRETCH = re.compile(r"([\[(])(\S+), (\S+)([\])]) (?:no offer|offer (\d+):)")
+rng = random.Random(1)
+
+
+def cpu_seconds():
+    used = resource.getrusage(resource.RUSAGE_CHILDREN)
+    return used.ru_utime + used.ru_stime
+
+
+def run(book, command, lines=(), seconds=10):
+    """The ticket's times are held to processor time, which a busy disk doesn't change."""
+    start = cpu_seconds()
+    done = subprocess.run([os.environ["PROGRAM"], book, *command.split()], text=True, check=True,
+                          input="".join(f"{line}\n" for line in lines), stdout=subprocess.PIPE)
+    assert cpu_seconds() - start < seconds, f"{command} is too slow"
+    return done.stdout.splitlines()
+
+
+def winner(live, tons):
+    above, below = tons.numerator, tons.denominator
+    costs = [(fixed * below + rate * above, number)
+             for number, (fixed, rate, least, most) in live.items()
+             if least * below <= above <= most * below]
+    return str(min(costs)[1]) if costs else None
+
+
+def check_stretches(book, live):
+    """Checks that they fit together, and compares all offers on some of them."""
+    stretches = [STRETCH.match(line).groups() for line in run(book, "stretches")]
+    assert stretches[0][:2] == ("[", "0") and stretches[-1][2] == "inf"
+    for (_, _, end, closing, left), (opening, start, _, _, right) in zip(stretches, stretches[1:]):
+        assert end == start and closing + opening in ("](", ")[") and left != right
+
+    for opening, start, end, closing, number in rng.sample(stretches[:-1], 8) + [stretches[-2]]:
+        start, end = Fraction(start), Fraction(end)
+        for tons in [(start + end) / 2] + [start] * (opening == "[") + [end] * (closing == "]"):
+            assert winner(live, tons) == number
+            [answer] = run(book, f"best {tons}")
+            assert answer.startswith(f"offer {number}:" if number else "no offer takes that cargo")
+
+    winners = {stretch[4] for stretch in stretches} - {None}
+    assert len(winners) == len(live)
+    assert run(book, "check")[0].startswith(f"ok: {len(live):,} offers ({len(live):,} winning)")
+
+
+def try_book(book, offers):
+    rng.shuffle(offers)
+    live = dict(enumerate(offers, start=1))
+    run(book, "init")
+    run(book, "batch", ("add {} {} --min {} --max {}".format(*offer) for offer in offers))
+    check_stretches(book, live)
+
+    run(book, f"best {max(least for _, _, least, _ in offers)}", seconds=0.1)
+    run(book, "add 0 0 --min 5 --max 50000", seconds=0.1)
+    run(book, f"withdraw {COUNT + 1}", seconds=0.1)
+
+    withdrawn = rng.sample(sorted(live), COUNT // 2)
+    run(book, "batch", (f"withdraw {number}" for number in withdrawn))
+    for number in withdrawn:
+        del live[number]
+    check_stretches(book, live)
+
+
+try_book("apart", [(rng.randrange(10**14), rng.randrange(10**14), 3 * step, 3 * step + step % 3)
+                   for step in range(COUNT)])
+try_book("nested", [(COUNT - step, 5, step, 2 * COUNT - step) for step in range(COUNT)])
+try_book("crossing", [(step * step, COUNT - step, step, 3 * COUNT + step) for step in range(COUNT)])
