@@ -229,9 +229,9 @@ pub fn Book.is_empty(edit self) -> Bool {
     result == every offer: Offer { not @live().has(offer) }
   }
 
-  if @pages.node(unlimited.index.root()).entry_count() > 0 { return false }
+  if not unlimited.index.is_empty(edit @pages) { return false }
   limited = section.limited(@pages.header) else return true
-  @pages.node(limited.index.root()).entry_count() == 0
+  limited.index.is_empty(edit @pages)
 }
 
 // Returns none if no live offer takes the cargo.
@@ -258,12 +258,35 @@ pub fn Book.stretches(edit self) -> List<Stretch> {
   }
 
   leaders = stretches.below(edit @pages, @pages.node(unlimited.index.root()).value)
+  spec (now, is_sound) = (@pages.layout, @is_sound())
+  proof if @is_as_expected() and is_sound {
+    envelope.leaders_are_winners(leaders, unlimited.index.contents(now), unlimited.contents(now))
+  }
+
   limited = section.limited(@pages.header) else return leaders
   offers = limited.index.offers(edit @pages)
   if offers.is_empty() { return leaders }
 
   others = envelope.among(offers)
-  if leaders.is_empty() { others } else { envelope.merged(leaders, others) }
+  prove if @is_as_expected() and is_sound {
+    @live().has(offers[0]) and envelope.name_winners(others, limited.contents(now))
+  }
+
+  if leaders.is_empty() { return others }
+
+  found = envelope.merged(leaders, others)
+  proof if @is_as_expected() and is_sound {
+    envelope.merged_name_winners(
+      found,
+      leaders,
+      others,
+      unlimited.contents(now),
+      limited.contents(now),
+      @live(),
+    )
+  }
+
+  found
 }
 
 // Every live offer, hidden or not, from the earliest.

@@ -1,9 +1,12 @@
 // Finds the winner among the offers that have limits.
 //
 // Their tree records no crossovers, so this compares every offer whose min isn't above the cargo.
-import ./offer { Offer, better, cheapest }
-import ./page { Mismatch, Node, PageNumber, max_height }
+part proofs/by_min
+
+import ./offer { Offer, better, cheapest, is_preferred, is_taken }
+import ./page { Child, Mismatch, Node, PageNumber, max_height }
 import ./pager { Pager }
+import ./subtree { Subtree }
 import ./tonnage { Point }
 import ./tree { Tree }
 
@@ -37,8 +40,15 @@ fn winner_below(
     :leaf(offers) => cheapest(offers.filter(offer => offer.takes(point)), point)
     :branch(children) => {
       var best: Offer? = none
-      for child in children {
-        if point.is_before(child.first.start()) { break }
+      spec row = layout.row(children)
+      for done, child in children {
+        invariant pages.has_only_read(old pages)
+        invariant if pages.is_as_expected and is_sound { is_best_of(best, row, done, point) }
+
+        if point.is_before(child.first.start()) {
+          proof if is_sound { later_children_need_more(tree, children, row, done, point) }
+          break
+        }
 
         // Damaged branches that shared their pages would multiply the work at each level.
         if seen.has(child.page) { fail Mismatch {} }

@@ -3,11 +3,13 @@
 // Such an offer can win many stretches, and the lead can pass back to a higher rate, so a branch
 // has no room to record where it does. The stretches of each half of the offers are found instead,
 // and then merged.
+part proofs/envelope
+
 import ./offer { Offer, is_better_of }
 import ./page { Mismatch }
 import ./stretches { Span, Stretch, all_cargoes }
 import ./subtree { Subtree }
-import ./tonnage { Point }
+import ./tonnage { Point, position }
 
 // These are a book's stretches. It has none if it has no offers.
 pub spec fn are_all_stretches_of(found: [Stretch], whole: Subtree) -> Bool {
@@ -82,16 +84,36 @@ pub fn merged(first: [Stretch], second: [Stretch]) -> List<Stretch> {
     cover_all(result) and neighbors_differ(result) and choose_from(result, first, second)
   }
 
+  spec are_whole = cover_all(first) and cover_all(second)
+  proof if are_whole {
+    first_has_zero(first)
+    first_has_zero(second)
+  }
+
   var found = List<Stretch>(), start = tonnage.zero, in_first: Size = 0, in_second: Size = 0
   loop {
+    invariant if are_whole {
+      is_at(first, in_first, start) and is_at(second, in_second, start)
+    }
+
+    invariant if are_whole { is_merged(found, first, second, start) }
+
     // Stretches that were read from damaged pages may stop short.
     ours = first.get(in_first) else fail Mismatch {}
     theirs = second.get(in_second) else fail Mismatch {}
     (winner, overtaken) = duel(ours.winner, theirs.winner, start)
     end = tonnage.earlier(overtaken, tonnage.earlier(ours.span.end, theirs.span.end))
-    extend(edit found, Stretch { span: Span { start, end }, winner })
+    next = Stretch { span: Span { start, end }, winner }
+    spec (was, added) = (found, next)
+    extend(edit found, next)
+    proof if are_whole { merging_goes_on(found, was, added, first, second) }
 
     start = end else return found
+    proof if are_whole and ours.span.is_over_at(start) { next_has_the_end(first, in_first, start) }
+    proof if are_whole and theirs.span.is_over_at(start) {
+      next_has_the_end(second, in_second, start)
+    }
+
     if ours.span.is_over_at(start) { in_first += 1 }
     if theirs.span.is_over_at(start) { in_second += 1 }
   }
@@ -138,6 +160,8 @@ fn duel(ours: Offer?, theirs: Offer?, start: Point) -> (Offer?, Point?) {
 
 // Adds the next stretch, or lengthens the last one if it has the same winner.
 fn extend(edit found: List<Stretch>, take next: Stretch) {
+  claim is_extended(found, old found, next)
+
   if edit found.last() is some(last) and last.winner == next.winner {
     last.span.end = next.span.end
   } else {

@@ -63,7 +63,9 @@ pub data Stretch { span: Span, winner: Offer? }
 // The stretches are in order, none is empty, and each names the offer that wins all through it.
 // They cover the window exactly, unless there are no offers.
 pub spec fn are_stretches_of(found: [Stretch], subtree: Subtree, window: Span) -> Bool {
-  (every stretch in found { stretch.span.has(stretch.span.start) })
+  (every stretch in found {
+    stretch.span.has(stretch.span.start) and stretch.winner is not none
+  })
     and (every k in 0..found.size {
       every i in 0..k { found[i].span.ends_before(found[k].span) }
     })

@@ -117,6 +117,21 @@ fn Tree.find_below(self, edit pages: Pager, node: Node, probe: Offer) -> Offer? 
   }
 }
 
+pub fn Tree.is_empty(self, edit pages: Pager) -> Bool {
+  spec before = (old pages).layout
+  claim pages.has_only_read(old pages)
+  claim if succeeds and pages.is_as_expected and @is_sound_in(before) {
+    result == every offer: Offer { not @contents(before).has(offer) }
+  }
+
+  first = pages.node(@root()).first_offer()
+  prove if pages.is_as_expected and @is_sound_in(before) and first is some(offer) {
+    @contents(before).has(offer)
+  }
+
+  first is none
+}
+
 // Returns all of the tree's offers, in its order.
 pub fn Tree.offers(self, edit pages: Pager) -> List<Offer> {
   spec before = (old pages).layout

@@ -82,7 +82,9 @@ proof fn branch_is_shared(
 // These are the stretches of the first `count` parts.
 spec fn fills(found: [Stretch], branch: Subtree, parts: [Share], count: Int) -> Bool {
   0 <= count <= parts.size
-    and (every stretch in found { stretch.span.has(stretch.span.start) })
+    and (every stretch in found {
+      stretch.span.has(stretch.span.start) and stretch.winner is not none
+    })
     and (every k in 0..found.size {
       every i in 0..k { found[i].span.ends_before(found[k].span) }
     })
