@@ -124,12 +124,7 @@ pub fn Tree.is_empty(self, edit pages: Pager) -> Bool {
     result == every offer: Offer { not @contents(before).has(offer) }
   }
 
-  first = pages.node(@root()).first_offer()
-  prove if pages.is_as_expected and @is_sound_in(before) and first is some(offer) {
-    @contents(before).has(offer)
-  }
-
-  first is none
+  pages.node(@root()).first_offer() is none
 }
 
 // Returns all of the tree's offers, in its order.

@@ -28,6 +28,4 @@ proof fn later_children_need_more(
   claim every k in at..row.size {
     every offer: Offer { not (row[k].has(offer) and is_taken(offer, point)) }
   }
-
-  prove every k in at..row.size { tonnage.precedes(point, children[k].first.start()) }
 }

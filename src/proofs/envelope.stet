@@ -23,8 +23,6 @@ spec fn is_at(found: [Stretch], k: Int, point: Point) -> Bool {
 proof fn first_has_zero(found: [Stretch]) {
   require cover_all(found)
   claim is_at(found, 0, tonnage.zero)
-
-  prove any stretch in found { stretch.span.has(tonnage.zero) }
 }
 
 // Where one stretch ends, the next one starts.
@@ -34,8 +32,6 @@ proof fn next_has_the_end(found: [Stretch], k: Int, end: Point) {
   claim is_at(found, k + 1, end)
 
   prove any stretch in found { stretch.span.has(end) }
-  prove every i in 0..k + 1 { not found[i].span.has(end) }
-  prove every i in k + 2..found.size { not found[i].span.has(end) }
 }
 
 spec fn is_extended(found: [Stretch], was: [Stretch], next: Stretch) -> Bool {
@@ -69,12 +65,7 @@ proof fn merging_goes_on(
   prove every point: Point {
     (any stretch in found { stretch.span.has(point) })
       == (next.span.has(point) or any stretch in was { stretch.span.has(point) })
-  } by {
-    prove next.span.has(point) == false or found[found.size - 1].span.has(point)
-    prove every k in 0..was.size { not was[k].span.has(point) or found[k].span.has(point) }
   }
-
-  prove cover_up_to(found, next.span.end)
 }
 
 // The better of two groups' winners is the winner among both.
@@ -101,8 +92,4 @@ pub proof fn leaders_are_winners(found: [Stretch], index: Subtree, whole: Subtre
   claim name_winners(found, whole)
   claim found.is_empty() == every offer: Offer { not whole.has(offer) }
   claim found.is_empty() or cover_all(found)
-
-  prove all_cargoes.has(tonnage.zero)
-
-  if found.first() is some(first) { prove index.is_led_by(first.winner, first.span.start) }
 }
