@@ -19,6 +19,7 @@ None.
 - A negative charge or price is refused. Either may be zero.
 - An offer takes every cargo from its min to its max, both included. They may be equal, and may be zero. A min of zero, however it's written, is no min, and isn't printed.
 - A min above the max, a limit that's given twice, or a missing or bad tonnage is refused with exit code 2. In a batch it makes the line invalid.
+- The command line also takes `--min=8000`, and a limit that comes before the amounts, as with any option. A batch line takes neither.
 - Neighboring stretches never name the same offer, or both say `no offer`. An offer may win several, and `check` counts it once.
 - Zero tons is a cargo, so the stretches start at 0. A single tonnage can be a stretch, where an offer wins a tie there and wins nowhere else.
 - An offer's number is never used again. Adding the same terms twice makes two offers, and an offer that's withdrawn and added again loses its place in ties.
@@ -32,4 +33,4 @@ None.
 - A carriage return and a newline end a line, but a carriage return alone doesn't. What follows the last newline is accepted only if it would be a blank line, which may have Unicode's spaces too.
 - If the journal is saved but the pages can't be written, the change succeeds with a warning. Queries see it, and later changes fail until it can be written. So a copy of a book has to include its journal.
 - A command syncs the book's folder first, so a power cut doesn't take back what it showed. If that sync fails, a change is refused, and a query answers with a warning and exit code 0.
-- The file of pages never shrinks, but freed pages are used again.
+- The file of pages never shrinks, but freed pages are used again. A book's first offer with limits takes two pages, which stay in use even if all such offers are withdrawn.

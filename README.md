@@ -1,5 +1,5 @@
 # Cheapest Offer at Any Tonnage
-A storage engine for a chartering desk, and the command `offers` that drives it. Each offer is a fixed charge plus a price per ton. The engine names the cheapest one for any cargo, gives ties to the earlier offer, and brings hidden offers back when a better one is withdrawn.
+A storage engine for a chartering desk, and the command `offers` that drives it. Each offer is a fixed charge plus a price per ton, and may have a least and a greatest cargo. The engine names the cheapest one that takes a cargo, gives ties to the earlier offer, and brings hidden offers back when a better one is withdrawn.
 
 Build it with `stet build -o tmp/offers`, and put that file on your PATH.
 
@@ -22,6 +22,23 @@ Build it with `stet build -o tmp/offers`, and put that file on your PATH.
     $ offers desk check
     ok: 2 offers (2 winning) in 3 pages (0 free)
 
+An offer with `--min` or `--max` competes only for the cargoes from its min to its max, both included.
+
+    $ offers ships init
+    $ offers ships add 1000 30 --max 5000
+    added offer 1: 1000 + 30 per ton, max 5000
+    $ offers ships add 20000 25 --min 8000 --max 20000
+    added offer 2: 20000 + 25 per ton, min 8000, max 20000
+    $ offers ships best 6000
+    no offer takes that cargo
+    $ offers ships stretches
+    [0, 5000] offer 1: 1000 + 30 per ton, max 5000
+    (5000, 8000) no offer
+    [8000, 20000] offer 2: 20000 + 25 per ton, min 8000, max 20000
+    (20000, inf) no offer
+
+- The limits follow the rate, in either order, on the command line or in a batch. Each is a tonnage, and either may be left out.
+- A book from before offers had limits opens as it is. **Once this program has created or changed a book, that older one calls it damaged,** even if no offer has limits.
 - `desk` is the folder that holds the book. To copy it while it may be changing, hold its lock and copy to a new folder, as in `flock -s desk/pages cp -a desk backup`.
 - An amount has up to four decimal places. A tonnage is written as `1200`, `12.5` or `2500/3`.
 - In a stretch, a square bracket includes its tonnage and a round one doesn't.
@@ -38,28 +55,33 @@ Build it with `stet build -o tmp/offers`, and put that file on your PATH.
 | 5 | The output was lost | Yes |
 
 ## How it works
-`desk/pages` holds two B+ trees in checksummed pages of 4 KB. One has the offers by falling rate, and each of its branches records the exact point at which each child takes the lead (src/crossovers.stet). So `best` reads one page at each level, and a change repairs crossovers only as far up as the offer's subtree leads. The other tree finds an offer by its number. A change is saved in `desk/journal` before any page is overwritten (src/journal.stet). src/book.stet is the engine's interface.
+`desk/pages` holds B+ trees in checksummed pages of 4 KB. The offers without limits are in two of them. One has them by falling rate, and each of its branches records the exact point at which each child takes the lead (src/crossovers.stet). So `best` reads one page at each level, and a change repairs crossovers only as far up as the offer's subtree leads. The other tree finds an offer by its number. A change is saved in `desk/journal` before any page is overwritten (src/journal.stet). src/book.stet is the engine's interface.
 
-A million offers take about 100 MB, and `best`, `add` or `withdraw` on them takes a few milliseconds. In a batch, a change takes about 15 µs for random offers and 100 µs if every offer wins somewhere. The slowest case found takes 1 ms: withdrawing the winner among offers that all tie at one tonnage. A batch is held in memory, at about 250 bytes for each offer added.
+The offers with limits are in two more trees, by min and by number, which are made when the first is added (src/section.stet). Such an offer can win many stretches, so those trees record no crossovers. `best` compares each of them whose min isn't above the cargo (src/by_min.stet), and `stretches` and `check` work out where they win (src/envelope.stet).
+
+A million offers without limits take about 100 MB, and `best`, `add` or `withdraw` on them takes a few milliseconds. In a batch, a change takes about 15 µs for random offers and 100 µs if every offer wins somewhere. The slowest case found takes 1 ms: withdrawing the winner among offers that all tie at one tonnage. A batch is held in memory, at about 250 bytes for each offer added.
+
+100,000 offers with limits take about 30 MB. On them, `add` or `withdraw` takes a few milliseconds, and `stretches`, `check` or a batch that adds them all takes about a second or less. `best` takes about 30 ms if the file is in the system's cache, or 5 ms in a batch, and that grows in step with their number.
 
 ## What's proved
-A book is *sound* if its two trees have the same offers in order, every recorded crossover is true, and every number is below the next one to be given (src/subtree.stet and src/book.stet). A new book is sound. A proof can't see into a file, so these points are about any sound book, of any size or depth, **provided that each page which is read is that book's**. They cover the calls that succeed, and follow the cache, a batch's unsaved changes and the reuse of free pages.
-- `best` names a live offer that no other beats. The cheaper one wins, and at equal cost the earlier one. It says `no offers` only if there are none.
-- `stretches` lists stretches in order that cover every tonnage once, if there are any offers. None is empty, and each one's offer wins all through it.
+A book is *sound* if each pair of its trees has the same offers in order, each offer is in the right pair, every recorded crossover is true, and every number is below the next one to be given and is only one offer's (src/subtree.stet, src/section.stet and src/book.stet). A new book is sound. A proof can't see into a file, so these points are about any sound book, of any size or depth, **provided that each page which is read is that book's**. They cover the calls that succeed, and follow the cache, a batch's unsaved changes and the reuse of free pages.
+- `best` names a live offer that takes the cargo, and that no other which takes it beats. The cheaper one wins, and at equal cost the earlier one. It says `no offers` just when there are none, and `no offer takes that cargo` just when there are some and none does.
+- `stretches` lists stretches in order that cover every tonnage once, or nothing if there are no offers. None is empty. Each one's offer wins all through it, by the rule of `best`, and it says `no offer` only if none takes any of it. If some live offer has limits, neighboring stretches never have the same offer, or both have none.
 - `list` has every live offer once, from the earliest.
-- `add` and `withdraw` add or remove just that offer, in both trees, and leave the book sound. So a hidden offer is kept and takes over in its turn, and a withdrawn one never wins. An added offer gets the next number, which never goes down. A withdrawal is refused as not live only if no live offer has that number.
+- `add` and `withdraw` add or remove just that offer, with its limits, in both of its trees, and leave the book sound. So a hidden offer is kept and takes over in its turn, and a withdrawn one never wins. An added offer gets the next number, which never goes down. A withdrawal is refused as not live only if no live offer has that number.
 - The lines that are printed for each request are those answers.
 - The pages that a new book is created with are an empty book's. Those that a commit hands to the journal, laid over the old ones, hold the transaction's book, with its next number and its free pages.
 
 These don't depend on what the pages hold.
+- An offer takes just the cargoes from its min to its max, both included, and no offer's min is above its max. A min of zero is dropped, and no other limit is.
 - Comparing two offers is exact and can't overflow, and their crossover is exactly where one starts to beat the other.
 - A batch is accepted just when each line that ends with a newline is blank or a valid request, and what follows the last of them is blank. Its requests are those of its whole lines, in order, so cutting a valid batch off never alters one. If a batch isn't accepted, none of it is run, and the refusal has the number of the first line at fault.
 - A batch's requests are answered in order, with no answer dropped, and nothing is saved unless all of them were. No answer is printed until after the commit.
 - A stretch's brackets include just the tonnages that are in it. Every tonnage, amount and cost is printed exactly, and a tonnage in its lowest terms.
 - A tonnage is read as exactly the number that's written, and is refused only if it's malformed or needs more than 64 bits.
-- Finding the winner, the stretches or the list never panics on any page, unless the stack runs out. Their depth is limited to 51 levels. That leaves out opening the book and printing.
+- Finding the winner, the stretches or the list never panics on any page, unless the stack runs out. They follow at most 51 levels of pages. That leaves out opening the book and printing.
 - A new node goes in a page that the transaction freed, one that was read as free, or one beyond the end of the file, and never over another that the transaction has changed.
-- A page's bytes read back as that page, and aren't used unless they match their checksum.
+- A page's bytes read back as that page, limits included, and aren't used unless they match their checksum.
 - A command locks the book before it reads the journal, and commits only if its lock isn't shared. It commits at most once.
 - A command syncs the book's folder before it uses the book. Only a query goes on if that fails, and it logs a line.
 - A commit overwrites no page until a journal of just its pages has been saved durably. If saving the journal fails, it's removed or the change is reported as in doubt. Applying a journal removes it only after a write to each of its pages, and a sync.
@@ -69,12 +91,13 @@ src/layout.stet says how the proofs see the pages, and src/proofs has the lemmas
 ## What's only tested
 - That the journal and the file give back the pages that were committed. This is what joins one command's proof to the next one's. A kill, a power cut or a failing disk at any step leaves the old book or the new one, and loses nothing that was confirmed.
 - That commands which run at the same time act as if they took turns, on a simulated machine and in test/races.py, and that a stream of queries doesn't keep a change out.
-- That commands on a sound book do succeed, and don't panic or call it damaged. Deep trees are compared after each change with a model that tries every live offer, and test/large.py checks a large book with exact fractions.
-- That the trees stay balanced, that nodes fit their pages, that no page is leaked, and that a stretch isn't listed in two pieces.
-- Turning the command line into a request, whether a batch's line is blank, reading its words and amounts, choosing the exit code and the error's words, and whether a cost is printed as a decimal or a fraction.
-- That `check` finds each kind of flaw, and that a page which is out of date or malformed makes no change panic.
+- That commands on a sound book do succeed, and don't panic or call it damaged. Deep trees are compared after each change with a model that tries every live offer, and test/large.py and test/limits.py check large books with exact fractions. The second also holds each command to its time.
+- That the trees stay balanced, that nodes fit their pages, that no page is leaked, and that a stretch isn't listed in two pieces when no offer has limits.
+- That a book from before offers had limits opens, with a journal too.
+- Turning the command line into a request, whether a batch's line is blank, reading its words and amounts, telling `--min` from `--max`, choosing the exit code and the error's words, and whether a cost is printed as a decimal or a fraction.
+- That `check` finds each kind of flaw and counts the winners, and that a page which is out of date or malformed makes no change panic.
 
 ## What's checked at run time
 Each page and journal is checked against its checksum as it's read.
 
-A page can also be intact but out of date, if a disk dropped a write that it had confirmed. The proofs about a sound book then don't apply. A command exits with 3 if it notices: when a page doesn't start with the offer that its parent records, offers or crossovers are out of order, the pages form a loop, or a page that's in use or a live offer's number would be given again. **Otherwise it can give a wrong answer, or make a change on top of the damage.** `check` works out every crossover again from the offers and compares the two trees, so run it after a disk has misbehaved. It can't notice old pages that still make a sound book, such as a header from before some offers that have all been withdrawn.
+A page can also be intact but out of date, if a disk dropped a write that it had confirmed. The proofs about a sound book then don't apply. A command exits with 3 if it notices: when a page doesn't start with the offer that its parent records, offers or crossovers are out of order, the pages form a loop, or a page that's in use or a live offer's number would be given again. **Otherwise it can give a wrong answer, or make a change on top of the damage.** For one, a header from before the book's first offer with limits hides all such offers. `check` works out every crossover again from the offers and compares the trees of each pair, so run it after a disk has misbehaved. It can't notice old pages that still make a sound book, such as a header from before some offers that have all been withdrawn.
