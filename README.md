@@ -73,7 +73,7 @@ A book is *sound* if each pair of its trees has the same offers in order, each o
 - The pages that a new book is created with are an empty book's. Those that a commit hands to the journal, laid over the old ones, hold the transaction's book, with its next number and its free pages.
 
 These don't depend on what the pages hold.
-- An offer takes just the cargoes from its min to its max, both included, and no offer's min is above its max. A min of zero is dropped, and no other limit is.
+- An offer takes just the cargoes from its min to its max, both included, and no offer's min is above its max.
 - Comparing two offers is exact and can't overflow, and their crossover is exactly where one starts to beat the other.
 - A batch is accepted just when each line that ends with a newline is blank or a valid request, and what follows the last of them is blank. Its requests are those of its whole lines, in order, so cutting a valid batch off never alters one. If a batch isn't accepted, none of it is run, and the refusal has the number of the first line at fault.
 - A batch's requests are answered in order, with no answer dropped, and nothing is saved unless all of them were. No answer is printed until after the commit.
@@ -94,7 +94,7 @@ src/layout.stet says how the proofs see the pages, and src/proofs has the lemmas
 - That commands on a sound book do succeed, and don't panic or call it damaged. Deep trees are compared after each change with a model that tries every live offer, and test/large.py and test/limits.py check large books with exact fractions. The second also holds each command to its time.
 - That the trees stay balanced, that nodes fit their pages, that no page is leaked, and that a stretch isn't listed in two pieces when no offer has limits.
 - That a book from before offers had limits opens, with a journal too.
-- Turning the command line into a request, whether a batch's line is blank, reading its words and amounts, telling `--min` from `--max`, choosing the exit code and the error's words, and whether a cost is printed as a decimal or a fraction.
+- Turning the command line into a request, whether a batch's line is blank, reading its words, amounts and limits, choosing the exit code and the error's words, and whether a cost is printed as a decimal or a fraction.
 - That `check` finds each kind of flaw and counts the winners, and that a page which is out of date or malformed makes no change panic.
 
 ## What's checked at run time
