@@ -104,9 +104,17 @@ fn check_node(
   }
 }
 
-fn check_branch(tree: Tree, page: PageNumber, children: [Child], subtrees: [Subtree]) -> Subtree {
-  offers = subtrees.flat_map(subtree => subtree.offers)
-  insist(tree.is_sorted(offers), page, :out_of_order)
+fn check_branch(
+  tree: Tree,
+  page: PageNumber,
+  children: [Child],
+  take subtrees: List<Subtree>,
+) -> Subtree {
+  // Each subtree is in order, and isn't empty.
+  for at in 1..subtrees.size {
+    earlier = subtrees[at - 1].offers
+    insist(tree.is_before(earlier[earlier.size - 1], subtrees[at].offers[0]), page, :out_of_order)
+  }
 
   starts = lead_starts(subtrees)
   for at, child in children {
@@ -116,7 +124,11 @@ fn check_branch(tree: Tree, page: PageNumber, children: [Child], subtrees: [Subt
   }
 
   winners = winners_among(tree, subtrees.flat_map(subtree => subtree.winners))
-  Subtree { height: subtrees[0].height + 1, offers, winners }
+  height = subtrees[0].height + 1
+  var offers = List<Offer>()
+  offers.reserve(subtrees.sum(subtree => subtree.offers.size))
+  for subtree in take subtrees { offers.append(take subtree.offers) }
+  Subtree { height, offers, winners }
 }
 
 // Where each subtree takes the lead. This goes by the offers, and by no recorded crossover.
