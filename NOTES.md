@@ -1,7 +1,7 @@
 # Notes
 
 ## Open questions about the spec
-None.
+- The ticket for `stretches --whole` says that the ends are "rounded", but not which way. Rounding to the nearest ton could quote an offer for a cargo that it doesn't take or doesn't win, against rule 1. So a line has just the whole tonnages that its offer wins: `[0, 2000/3]` is `0 to 666 tons`, and `[0, 9000)` is `0 to 8999 tons`.
 
 ## Rules that must always hold
 1. No offer ever wins a cargo outside its limits. The winner for my cargo is the one I'd find by comparing every live offer that takes it, and a tie goes to the earlier offer. I'm told that none takes it only when that's so.
@@ -13,6 +13,8 @@ None.
 7. Wherever a batch's input is cut off, either it's refused and the book is unchanged, or just the whole lines before the cut are carried out. No request is ever carried out in a shortened form.
 8. A book whose offers have no limits gives the answers that it gave before offers had limits, and as fast. A book that was written then opens as it is, even with a journal.
 9. An offer's limits are as safe as the rest of it from crashes, damage and commands that run at once.
+10. The lines of `stretches --whole` cover every whole tonnage once, and agree with `best` at each. Neighboring lines never name the same offer, or both say `no offer`.
+11. Asking for whole tons never changes the book, and no answer without `--whole` is different or slower for it.
 
 ## Other rules
 - An offer is known only by its number. The book gives out 1, 2, 3 and so on, and the earlier offer is the one with the lower number.
@@ -22,6 +24,9 @@ None.
 - The command line also takes `--min=8000`, and a limit that comes before the amounts, as with any option. A batch line takes neither.
 - Neighboring stretches never name the same offer, or both say `no offer`. An offer may win several, and `check` counts it once.
 - Zero tons is a cargo, so the stretches start at 0. A single tonnage can be a stretch, where an offer wins a tie there and wins nowhere else.
+- With `--whole`, a stretch that has no whole tonnage gets no line, and its neighbors become one line if they have the same offer, or both have none. So a book whose offers take no whole tonnage prints `0 tons and up, no offer`.
+- After a max of 2^63 - 1, the final line of `stretches --whole` starts at 9223372036854775808, though that's a ton more than `best` can be asked for.
+- `--whole` is refused with exit code 2 if it has a value, is given twice or is given to another command. In a batch that makes the line invalid.
 - An offer's number is never used again. Adding the same terms twice makes two offers, and an offer that's withdrawn and added again loses its place in ties.
 - Numbers have 64 bits. An amount is at most 922,337,203,685,477.5807, and a tonnage's numerator and denominator, as written, are each below 2^63. Anything larger or finer is refused, and never rounded.
 - A tonnage is printed as a whole number or a fraction in its lowest terms. A cost is a decimal if four places hold it exactly, and otherwise a fraction.
