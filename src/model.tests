@@ -73,6 +73,24 @@ pub fn stretches(live: [Offer]) -> List<(Text, Offer?)> {
   found
 }
 
+// Each run of whole tonnages that have the same winner, as its first, its last and that winner.
+// This tries every one, until it's past the last tie or limit.
+pub fn bands(live: [Offer]) -> List<(u64, u64?, Offer?)> {
+  if live.is_empty() { return [] }
+  all_ties = ties(live)
+  top = all_ties[all_ties.size - 1]
+  var found = List<(u64, u64?, Offer?)>(), first: u64 = 0, leader = winner(live, all_ties[0])
+  for tons in 1..=top.numerator / top.denominator + 1 {
+    best = winner(live, Tonnage { numerator: tons, denominator: 1 })
+    if best == leader { continue }
+    found.push((first, u64(tons - 1), leader))
+    (first, leader) = (u64(tons), best)
+  }
+
+  found.push((first, none, leader))
+  found
+}
+
 // Kinds of offers that are each hard in their own way.
 pub type Market =
   | scattered  // Most are hidden.
