@@ -37,12 +37,24 @@ An offer with `--min` or `--max` competes only for the cargoes from its min to i
     [8000, 20000] offer 2: 20000 + 25 per ton, min 8000, max 20000
     (20000, inf) no offer
 
+`stretches --whole` prints them in whole tons, as a rate card.
+
+    $ offers ships add 3500 27 --max 6000.5
+    added offer 3: 3500 + 27 per ton, max 12001/2
+    $ offers ships stretches --whole
+    0 to 833 tons, offer 1: 1000 + 30 per ton, max 5000
+    834 to 6000 tons, offer 3: 3500 + 27 per ton, max 12001/2
+    6001 to 7999 tons, no offer
+    8000 to 20000 tons, offer 2: 20000 + 25 per ton, min 8000, max 20000
+    20001 tons and up, no offer
+
 - The limits follow the rate, in either order, on the command line or in a batch. Each is a tonnage, and either may be left out.
 - A book from before offers had limits opens as it is. **Once this program has created or changed a book, that older one calls it damaged,** even if no offer has limits.
 - `desk` is the folder that holds the book. To copy it while it may be changing, hold its lock and copy to a new folder, as in `flock -s desk/pages cp -a desk backup`.
 - An amount has up to four decimal places. A tonnage is written as `1200`, `12.5` or `2500/3`.
 - In a stretch, a square bracket includes its tonnage and a round one doesn't.
-- `batch` reads `add`, `withdraw`, `best`, `stretches` and `list` from standard input, one to a line, and saves all of its changes or none.
+- With `--whole`, a line includes both of its figures, and names what `best` would at every whole tonnage in it. A stretch that has no whole tonnage is left out, so **for a cargo with a fraction of a ton, ask `best`.**
+- `batch` reads `add`, `withdraw`, `best`, `stretches`, `stretches --whole` and `list` from standard input, one to a line, and saves all of its changes or none.
 - Every line of a batch has to end with a newline, even the last. If anything but white space is left without one, the batch may have been cut off, so it's refused with exit code 2. A batch has no closing line, so **one that's cut exactly between two lines can't be told from a shorter batch, and is saved.** So is one that's cut in the white space at the start of a line.
 
 | Exit code | Meaning | Was the change saved? |

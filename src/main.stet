@@ -19,7 +19,7 @@ type Command =
   | add(fixed: Amount, rate: Amount, Cargo)
   | withdraw(offer: OfferNumber)  // withdraw the offer with this number
   | best(tons: Tonnage)           // name the winner for a cargo, such as 1200, 12.5 or 2500/3
-  | stretches                     // list who wins where
+  | stretches(Rounding)           // list who wins where, in whole tons with --whole
   | list                          // list every live offer, hidden or not
   | batch                         // run commands from standard input, all or none
   | check                         // verify every page and every crossover point
@@ -30,6 +30,12 @@ data Cargo {
 } where offer.is_range(min, max), "--min is above --max"
 
 Cargo is cli.Cli { min as "--min TONS", max as "--max TONS" }
+
+data Rounding {
+  is_whole: Bool,  // list just the whole tons that each offer wins
+}
+
+Rounding is cli.Cli { is_whole as "--whole" }
 
 table Exit      | code: u8 {
   no_such_offer | 1
@@ -55,7 +61,8 @@ fn run(folder: Path, command: Command) -> Text {
       requests.run(folder, [:add(fixed, rate, Limits { min, max }.kept())])
     :withdraw(number) => requests.run(folder, [:withdraw(number)])
     :best(tons) => requests.run(folder, [:best(tons)])
-    :stretches => requests.run(folder, [:stretches])
+    :stretches(Rounding { is_whole }) =>
+      requests.run(folder, [if is_whole { :whole_stretches } else { :stretches }])
     :list => requests.run(folder, [:list])
 
     // All the input is read before the book is locked, since a query of it may be what's writing.
@@ -77,6 +84,12 @@ fn main() -> u8 {
   claim before io.with_stdout(_) { run returned _ }
 
   arguments = cli.read<Arguments>("offers", reject_repeats: true) catch e { return cli.report(e) }
+
+  // `reject_repeats` lets a flag through, and as a List its help would say that it can be repeated.
+  if Env.args().count(word => word == "--whole") > 1 {
+    return cli.report(cli.invalid("offers", "--whole was given twice"))
+  }
+
   answers = run(arguments.book.path(), arguments.command) catch e {
     exit: Exit = match e {
       book.NoSuchOffer(_) => :no_such_offer

@@ -87,7 +87,7 @@ test "a damaged page gives no answer" with scenarios {
     var contents = read_file_bytes("desk/pages") else panic("there's a book")
     contents[page.page_size + 20] ^= 1
     write_file("desk/pages", contents)
-    for words in ["best 5", "stretches", "add 1 1", "withdraw 1", "check"] {
+    for words in ["best 5", "stretches", "stretches --whole", "add 1 1", "withdraw 1", "check"] {
       expect run_command("desk {words}")
         == failure(3, "the book is damaged: page 1 isn't as it was written")
     }
@@ -362,6 +362,123 @@ test "the help shows the limits" with scenarios {
   scenarios.run(main, autostart: false, () => {
     help = prints(each("--help", "desk add --help"))
     expect help.contains("--min") and help.contains("--max")
+  })
+}
+
+test "a desk quotes from the stretches in whole tons" with scenarios {
+  scenarios.run(main, autostart: false, () => {
+    expect prints("ships init") == "" and prints("ships stretches --whole") == ""
+    expect batch_prints(["add 1000 30 --max 5000", "add 3500 27 --max 20000", "stretches"]) == [
+      "added offer 1: 1000 + 30 per ton, max 5000",
+      "added offer 2: 3500 + 27 per ton, max 20000",
+      "[0, 2500/3] offer 1: 1000 + 30 per ton, max 5000",
+      "(2500/3, 20000] offer 2: 3500 + 27 per ton, max 20000",
+      "(20000, inf) no offer",
+    ]
+    expect prints("ships stretches --whole").lines() == [
+      "0 to 833 tons, offer 1: 1000 + 30 per ton, max 5000",
+      "834 to 20000 tons, offer 2: 3500 + 27 per ton, max 20000",
+      "20001 tons and up, no offer",
+    ]
+
+    expect batch_prints([
+      "add 9000 40 --max 20001",
+      "add 60000 39",
+      "stretches --whole",
+      "withdraw 2",
+      "stretches --whole",
+    ])
+      == [
+        "added offer 3: 9000 + 40 per ton, max 20001",
+        "added offer 4: 60000 + 39 per ton",
+        "0 to 833 tons, offer 1: 1000 + 30 per ton, max 5000",
+        "834 to 20000 tons, offer 2: 3500 + 27 per ton, max 20000",
+        "20001 to 20001 tons, offer 3: 9000 + 40 per ton, max 20001",
+        "20002 tons and up, offer 4: 60000 + 39 per ton",
+        "withdrew offer 2: 3500 + 27 per ton, max 20000",
+        "0 to 5000 tons, offer 1: 1000 + 30 per ton, max 5000",
+        "5001 to 20001 tons, offer 3: 9000 + 40 per ton, max 20001",
+        "20002 tons and up, offer 4: 60000 + 39 per ton",
+      ]
+
+    expect batch_prints([
+      "withdraw 1",
+      "withdraw 3",
+      "stretches --whole",
+      "add 100 50 --max 12.25",
+      "add 7 1 --max 0",
+      "stretches --whole",
+      "stretches",
+    ])
+      == [
+        "withdrew offer 1: 1000 + 30 per ton, max 5000",
+        "withdrew offer 3: 9000 + 40 per ton, max 20001",
+        "0 tons and up, offer 4: 60000 + 39 per ton",
+        "added offer 5: 100 + 50 per ton, max 49/4",
+        "added offer 6: 7 + 1 per ton, max 0",
+        "0 to 0 tons, offer 6: 7 + 1 per ton, max 0",
+        "1 to 12 tons, offer 5: 100 + 50 per ton, max 49/4",
+        "13 tons and up, offer 4: 60000 + 39 per ton",
+        "[0, 0] offer 6: 7 + 1 per ton, max 0",
+        "(0, 49/4] offer 5: 100 + 50 per ton, max 49/4",
+        "(49/4, inf) offer 4: 60000 + 39 per ton",
+      ]
+  })
+}
+
+test "a crossover at the largest tonnage is printed in whole tons" with scenarios {
+  scenarios.run(main, autostart: false, () => {
+    _ = prints("ships init")
+    _ = batch_prints(["add 0 0.0001", "add 922337203685477.5807 0"])
+    expect prints("ships stretches --whole").lines() == [
+      "0 to 9223372036854775807 tons, offer 1: 0 + 0.0001 per ton",
+      "9223372036854775808 tons and up, offer 2: 922337203685477.5807 + 0 per ton",
+    ]
+  })
+}
+
+test "--whole is refused twice, with a value or with another command" with scenarios {
+  words = each(
+    "stretches --whole --whole",
+    "stretches --whole 1",
+    "stretches --whole=true",
+    "stretches --whole=false",
+    "stretches --whole=",
+    "--whole stretches",
+    "init --whole",
+    "add 1 1 --whole",
+    "withdraw 1 --whole",
+    "best 5 --whole",
+    "list --whole",
+    "batch --whole",
+    "check --whole",
+  )
+  with_desk(() => {
+    before = read_file_bytes("desk/pages")
+    expect run_command("desk {words}") is CommandResult { exit_code: 2, stdout: "", .. }
+    expect run_command("desk batch", input: "withdraw 1\n{words}\n") == bad_line(2)
+    expect read_file_bytes("desk/pages") == before
+  })
+}
+
+test "asking for whole tons changes no file, even with a journal waiting" with scenarios {
+  with_old_desk(() => {
+    before = (read_file_bytes("desk/pages"), read_file_bytes("desk/journal"))
+    card = "0 tons and up, offer 2: 3500 + 27 per ton\n"
+    expect prints("desk stretches --whole") == card
+    expect prints("desk batch", "stretches --whole\n") == card
+    expect (read_file_bytes("desk/pages"), read_file_bytes("desk/journal")) == before
+  })
+}
+
+test "asking for whole tons during a change takes its turn" with scenarios {
+  with_desk(() => check_concurrent("desk stretches --whole", "desk withdraw 2", reads: reads))
+}
+
+test "the help shows --whole" with scenarios {
+  scenarios.run(main, autostart: false, () => {
+    help = prints(each("--help", "desk stretches --help"))
+    expect help.contains("--whole") and not help.contains("repeated")
   })
 }
 

@@ -6,6 +6,10 @@ import ./tonnage { Point }
 // The whole tonnages from `first` to `last`, both included. Without a last, it goes on for ever.
 pub data Band { first: u64, last: u64?, winner: Offer? }
 
+pub fn Band.tons_text(self) -> Text {
+  if @last is some(last) { "{@first} to {last} tons" } else { "{@first} tons and up" }
+}
+
 // Each band has just the whole tonnages that its offer wins. So a stretch that has none is left
 // out, and that can bring two with the same winner together.
 pub fn bands(found: [Stretch]) -> List<Band> {

@@ -10,6 +10,7 @@ import ./numerals { spells }
 import ./offer { Amount, Limits, Money, Offer, OfferNumber }
 import ./page_file
 import ./pager
+import ./rate_card { Band }
 import ./stretches { Stretch }
 import ./tonnage { Tonnage }
 import ./tree { Edit, Tree }
@@ -19,11 +20,12 @@ pub type Request =
   | withdraw(OfferNumber)
   | best(Tonnage)
   | stretches
+  | whole_stretches
   | list
 
 table changes_book(request: Request) -> Bool {
-  :add(_, _, _) or :withdraw(_)   => true
-  :best(_) or :stretches or :list => false
+  :add(_, _, _) or :withdraw(_)                       => true
+  :best(_) or :stretches or :whole_stretches or :list => false
 }
 
 pub data BadLine { number: Int }
@@ -93,6 +95,7 @@ fn parse(words: [Str]) -> Request? {
     ["withdraw", number] => :withdraw(try OfferNumber.of(try number.to_int()))
     ["best", tons] => :best(try Tonnage.read(tons))
     ["stretches"] => :stretches
+    ["stretches", "--whole"] => :whole_stretches
     ["list"] => :list
     else => none
   }
@@ -221,6 +224,7 @@ fn answer(edit opened: Book, request: Request, edit out: Text) {
       out.add("no offer takes that cargo\n")
     }
     :stretches => add_stretches(edit out, opened.stretches())
+    :whole_stretches => add_bands(edit out, rate_card.bands(opened.stretches()))
     :list => add_offers(edit out, opened.offers())
   }
 }
@@ -229,6 +233,10 @@ fn add_stretches(edit out: Text, found: [Stretch]) {
   claim out == old out + found.flat_map(stretch => stretch_line(stretch).bytes)
 
   for stretch in found { out.add(stretch_line(stretch)) }
+}
+
+fn add_bands(edit out: Text, card: [Band]) {
+  for band in card { out.add(band_line(band)) }
 }
 
 fn add_offers(edit out: Text, offers: [Offer]) {
@@ -245,6 +253,11 @@ fn stretch_line(stretch: Stretch) -> Text {
 
   winner = stretch.winner else return "{stretch.span} no offer\n"
   "{stretch.span} {describe(winner)}\n"
+}
+
+fn band_line(band: Band) -> Text {
+  winner = band.winner else return "{band.tons_text()}, no offer\n"
+  "{band.tons_text()}, {describe(winner)}\n"
 }
 
 fn offer_line(offer: Offer) -> Text {
