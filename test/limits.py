@@ -9,6 +9,7 @@ from fractions import Fraction
 
 COUNT = 100_000
 STRETCH = re.compile(r"([\[(])(\S+), (\S+)([\])]) (?:no offer|offer (\d+):)")
+BAND = re.compile(r"(\d+) (?:to (\d+) tons|tons and up), (?:no offer|offer (\d+):)")
 rng = random.Random(1)
 
 
@@ -53,12 +54,24 @@ def check_stretches(book, live):
     assert run(book, "check")[0].startswith(f"ok: {len(live):,} offers ({len(live):,} winning)")
 
 
+def check_whole_tons(book, live):
+    """Checks that the lines fit together, and compares all offers at both ends of some of them."""
+    bands = [BAND.match(line).groups() for line in run(book, "stretches --whole")]
+    assert bands[0][0] == "0" and bands[-1][1] is None
+    for (first, last, left), (following, _, right) in zip(bands, bands[1:]):
+        assert int(first) <= int(last) == int(following) - 1 and left != right
+
+    for first, last, number in rng.sample(bands, 8) + bands[-2:]:
+        assert winner(live, Fraction(first)) == winner(live, Fraction(last or first)) == number
+
+
 def try_book(book, offers):
     rng.shuffle(offers)
     live = dict(enumerate(offers, start=1))
     run(book, "init")
     run(book, "batch", ("add {} {} --min {} --max {}".format(*offer) for offer in offers))
     check_stretches(book, live)
+    check_whole_tons(book, live)
 
     run(book, f"best {max(least for _, _, least, _ in offers)}", seconds=0.1)
     run(book, "add 0 0 --min 5 --max 50000", seconds=0.1)
@@ -69,6 +82,7 @@ def try_book(book, offers):
     for number in withdrawn:
         del live[number]
     check_stretches(book, live)
+    check_whole_tons(book, live)
 
 
 try_book("apart", [(rng.randrange(10**14), rng.randrange(10**14), 3 * step, 3 * step + step % 3)
