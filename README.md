@@ -71,6 +71,8 @@ An offer with `--min` or `--max` competes only for the cargoes from its min to i
 
 The offers with limits are in two more trees, by min and by number, which are made when the first is added (src/section.stet). Such an offer can win many stretches, so those trees record no crossovers. `best` compares each of them whose min isn't above the cargo (src/by_min.stet), and `stretches` and `check` work out where they win (src/envelope.stet).
 
+`stretches --whole` makes one more pass over the exact stretches (src/rate_card.stet), and takes about as long as `stretches`.
+
 A million offers without limits take about 100 MB, and `best`, `add` or `withdraw` on them takes a few milliseconds. In a batch, a change takes about 15 µs for random offers and 100 µs if every offer wins somewhere. The slowest case found takes 1 ms: withdrawing the winner among offers that all tie at one tonnage. A batch is held in memory, at about 250 bytes for each offer added.
 
 100,000 offers with limits take about 30 MB. On them, `add` or `withdraw` takes a few milliseconds, and `stretches`, `check` or a batch that adds them all takes about a second or less. `best` takes about 30 ms if the file is in the system's cache, or 5 ms in a batch, and that grows in step with their number.
@@ -79,6 +81,7 @@ A million offers without limits take about 100 MB, and `best`, `add` or `withdra
 A book is *sound* if each pair of its trees has the same offers in order, each offer is in the right pair, every recorded crossover is true, and every number is below the next one to be given and is only one offer's (src/subtree.stet, src/section.stet and src/book.stet). A new book is sound. A proof can't see into a file, so these points are about any sound book, of any size or depth, **provided that each page which is read is that book's**. They cover the calls that succeed, and follow the cache, a batch's unsaved changes and the reuse of free pages.
 - `best` names a live offer that takes the cargo, and that no other which takes it beats. The cheaper one wins, and at equal cost the earlier one. It says `no offers` just when there are none, and `no offer takes that cargo` just when there are some and none does.
 - `stretches` lists stretches in order that cover every tonnage once, or nothing if there are no offers. None is empty. Each one's offer wins all through it, by the rule of `best`, and it says `no offer` only if none takes any of it. If some live offer has limits, neighboring stretches never have the same offer, or both have none.
+- The lines of `stretches --whole` start at 0, each later one starts a ton above the one before, and only the final one has no end. None is empty, and neighbors never have the same offer, or both have none. At every whole tonnage up to 2^63 - 1, which is the most that `best` takes, its line names the winner by the rule of `best`, and says `no offer` only if none takes it. There are no lines if there are no offers.
 - `list` has every live offer once, from the earliest.
 - `add` and `withdraw` add or remove just that offer, with its limits, in both of its trees, and leave the book sound. So a hidden offer is kept and takes over in its turn, and a withdrawn one never wins. An added offer gets the next number, which never goes down. A withdrawal is refused as not live only if no live offer has that number.
 - The lines that are printed for each request are those answers.
@@ -94,6 +97,7 @@ These don't depend on what the pages hold.
 - Finding the winner, the stretches or the list never panics on any page, unless the stack runs out. They follow at most 51 levels of pages. That leaves out opening the book and printing.
 - A new node goes in a page that the transaction freed, one that was read as free, or one beyond the end of the file, and never over another that the transaction has changed.
 - A page's bytes read back as that page, limits included, and aren't used unless they match their checksum.
+- Asking for whole tons changes nothing in a transaction, and a command that asks for nothing else neither commits nor applies a journal.
 - A command locks the book before it reads the journal, and commits only if its lock isn't shared. It commits at most once.
 - A command syncs the book's folder before it uses the book. Only a query goes on if that fails, and it logs a line.
 - A commit overwrites no page until a journal of just its pages has been saved durably. If saving the journal fails, it's removed or the change is reported as in doubt. Applying a journal removes it only after a write to each of its pages, and a sync.
@@ -105,6 +109,7 @@ src/layout.stet says how the proofs see the pages, and src/proofs has the lemmas
 - That commands which run at the same time act as if they took turns, on a simulated machine and in test/races.py, and that a stream of queries doesn't keep a change out.
 - That commands on a sound book do succeed, and don't panic or call it damaged. Deep trees are compared after each change with a model that tries every live offer, and test/large.py and test/limits.py check large books with exact fractions. The second also holds each command to its time.
 - That the trees stay balanced, that nodes fit their pages, that no page is leaked, and that a stretch isn't listed in two pieces when no offer has limits.
+- That a line of `stretches --whole` which starts at 2^63 names the right offer.
 - That a book from before offers had limits opens, with a journal too.
 - Turning the command line into a request, whether a batch's line is blank, reading its words, amounts and limits, choosing the exit code and the error's words, and whether a cost is printed as a decimal or a fraction.
 - That `check` finds each kind of flaw and counts the winners, and that a page which is out of date or malformed makes no change panic.

@@ -127,6 +127,11 @@ pub fn run(
   claim if succeeds and requests.any(changes_book) { journal.commit returned _ }
   claim journal.commit.calls.size <= 1
 
+  // Asking for whole tons never changes the book.
+  claim if every request in requests { request is :whole_stretches } {
+    journal.commit never called and journal.apply never called
+  }
+
   // It has the book to itself from before its first read until its change is written.
   claim before journal.commit(_, _) { io.File.lock(shared: false) returned _ }
   claim page_file.open.calls.size <= 1
@@ -168,6 +173,7 @@ fn answer(edit opened: Book, request: Request, edit out: Text) {
   proved require opened.is_sound()
   claim if succeeds { opened.is_sound() }
   claim changes_book(request) or opened.has_only_read(old opened)
+  claim if request is :whole_stretches { opened.has_only_read(old opened) }
   claim if succeeds and opened.is_as_expected() and request is :add(fixed, rate, limits) {
     any offer: Offer {
       offer.number == (old opened).next_number()
@@ -206,6 +212,13 @@ fn answer(edit opened: Book, request: Request, edit out: Text) {
     }
   }
 
+  claim if succeeds and opened.is_as_expected() and request is :whole_stretches {
+    any card: List<Band> {
+      rate_card.are_all_bands_of(card, was)
+        and out == old out + card.flat_map(band => band_line(band).bytes)
+    }
+  }
+
   claim if succeeds and opened.is_as_expected() and request is :list {
     any offers: List<Offer> {
       Tree.by_number.lists(was, offers)
@@ -236,6 +249,8 @@ fn add_stretches(edit out: Text, found: [Stretch]) {
 }
 
 fn add_bands(edit out: Text, card: [Band]) {
+  claim out == old out + card.flat_map(band => band_line(band).bytes)
+
   for band in card { out.add(band_line(band)) }
 }
 
@@ -256,6 +271,11 @@ fn stretch_line(stretch: Stretch) -> Text {
 }
 
 fn band_line(band: Band) -> Text {
+  claim result == match band.winner {
+    some(winner) => "{band.tons_text()}, {describe(winner)}\n"
+    none => "{band.tons_text()}, no offer\n"
+  }
+
   winner = band.winner else return "{band.tons_text()}, no offer\n"
   "{band.tons_text()}, {describe(winner)}\n"
 }

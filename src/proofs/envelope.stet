@@ -16,17 +16,17 @@ spec fn is_merged(found: [Stretch], first: [Stretch], second: [Stretch], end: Po
   cover_up_to(found, end) and neighbors_differ(found) and choose_from(found, first, second)
 }
 
-spec fn is_at(found: [Stretch], k: Int, point: Point) -> Bool {
+pub spec fn is_at(found: [Stretch], k: Int, point: Point) -> Bool {
   0 <= k < found.size and found[k].span.has(point)
 }
 
-proof fn first_has_zero(found: [Stretch]) {
+pub proof fn first_has_zero(found: [Stretch]) {
   require cover_all(found)
   claim is_at(found, 0, tonnage.zero)
 }
 
 // Where one stretch ends, the next one starts.
-proof fn next_has_the_end(found: [Stretch], k: Int, end: Point) {
+pub proof fn next_has_the_end(found: [Stretch], k: Int, end: Point) {
   require cover_all(found), 0 <= k < found.size
   require found[k].span.end is some(own) and position(own) == position(end)
   claim is_at(found, k + 1, end)
