@@ -62,10 +62,7 @@ pub fn bands(found: [Stretch]) -> List<Band> {
   // Stretches that were read from damaged pages may be anything.
   claim never panics
 
-  proof if cover_all(found) {
-    envelope.first_has_zero(found)
-    rounding_keeps_order(found[0].span.start, tonnage.zero)
-  }
+  proof if cover_all(found) { envelope.first_has_zero(found) }
 
   var card = List<Band>()
   for done, stretch in found {

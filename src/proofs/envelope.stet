@@ -26,7 +26,7 @@ pub proof fn first_has_zero(found: [Stretch]) {
 }
 
 // Where one stretch ends, the next one starts.
-pub proof fn next_has_the_end(found: [Stretch], k: Int, end: Point) {
+proof fn next_has_the_end(found: [Stretch], k: Int, end: Point) {
   require cover_all(found), 0 <= k < found.size
   require found[k].span.end is some(own) and position(own) == position(end)
   claim is_at(found, k + 1, end)

@@ -17,16 +17,6 @@ spec fn agree(card: [Band], found: [Stretch]) -> Bool {
   }
 }
 
-proof fn rounding_keeps_order(a: Point, b: Point) {
-  require position(a) <= position(b)
-  claim next_whole_ton(a) <= next_whole_ton(b)
-
-  if Natural.of(next_whole_ton(b)) is some(tons) {
-    prove not precedes(at_whole(tons), b)
-    prove not precedes(at_whole(tons), a)
-  }
-}
-
 proof fn next_starts_at_the_end(found: [Stretch], k: Int) {
   require cover_all(found), 0 <= k < found.size
   claim match found[k].span.end {
@@ -35,12 +25,5 @@ proof fn next_starts_at_the_end(found: [Stretch], k: Int) {
         and next_whole_ton(found[k].span.start) <= next_whole_ton(end)
     }
     none => k + 1 == found.size
-  }
-
-  if found[k].span.end is some(end) {
-    envelope.next_has_the_end(found, k, end)
-    rounding_keeps_order(found[k].span.start, end)
-    rounding_keeps_order(end, found[k + 1].span.start)
-    rounding_keeps_order(found[k + 1].span.start, end)
   }
 }
