@@ -78,31 +78,36 @@ A million offers without limits take about 100 MB, and `best`, `add` or `withdra
 100,000 offers with limits take about 30 MB. On them, `add` or `withdraw` takes a few milliseconds, and `stretches`, `check` or a batch that adds them all takes about a second or less. `best` takes about 30 ms if the file is in the system's cache, or 5 ms in a batch, and that grows in step with their number.
 
 ## What's proved
-A book is *sound* if each pair of its trees has the same offers in order, each offer is in the right pair, every recorded crossover is true, and every number is below the next one to be given and is only one offer's (src/subtree.stet, src/section.stet and src/book.stet). A new book is sound. A proof can't see into a file, so these points are about any sound book, of any size or depth, **provided that each page which is read is that book's**. They cover the calls that succeed, and follow the cache, a batch's unsaved changes and the reuse of free pages.
+A book is *sound* if its trees are in order and agree on its offers, every recorded crossover is true, and no offer's number is shared or still to be given out. A new book is sound.
+
+A proof can't see into a file. So the first list is about any sound book, of any size, **provided that each page which is read is that book's**. It says what's true when a request succeeds, whether alone or after other changes in a batch.
 - `best` names a live offer that takes the cargo, and that no other which takes it beats. The cheaper one wins, and at equal cost the earlier one. It says `no offers` just when there are none, and `no offer takes that cargo` just when there are some and none does.
 - `stretches` lists stretches in order that cover every tonnage once, or nothing if there are no offers. None is empty. Each one's offer wins all through it, by the rule of `best`, and it says `no offer` only if none takes any of it. If some live offer has limits, neighboring stretches never have the same offer, or both have none.
-- The lines of `stretches --whole` start at 0, each later one starts a ton above the one before, and only the final one has no end. None is empty, and neighbors never have the same offer, or both have none. At every whole tonnage up to 2^63 - 1, which is the most that `best` takes, its line names the winner by the rule of `best`, and says `no offer` only if none takes it. There are no lines if there are no offers.
-- `list` has every live offer once, from the earliest.
-- `add` and `withdraw` add or remove just that offer, with its limits, in both of its trees, and leave the book sound. So a hidden offer is kept and takes over in its turn, and a withdrawn one never wins. An added offer gets the next number, which never goes down. A withdrawal is refused as not live only if no live offer has that number.
-- The lines that are printed for each request are those answers.
-- The pages that a new book is created with are an empty book's. Those that a commit hands to the journal, laid over the old ones, hold the transaction's book, with its next number and its free pages.
+- The lines of `stretches --whole` cover every whole tonnage once, in order from 0, and there are none if there are no offers. None is empty, and neighbors never have the same offer, or both have none. At every whole tonnage that `best` accepts, which is up to 2^63 - 1, the line agrees with `best`.
+- `list` has every live offer once. That they run from the earliest is checked on every call.
+- `add` and `withdraw` add or remove just that offer, with its limits, and leave the book sound. So a hidden offer is kept and takes over in its turn, and a withdrawn one never wins. An added offer gets the next number, which never goes down. A withdrawal is refused as not live only if no live offer has that number.
+- The text of each answer says just what was found or changed.
+- The pages that `init` prepares hold an empty book. Those that a change hands to the journal, together with the pages that it leaves alone, hold the changed book.
 
-These don't depend on what the pages hold.
+The second list holds whatever is in the pages.
 - An offer takes just the cargoes from its min to its max, both included, and no offer's min is above its max.
 - Comparing two offers is exact and can't overflow, and their crossover is exactly where one starts to beat the other.
-- A batch is accepted just when each line that ends with a newline is blank or a valid request, and what follows the last of them is blank. Its requests are those of its whole lines, in order, so cutting a valid batch off never alters one. If a batch isn't accepted, none of it is run, and the refusal has the number of the first line at fault.
-- A batch's requests are answered in order, with no answer dropped, and nothing is saved unless all of them were. No answer is printed until after the commit.
+- A batch is accepted just when each line that ends with a newline is blank or a valid request, and what follows the last of them is blank. Its requests are those of its whole lines, in order, so cutting a valid batch off may drop requests but never alters one. If a batch isn't accepted, none of it is run, and the refusal has the number of the first line at fault.
+- A batch's requests are answered in order, with no answer dropped. Its changes are saved together, and only if every request was answered. No answer is printed until then.
 - A stretch's brackets include just the tonnages that are in it. Every tonnage, amount and cost is printed exactly, and a tonnage in its lowest terms.
-- A tonnage is read as exactly the number that's written, and is refused only if it's malformed or needs more than 64 bits.
-- Finding the winner, the stretches or the list never panics on any page, unless the stack runs out. They follow at most 51 levels of pages. That leaves out opening the book and printing.
-- A new node goes in a page that the transaction freed, one that was read as free, or one beyond the end of the file, and never over another that the transaction has changed.
+- A tonnage is read as exactly the number that's written. It's refused only if it's malformed, or its numerator or denominator, as written, is above 2^63 - 1. A decimal is read as its digits over a power of ten, so trailing zeros count.
+- Finding the winner, the stretches or the list never panics on any page, unless the stack runs out, and gives up after 51 levels of pages. That leaves out opening the book and printing.
+- A page is taken for new use only if it's free or beyond the end of the file, and never if it holds another of the command's changes.
 - A page's bytes read back as that page, limits included, and aren't used unless they match their checksum.
-- Asking for whole tons changes nothing in a transaction, and a command that asks for nothing else neither commits nor applies a journal.
-- A command locks the book before it reads the journal, and commits only if its lock isn't shared. It commits at most once.
-- A command syncs the book's folder before it uses the book. Only a query goes on if that fails, and it logs a line.
-- A commit overwrites no page until a journal of just its pages has been saved durably. If saving the journal fails, it's removed or the change is reported as in doubt. Applying a journal removes it only after a write to each of its pages, and a sync.
+- Asking for whole tons changes no offer, and a command that asks for nothing else neither saves nor applies a journal.
+- Every command but `init` takes a lock before it reads the journal, and saves a change only if its lock isn't shared. It also syncs the book's folder first. Only a query goes on if that fails, and it logs a line.
+- A change overwrites no page until a journal of just its pages has been saved durably. If saving the journal fails, it's removed or the change is reported as in doubt. Applying a journal removes it only after a write to each of its pages, and a sync.
 
-src/layout.stet says how the proofs see the pages, and src/proofs has the lemmas.
+Both lists leave out two things.
+- **Which file is locked and written, and what bytes go into it.** The proofs about locks and journals give only the order of the steps. The rest is only tested, and only for a book that stays in its place. **Don't move, remove or replace a book while a command is running or waiting,** even if you hold its lock. That can lose a confirmed change, or damage the new book (REVIEWS.md).
+- **The command's outer layer** (src/main.stet). It's only tested that a command hands its requests to the engine just once, and passes on the answers that come back.
+
+src/layout.stet says how the proofs see the pages, src/subtree.stet, src/section.stet and src/book.stet define a sound book, and src/proofs has the lemmas.
 
 ## What's only tested
 - That the journal and the file give back the pages that were committed. This is what joins one command's proof to the next one's. A kill, a power cut or a failing disk at any step leaves the old book or the new one, and loses nothing that was confirmed.
