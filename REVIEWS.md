@@ -53,3 +53,37 @@ Each of these was tried. README.md or NOTES.md already allows it, or says nothin
 - 200 kills during a batch, 60 of which left a journal, and a limit on a file's size. Each left the old book or the new one. Eight `init`s at once made one book, and eight writers at once lost nothing.
 - 100,000 offers in seven shapes. Every query took under half a second.
 - Not tried: real power cuts, and books from older builds.
+
+## 2027-01-08, a second review, at 4493d48
+This one looked where the first didn't. It found one more bug, which is about speed, and no wrong answer or lost change. The code hasn't changed, so bugs 1 and 2 are still open.
+
+### Bug 3 (minor): a tenth more offers with limits makes a batch of `best` nearly ten times slower
+    ships() { seq $1 $2 | awk '{print "add", $1*7919%100000, 10+$1*31%80, "--max", 1000+$1*13%50000}'; }
+    seq 10000 | sed 's/^/best /' > cargoes
+    offers desk init; ships 1 100000 | offers desk batch > /dev/null
+    time offers desk batch < cargoes > /dev/null
+    ships 100001 110000 | offers desk batch > /dev/null
+    time offers desk batch < cargoes > /dev/null
+
+- **Right answer:** the second batch takes about a tenth longer than the first. README.md says that `best` takes 5 ms in a batch on 100,000 such offers, "and that grows in step with their number".
+- **What it did:** the first took 21 s and the second 197 s, which is 20 ms for each cargo. Any change has to wait all that time. `stretches` finds the winner for every cargo in that book in 0.04 s.
+- With random offers that have both limits, the jump came later: 3.5 ms for each cargo at 150,000 offers, and 38 ms at 200,000.
+
+### For the owner to decide
+Each of these was tried. README.md or NOTES.md already allows it, or says nothing against it.
+- **Checking a book while copying it can hang the whole desk.** `flock -s desk/pages sh -c 'sleep 1; offers desk check && cp -a desk backup'` works alone. If an `add` arrives in that second, the `add` waits for the copy, and `check` waits behind the `add`. They and a later query all hung until `check` was killed, 20 s later. Should README.md say to run `check` on the copy?
+- **A waiting change that's suspended keeps queries out,** even once the book is free. With a waiting `add` stopped by a signal, as by Ctrl-Z, `best` gave no answer.
+- **The journal doesn't have the permissions of `pages`.** With `pages` at mode 600, a kill left a journal at 644, with pages of offers in it. With `pages` at 664 and a umask of 077, it left one at 600, which a colleague's commands would have to read. No second user was tried.
+- **Offers with no fixed charge are among the slow ones,** since they all tie at zero tons. Adding 100,000 with falling rates took 40 s, and withdrawing them 33 s.
+- **An amount may have an exponent, but a tonnage may not.** `add 1e3 1` adds an offer of 1000, and `best 1e3` exits with 2. No page mentions this.
+
+### What else was tried
+- 120 books from three older builds (cd4608f, 0ba6922 and d123803), 60 or more with a journal. This program gave the same answers, before and after a change. The two builds from before limits refused a book that it had changed, and did it no harm.
+- 2,744 runs of `add`, `withdraw`, `batch`, `list` and `check`, with an error or a signal injected at each system call on a file. Each left the old book or the new one, as its exit code said, and no stray file after the next change. Only a made-up failure of `fcntl` caused a panic, and it changed nothing.
+- 1,200 imitation power cuts, in which the journal was saved and each changed sector was old, new or garbage. Each was read as the new book, and repaired to exactly its bytes.
+- Changes as well as queries on 9,000 damaged books: cut short, with a zeroed page, with pages out of date, or altered under a good checksum. None panicked or hung, and no refused change altered the file. With the first two kinds, each answer was right or the exit code was 3.
+- 12,000 odd amounts, against exact fractions. None was misread or rounded.
+- Input that's non-blocking, reset or hung up, too few open files, and 27 odd paths for a book. A `pages` that's a link to another folder is refused.
+- Up to four writers without a pause, with a reader among them. No command took over 0.4 s.
+- Ten more shapes of 100,000 offers, added and all withdrawn, and one book of 3,000,000. Each passed `check`.
+- Not tried: real power cuts, network disks, and several users.
