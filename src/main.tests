@@ -1,8 +1,8 @@
 // These tests run the real main on a simulated machine.
 import codec
 import server/scenarios {
-  CommandResult, check_all_or_nothing, check_concurrent, main_host, power_loss, read_file_bytes,
-  run_command, write_file,
+  CommandResult, HostProcess, check_all_or_nothing, check_concurrent, main_host, power_loss,
+  read_file_bytes, run_command, start_command, wait, write_file,
 }
 
 fn prints(command: Str, input: Str = "") -> Text {
@@ -816,5 +816,62 @@ test "a header from before the first offer with limits gives out no number" with
     for words in ["add 2 2", "add 2 2 --max 6", "check"] {
       expect run_command("desk {words}") is CommandResult { exit_code: 3, stdout: "", .. }
     }
+  })
+}
+
+// Returns once the command has got as far as it can.
+fn start(command: Str, input: [u8]? = none) -> HostProcess {
+  process = start_command(command, piped_input: input)
+  wait(300ms)
+  process
+}
+
+fn outcome(process: HostProcess) -> CommandResult {
+  exit_code = process.wait_for_exit(10s) else panic("the command is still waiting")
+  CommandResult { exit_code, stdout: process.stdout(), stderr: process.stderr() }
+}
+
+// As `flock desk/pages` does, until the result is dropped.
+fn lock_desk() -> io.Lock { main_host().run_function(() => io.lock("desk/pages")) }
+
+fn files_of(folder: Str) -> (List<u8>?, List<u8>?) {
+  (read_file_bytes("{folder}/pages"), read_file_bytes("{folder}/journal"))
+}
+
+// As `cp -a from/. to/` does.
+fn copy_book(from: Str, to: Str) {
+  for name in ["pages", "journal"] {
+    contents = read_file_bytes("{from}/{name}") else continue
+    main_host().run_function(() => {
+      io.make_folders("./{to}")
+      file = io.open_to_write("./{to}/{name}")
+      file.resize(0)
+      file.add(contents)
+    })
+  }
+}
+
+fn restore_backup() {
+  main_host().run_function(() => io.rename("desk", "old"))
+  copy_book("backup", "desk")
+}
+
+fn replaced() -> CommandResult {
+  failure(3, "the book was moved, removed or replaced while this command was running")
+}
+
+test "a command that waits while a backup is restored changes neither book" with scenarios {
+  command = each("add 5 5", "withdraw 999", "best 5", "check")
+  with_old_desk(() => {
+    copy_book("desk", "backup")
+    _ = prints("desk add 0 0")
+    before = (files_of("desk"), files_of("backup"))
+
+    lock = lock_desk()
+    waiting = start("desk {command}")
+    restore_backup()
+    _ = take lock
+    expect outcome(waiting) == replaced()
+    expect (files_of("old"), files_of("desk")) == before
   })
 }
