@@ -1,5 +1,6 @@
 // These tests run the real main on a simulated machine.
 import codec
+import sim
 import server/scenarios {
   CommandResult, HostProcess, check_all_or_nothing, check_concurrent, main_host, power_loss,
   read_file_bytes, run_command, start_command, wait, write_file,
@@ -820,8 +821,9 @@ test "a header from before the first offer with limits gives out no number" with
 }
 
 // Returns once the command has got as far as it can.
-fn start(command: Str, input: [u8]? = none) -> HostProcess {
-  process = start_command(command, piped_input: input)
+fn start(command: Str, input: Str = "") -> HostProcess {
+  process = start_command(command)
+  process.type_text(input)
   wait(300ms)
   process
 }
@@ -873,5 +875,74 @@ test "a command that waits while a backup is restored changes neither book" with
     _ = take lock
     expect outcome(waiting) == replaced()
     expect (files_of("old"), files_of("desk")) == before
+  })
+}
+
+test "a batch whose book is restored while it reads its input changes neither book" with scenarios {
+  with_desk(() => {
+    copy_book("desk", "backup")
+    before = files_of("desk")
+    batch = start("desk batch", "withdraw 1\n")
+    restore_backup()
+    batch.close_input()
+    expect outcome(batch) == replaced()
+    expect files_of("old") == before and files_of("desk") == before
+  })
+}
+
+test "a batch's book may be created while it reads its input" with scenarios {
+  scenarios.run(main, autostart: false, () => {
+    batch = start("desk batch", "add 1 1\n")
+    _ = prints("desk init")
+    batch.close_input()
+    expect outcome(batch) == CommandResult { stdout: "added offer 1: 1 + 1 per ton\n" }
+  })
+}
+
+// What a command says on a copy of a book that's left in its place, and what the copy then lists.
+fn undisturbed(folder: Str, command: Str) -> (CommandResult, Text) {
+  copy_book(folder, "{folder}-copy")
+  result = run_command("{folder}-copy {command}")
+  (result, prints("{folder}-copy list"))
+}
+
+const most_file_operations = 70
+
+test "wherever a command has got to when its book is replaced, it keeps to one book"
+    with scenarios {
+  set_time_limit(120s)
+  command = each("add 5 5", "withdraw 999", "list")
+  has_journal = each("desk", "backup")
+  operation = each(1..=most_file_operations)
+  with_old_desk(() => {
+    copy_book("desk", "backup")
+    _ = prints(if has_journal == "desk" { "backup add 0 0" } else { "desk add 0 0" })
+    (on_old, on_new) = (undisturbed("desk", command), undisturbed("backup", command))
+    before = prints("desk list")
+
+    (result, restored) = sim.pause_at_file_operation(
+      operation,
+      1m,
+      () => run_command("desk {command}"),
+      _ => {
+        restore_backup()
+        copy_book("old", "snapshot")
+      },
+    )
+
+    if restored is none { return }
+    expect operation < most_file_operations  // So no operation is left out.
+    if (result, prints("desk list")) == on_new and prints("old list") == before { return }
+
+    expect files_of("desk") == files_of("backup")
+    if result == replaced() {
+      expect prints("old list") == before
+    } else {
+      expect (CommandResult { ..result, stderr: on_old.0.stderr }, prints("old list")) == on_old
+
+      // A change that went into the old book after the restore is never confirmed in silence.
+      expect prints("snapshot list") == on_old.1
+        or result.stderr.contains("moved, removed or replaced")
+    }
   })
 }

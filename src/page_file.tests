@@ -177,3 +177,32 @@ test "a change waits only for the queries that began before it" (
   )
   expect loops.any(((_, each_for)) => waited <= 1ms * each_for + 10ms)
 }
+
+// Each leaves the book's name leading to other pages than it did, or to none.
+type Upheaval = moved | removed | swapped | removed_and_made_again | pages_swapped | overwritten
+
+fn Upheaval.happen(self) {
+  create("backup", [:free(40)])
+  match self {
+    :moved | :swapped => io.rename("book", "old")
+    :removed | :removed_and_made_again => io.remove_tree("book")
+    :pages_swapped => io.rename("backup/pages", "book/pages")
+    :overwritten => io.open_to_write("book/pages").write_at(0, io.read("backup/pages"))
+  }
+
+  if self is :swapped | :removed_and_made_again { io.rename("backup", "book") }
+}
+
+test "however its book was replaced, a change that hasn't started to save touches no file" {
+  create("book", old_pages)
+  file = open("book", :change)
+  _ = tasks.sleep(1s)
+  each(Upheaval.all).happen()
+  before = copy Fs.files
+  file.commit(Map.of_pairs([(PageNumber(0), Page.free(30).image(0))])) catch _ {
+    expect Fs.files == before
+    return
+  }
+
+  panic("the change was confirmed")
+}
