@@ -15,6 +15,7 @@
 9. An offer's limits are as safe as the rest of it from crashes, damage and commands that run at once.
 10. The lines of `stretches --whole` cover every whole tonnage once, and agree with `best` at each. Neighboring lines never name the same offer, or both say `no offer`.
 11. Asking for whole tons never changes the book, and no answer without `--whole` is different or slower for it.
+12. Restoring a backup as README.md says never damages it, and every change that's confirmed afterwards is in the restored book.
 
 ## Other rules
 - An offer is known only by its number. The book gives out 1, 2, 3 and so on, and the earlier offer is the one with the lower number.
@@ -33,6 +34,7 @@
 - Only `init` creates a book, and it refuses a folder that already has a book's pages or journal.
 - `best` prints `no offers` on an empty book, which has no stretches, and `no offer takes that cargo` if there are live offers but none does. Both succeed.
 - A command waits, with no time limit, while another has the book. New queries wait behind a change that's waiting, and otherwise waiters are served in no set order. A command prints nothing until its change is durable.
+- A command's book is the one that had the name when it started, even for a batch that's still reading its input. If there was none, a batch takes the one that's there when its input ends. A change also counts its book as replaced if something else writes to `pages`, or touches it, during its turn.
 - A batch skips blank lines. Its queries see its earlier changes, and if it fails it prints no answers.
 - A batch's lines are all read before any is carried out, so a bad or unfinished line exits with 2 even if an earlier one withdraws an offer that isn't live. The first such line is reported, and blank lines count toward its number.
 - A carriage return and a newline end a line, but a carriage return alone doesn't. What follows the last newline is accepted only if it would be a blank line, which may have Unicode's spaces too.

@@ -50,7 +50,7 @@ An offer with `--min` or `--max` competes only for the cargoes from its min to i
 
 - The limits follow the rate, in either order, on the command line or in a batch. Each is a tonnage, and either may be left out.
 - A book from before offers had limits opens as it is. **Once this program has created or changed a book, that older one calls it damaged,** even if no offer has limits.
-- `desk` is the folder that holds the book. To copy it while it may be changing, hold its lock and copy to a new folder, as in `flock -s desk/pages cp -a desk backup`.
+- `desk` is the folder that holds the book.
 - An amount has up to four decimal places. A tonnage is written as `1200`, `12.5` or `2500/3`.
 - In a stretch, a square bracket includes its tonnage and a round one doesn't.
 - With `--whole`, a line includes both of its figures, and names what `best` would at every whole tonnage in it. A stretch that has no whole tonnage is left out, so **for a cargo with a fraction of a ton, ask `best`.**
@@ -62,9 +62,26 @@ An offer with `--min` or `--max` competes only for the cargoes from its min to i
 | 0 | Done | Yes |
 | 1 | The offer to withdraw isn't live | No |
 | 2 | A bad argument, or a batch line that's bad or unfinished | No |
-| 3 | A file can't be read or written, or is damaged | No |
+| 3 | A file can't be read or written, or is damaged, or the book was moved, removed or replaced | No |
 | 4 | The disk failed just as the change was committed | Unknown, so `list` before you add again, as after a crash |
 | 5 | The output was lost | Yes |
+
+## Copying and restoring a book
+To copy a book while it may be changing, hold its lock and copy to a new folder.
+
+    flock -s desk/pages cp -a desk backup
+
+To restore it, make a whole copy beside the book, and swap the two folders while you hold both locks.
+
+    test ! -e desk.new && cp -a backup desk.new && offers desk.new check && sync &&
+      flock desk/pages flock desk.new/pages sh -c 'mv -T desk desk.old && mv -T desk.new desk && sync'
+
+That waits for a change that has the book, and keeps the old book as `desk.old`, which mustn't exist yet. Every change that's saved from then on is in the restored book. If `desk` is gone, use `mv -T desk.new desk && sync` as the second line.
+
+A command whose book is moved, removed or replaced while it waits, for its turn or for a batch's input, says so, exits with 3 and changes neither book. So does a change whose book is replaced before it starts to save. Restoring in any other way than the one above still has these risks.
+- **Don't copy into a book's folder. `cp -a backup/. desk/` leaves any journal that `desk` has, and it's then mixed into the backup without warning.** Such a copy also overwrites `pages` in place, which a waiting command takes for another's change, and which can damage the book if a command is using it. So can replacing just `pages`.
+- If the folder is moved or replaced without its lock, a change that has started to save goes into the old book. It exits with 0, and warns of that. A query that already has its turn answers from the old book.
+- A command that starts while `cp -a backup desk` is still running sees half a book, and a change could damage it.
 
 ## How it works
 `desk/pages` holds B+ trees in checksummed pages of 4 KB. The offers without limits are in two of them. One has them by falling rate, and each of its branches records the exact point at which each child takes the lead (src/crossovers.stet). So `best` reads one page at each level, and a change repairs crossovers only as far up as the offer's subtree leads. The other tree finds an offer by its number. A change is saved in `desk/journal` before any page is overwritten (src/journal.stet). src/book.stet is the engine's interface.
@@ -101,10 +118,11 @@ The second list holds whatever is in the pages.
 - A page's bytes read back as that page, limits included, and aren't used unless they match their checksum.
 - Asking for whole tons changes no offer, and a command that asks for nothing else neither saves nor applies a journal.
 - Every command but `init` takes a lock before it reads the journal, and saves a change only if its lock isn't shared. It also syncs the book's folder first. Only a query goes on if that fails, and it logs a line.
+- Every command but `init` checks that its book is still in place once it has its lock, and before it applies a journal. A change checks before it saves one, too. That the check notices a replaced book is only tested.
 - A change overwrites no page until a journal of just its pages has been saved durably. If saving the journal fails, it's removed or the change is reported as in doubt. Applying a journal removes it only after a write to each of its pages, and a sync.
 
 Both lists leave out two things.
-- **Which file is locked and written, and what bytes go into it.** The proofs about locks and journals give only the order of the steps. The rest is only tested, and only for a book that stays in its place. **Don't move, remove or replace a book while a command is running or waiting,** even if you hold its lock. That can lose a confirmed change, or damage the new book (REVIEWS.md).
+- **Which file is locked and written, and what bytes go into it.** The proofs about locks and journals give only the order of the steps. The rest is only tested.
 - **The command's outer layer** (src/main.stet). It's only tested that a command hands its requests to the engine just once, and passes on the answers that come back.
 
 src/layout.stet says how the proofs see the pages, src/subtree.stet, src/section.stet and src/book.stet define a sound book, and src/proofs has the lemmas.
@@ -112,6 +130,7 @@ src/layout.stet says how the proofs see the pages, src/subtree.stet, src/section
 ## What's only tested
 - That the journal and the file give back the pages that were committed. This is what joins one command's proof to the next one's. A kill, a power cut or a failing disk at any step leaves the old book or the new one, and loses nothing that was confirmed.
 - That commands which run at the same time act as if they took turns, on a simulated machine and in test/races.py, and that a stream of queries doesn't keep a change out.
+- That a command keeps to one book at whichever step that's replaced, and that restoring as above loses nothing while others are adding (test/restore.py).
 - That commands on a sound book do succeed, and don't panic or call it damaged. Deep trees are compared after each change with a model that tries every live offer, and test/large.py and test/limits.py check large books with exact fractions. The second also holds each command to its time.
 - That the trees stay balanced, that nodes fit their pages, that no page is leaked, and that a stretch isn't listed in two pieces when no offer has limits.
 - That a line of `stretches --whole` which starts at 2^63 names the right offer.

@@ -27,11 +27,11 @@ pub InDoubt is Shown {
   fn text(self) -> LogLine { "the change may or may not have been saved: {@cause}" }
 }
 
-fn path_in(folder: Path) -> Path { "{folder}/journal" }
+const name = "journal"
 
 // Returns the committed change that may not be in the file of pages yet.
-pub fn pending(folder: Path) -> Change? {
-  saved = io.read(path_in(folder)) catch io.Error { reason: :missing, .. } { return none }
+pub fn pending(folder: io.Folder) -> Change? {
+  saved = folder.read(name) catch io.Error { reason: :missing, .. } { return none }
 
   // A journal appears whole or not at all, so a bad one is damage, and not the mark of a crash.
   if saved.size < 4 or saved.le32(0) != crc.crc32c(0, saved[4..]) { fail DamagedJournal {} }
@@ -39,29 +39,29 @@ pub fn pending(folder: Path) -> Change? {
 }
 
 // Makes the change durable. If this fails, other than with InDoubt, nothing has changed.
-pub fn commit(folder: Path, change: Change) {
-  claim if succeeds { io.save(path_in(folder), durable: true) returned _ }
-  claim before io.save(_, saved, _) {
+pub fn commit(folder: io.Folder, change: Change) {
+  claim if succeeds { io.Folder.save(folder, name, durable: true) returned _ }
+  claim before io.Folder.save(_, _, saved, _, _) {
     saved.size >= 4
       and saved.le32(0) == crc.crc32c(0, saved[4..])
       and bytes.spells(saved[4..], change)
   }
 
-  claim if fails io.Error(_) { io.remove(path_in(folder), durable: true) returned _ }
+  claim if fails io.Error(_) { io.Folder.remove(folder, name, durable: true) returned _ }
 
   body = bytes.encode(change)
-  io.save(path_in(folder), concat([crc.crc32c(0, body).le_bytes(), body])) catch cause {
+  folder.save(name, concat([crc.crc32c(0, body).le_bytes(), body])) catch cause {
     // A save can fail after the file has its name.
-    io.remove(path_in(folder)) catch _ { fail InDoubt { cause } }
+    folder.remove(name) catch _ { fail InDoubt { cause } }
     fail cause
   }
 }
 
 // Writes a committed change in place. It can be repeated however far an earlier try got.
-pub fn apply(folder: Path, pages: io.File, change: Change) {
-  claim before io.remove(_, _) { io.File.sync returned _ }
+pub fn apply(folder: io.Folder, pages: io.File, change: Change) {
+  claim before io.Folder.remove(_, _, _) { io.File.sync returned _ }
   claim before io.File.write_at(_, _, _) { io.File.sync never called }
-  claim before io.remove(_, _) {
+  claim before io.Folder.remove(_, _, _) {
     every number, _ in change.images { io.File.write_at(_, number * page_size, _) returned _ }
   }
 
@@ -78,5 +78,5 @@ pub fn apply(folder: Path, pages: io.File, change: Change) {
   }
 
   pages.sync()
-  io.remove(path_in(folder))
+  folder.remove(name)
 }

@@ -5,6 +5,7 @@ import ./book
 import ./journal
 import ./offer { Amount, Limits, OfferNumber }
 import ./page
+import ./page_file
 import ./requests
 import ./tonnage { Tonnage }
 
@@ -64,9 +65,14 @@ fn run(folder: Path, command: Command) -> Text {
     :stretches(Rounding { is_whole }) =>
       requests.run(folder, [if is_whole { :whole_stretches } else { :stretches }])
     :list => requests.run(folder, [:list])
-
-    // All the input is read before the book is locked, since a query of it may be what's writing.
-    :batch => requests.run(folder, requests.parse_batch(io.read_stdin()))
+    :batch => {
+      // All the input is read before the book is locked, since a query of it may be what's writing.
+      // So may `init`, and a book that can't be opened is reported only after the input is read.
+      meant: page_file.Files? = page_file.find(folder, :query) catch _ { none }
+      asked = requests.parse_batch(io.read_stdin())
+      if meant is some(files) { files.check_in_place() }
+      requests.run(folder, asked)
+    }
     :check => {
       found = book.check(folder)
       offers = "{found.offers.with_noun("offer", "offers")} ({found.winners.with_commas()} winning)"
@@ -95,6 +101,7 @@ fn main() -> u8 {
       book.NoSuchOffer(_) => :no_such_offer
       requests.BadLine(_) | requests.CutOff(_) => :bad_input
       io.Error(_) | page.Damaged(_) | page.Mismatch(_) | journal.DamagedJournal(_) => :bad_storage
+      page_file.Replaced(_) => :bad_storage
       TooDeep(_) => return io.report(Exit.bad_storage.code, "offers: {page.Mismatch {}}")
       journal.InDoubt(_) => :in_doubt
     }

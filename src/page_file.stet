@@ -6,9 +6,40 @@ import ./page { Damaged, Page, PageNumber, page_size }
 // Any number of commands can query a book at once, but one that changes it has it to itself.
 pub type Access = query | change
 
-pub type PageFile { folder: Path, file: io.File, journaled: Images }
+pub data Replaced {}
+
+pub Replaced is Shown {
+  fn text(self) -> LogLine {
+    "the book was moved, removed or replaced while this command was running"
+  }
+}
+
+// What a book's name led to when it was opened. The name may come to lead to another book, so
+// nothing is read, locked or written by it after that.
+pub type Files { path: Path, folder: io.Folder, pages: io.File }
+
+pub type PageFile { files: Files, as_opened: io.Stat, journaled: Images }
 
 fn path_in(folder: Path) -> Path { "{folder}/pages" }
+
+pub fn find(path: Path, access: Access) -> Files {
+  match access {
+    :query => Files { path, pages: io.open(path_in(path)), folder: io.Folder.open_to_read(path) }
+    :change => Files {
+      path,
+      pages: io.open_to_write(path_in(path), create: false),
+      folder: io.Folder.open_to_edit(path),
+    }
+  }
+}
+
+// Fails unless the book's name still leads to these files. While they're open, no others can be
+// given their identity.
+pub fn Files.check_in_place(self) {
+  (some(folder), some(ours)) = (io.stat(@path), @folder.stat()) else fail Replaced {}
+  pages = io.stat(path_in(@path)) else fail Replaced {}
+  if not folder.is_same_file(ours) or not pages.is_same_file(@pages.stat()) { fail Replaced {} }
+}
 
 pub fn create(folder: Path, pages: [Page]) {
   var contents = List<u8>()
@@ -20,7 +51,8 @@ pub fn create(folder: Path, pages: [Page]) {
   io.make_folders(folder)
 
   // A journal that another book left here would be laid over the new one.
-  if journal.pending(folder) is not none { fail io.error(folder, :not_empty) }
+  leftover = journal.pending(io.Folder.open_to_read(folder))
+  if leftover is not none { fail io.error(folder, :not_empty) }
   if io.exists(path_in(folder)) { fail io.error(path_in(folder), :exists) }
 
   io.save_new(path_in(folder), contents) catch cause {
@@ -33,48 +65,58 @@ pub fn create(folder: Path, pages: [Page]) {
 
 // Waits for its turn. To change the book, it first finishes a change that was interrupted. A query
 // reads through the journal instead, so it works on a disk that's full or read-only.
-pub fn open(folder: Path, access: Access) -> PageFile {
+pub fn open(path: Path, access: Access) -> PageFile {
   claim if access is :query { journal.apply never called }
 
   // Nothing is read before its turn, and only queries share one.
   claim before journal.pending(_) { io.File.lock(shared: access is :query) returned _ }
   claim if succeeds { journal.pending returned _ }
-  claim before journal.apply(_, _, _) { io.sync returned _ }
+  claim before journal.apply(_, _, _) { io.Folder.sync returned _ }
 
   // Whether or not it finds a journal, a power cut can't change that, or else the user is warned.
   claim if succeeds {
-    io.sync(folder) returned _ or (access is :query and Log.line called)
+    io.Folder.sync(_, "") returned _ or (access is :query and Log.line called)
   }
 
-  claim before io.sync(_) { io.File.lock returned _ }
+  claim before io.Folder.sync(_, _) { io.File.lock returned _ }
 
-  file = match access {
-    :query => io.open(path_in(folder))
-    :change => io.open_to_write(path_in(folder), create: false)
-  }
+  // A book that was replaced during the wait is neither used nor changed.
+  claim before Files.check_in_place(_) { io.File.lock returned _ }
+  claim before journal.apply(_, _, _) { Files.check_in_place returned _ }
+  claim if succeeds { Files.check_in_place returned _ }
+
+  files = find(path, access)
 
   // Overlapping queries would keep a change waiting for ever. So each command passes through a lock
   // on the folder, and a change that's waiting there lets no new query by.
-  gate = io.lock(folder, shared: access is :query)
-  file.lock(shared: access is :query)
+  gate = files.folder.lock(shared: access is :query)
+  files.pages.lock(shared: access is :query)
   _ = take gate
 
   // The last writer may have named or removed its journal without making that durable. A query goes
   // on even if it can't mend that, so that a book can still be read from a failing disk.
-  io.sync(folder) catch cause {
+  files.folder.sync() catch cause {
     if access is :change { fail cause }
     Log.line("the book can't be synced, so a power cut could change this answer: {cause}")
   }
 
-  change = journal.pending(folder) else return PageFile { folder, file, journaled: Map() }
-  if access is :query { return PageFile { folder, file, journaled: change.images } }
+  // The journal is read first, since a book that's being removed may already have lost it.
+  pending = journal.pending(files.folder)
+  files.check_in_place()
 
-  journal.apply(folder, file, change)
-  PageFile { folder, file, journaled: Map() }
+  var journaled: Images = Map()
+  if take pending is some(change) {
+    match access {
+      :query => journaled = change.images
+      :change => journal.apply(files.folder, files.pages, change)
+    }
+  }
+
+  PageFile { as_opened: files.pages.stat(), files, journaled }
 }
 
 // In bytes, and without any pages that are only in the journal so far.
-pub fn PageFile.size(self) -> Int { @file.size() }
+pub fn PageFile.size(self) -> Int { @files.pages.size() }
 
 pub fn PageFile.read(self, number: PageNumber) -> Page {
   claim if succeeds {
@@ -84,7 +126,7 @@ pub fn PageFile.read(self, number: PageNumber) -> Page {
   page = if @journaled.get(number) is some(image) {
     Page.from_image(image, number)
   } else {
-    block = @file.read_exact(number * page_size, page_size)
+    block = @files.pages.read_exact(number * page_size, page_size)
       else fail Damaged { page: number, flaw: :cut_off }
     Page.from_image(block, number)
   }
@@ -98,12 +140,21 @@ pub fn PageFile.commit(take self, take images: Images) {
   claim if succeeds { journal.commit returned _ }
   claim before journal.commit(_, saved) { saved.images == images }
   claim before journal.apply(_, _, applied) { journal.commit(_, applied) returned _ }
+  claim before journal.commit(_, _) { Files.check_in_place returned _ }
 
-  change = Change { old_file_size: @file.size(), images }
-  journal.commit(@folder, change)
+  // No other command has had a turn since it was opened, so any write was a copy over it.
+  @files.check_in_place()
+  if @files.pages.stat() != @as_opened { fail Replaced {} }
+
+  change = Change { old_file_size: @files.pages.size(), images }
+  journal.commit(@files.folder, change)
 
   // The change is made by now, so reporting a failure would invite the user to make it twice.
-  journal.apply(@folder, @file, change) catch cause {
+  journal.apply(@files.folder, @files.pages, change) catch cause {
     Log.line("the change is saved, but stays in the journal until the next one: {cause}")
+  }
+
+  @files.check_in_place() catch cause {
+    Log.line("the change is saved, but may not be in the book that now has this name: {cause}")
   }
 }

@@ -24,7 +24,7 @@ fn holds(pages: [Page]) -> Bool {
 fn leave_a_journal() {
   create("book", old_pages)
   images = Map.of_pairs([(PageNumber(0), Page.free(30).image(0))])
-  journal.commit("book", Change { old_file_size: 2 * page_size, images })
+  journal.commit(io.Folder.open_to_edit("book"), Change { old_file_size: 2 * page_size, images })
 }
 
 test "a commit replaces and adds pages, and leaves no journal" {
@@ -100,7 +100,7 @@ fn leave_a_journal_whose_name_isnt_synced() {
   var images: Images = Map()
   for number, page in new_pages { images[number] = page.image(number) }
   io.make_folders("other")
-  journal.commit("other", Change { old_file_size: 2 * page_size, images })
+  journal.commit(io.Folder.open_to_edit("other"), Change { old_file_size: 2 * page_size, images })
   io.save("book/unnamed", io.read("other/journal"))
   io.rename("book/unnamed", "book/journal", durable: false)
 }
@@ -199,10 +199,6 @@ test "however its book was replaced, a change that hasn't started to save touche
   _ = tasks.sleep(1s)
   each(Upheaval.all).happen()
   before = copy Fs.files
-  file.commit(Map.of_pairs([(PageNumber(0), Page.free(30).image(0))])) catch _ {
-    expect Fs.files == before
-    return
-  }
-
-  panic("the change was confirmed")
+  expect file.commit(Map.of_pairs([(PageNumber(0), Page.free(30).image(0))])) fails Replaced {}
+  expect Fs.files == before
 }
