@@ -1,6 +1,8 @@
 // These tests run the real main on a simulated machine.
 import codec
+import file_details
 import sim
+import unix
 import server/scenarios {
   CommandResult, HostProcess, check_all_or_nothing, check_concurrent, main_host, power_loss,
   read_file_bytes, run_command, start_command, wait, write_file,
@@ -944,5 +946,30 @@ test "wherever a command has got to when its book is replaced, it keeps to one b
       expect prints("snapshot list") == on_old.1
         or result.stderr.contains("moved, removed or replaced")
     }
+  })
+}
+
+fn metadata(name: Str) -> unix.Metadata {
+  main_host().run_function(() => file_details.metadata("desk/{name}", follow: true))
+    else panic("the test names a file")
+}
+
+fn set_permissions(mode: Int, umask: Int, group: Int = 0) {
+  main_host().run_function(() => {
+    file_details.chown("desk/pages", none, group)
+    file_details.chmod("desk/pages", mode)
+  })
+
+  main_host().edit_disk(disk => disk.default_umask = umask)
+}
+
+test "a journal that's left behind has the mode of the pages" with scenarios {
+  (mode, umask) = each((0o664, 0o077), (0o600, 0o022))
+  with_desk(() => {
+    fill_leaves()
+    set_permissions(mode, umask)
+    main_host().edit_disk(disk => disk.free_bytes = 8000)
+    expect run_command("desk add 500 28").stderr.contains("stays in the journal")
+    expect metadata("journal").mode == mode
   })
 }
