@@ -39,5 +39,7 @@
 - A batch's lines are all read before any is carried out, so a bad or unfinished line exits with 2 even if an earlier one withdraws an offer that isn't live. The first such line is reported, and blank lines count toward its number.
 - A carriage return and a newline end a line, but a carriage return alone doesn't. What follows the last newline is accepted only if it would be a blank line, which may have Unicode's spaces too.
 - If the journal is saved but the pages can't be written, the change succeeds with a warning. Queries see it, and later changes fail until it can be written. So a copy of a book has to include its journal.
+- A journal belongs to whoever made the change, or to the owner of `pages` if that was root. If that user isn't in the group of `pages`, the journal's permissions are narrowed, so that nobody gains access.
+- A kill can leave `.journal.draft` in the folder. It's no part of the book, and the next change removes it.
 - A command syncs the book's folder first, so a power cut doesn't take back what it showed. If that sync fails, a change is refused, and a query answers with a warning and exit code 0.
 - The file of pages never shrinks, but freed pages are used again. A book's first offer with limits takes two pages, which stay in use even if all such offers are withdrawn.

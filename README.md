@@ -50,7 +50,7 @@ An offer with `--min` or `--max` competes only for the cargoes from its min to i
 
 - The limits follow the rate, in either order, on the command line or in a batch. Each is a tonnage, and either may be left out.
 - A book from before offers had limits opens as it is. **Once this program has created or changed a book, that older one calls it damaged,** even if no offer has limits.
-- `desk` is the folder that holds the book.
+- `desk` is the folder that holds the book. A journal in it gets the permissions and the group that `desk/pages` has at that moment, whatever the umask.
 - An amount has up to four decimal places. A tonnage is written as `1200`, `12.5` or `2500/3`.
 - In a stretch, a square bracket includes its tonnage and a round one doesn't.
 - With `--whole`, a line includes both of its figures, and names what `best` would at every whole tonnage in it. A stretch that has no whole tonnage is left out, so **for a cargo with a fraction of a ton, ask `best`.**
@@ -131,6 +131,7 @@ src/layout.stet says how the proofs see the pages, src/subtree.stet, src/section
 - That the journal and the file give back the pages that were committed. This is what joins one command's proof to the next one's. A kill, a power cut or a failing disk at any step leaves the old book or the new one, and loses nothing that was confirmed.
 - That commands which run at the same time act as if they took turns, on a simulated machine and in test/races.py, and that a stream of queries doesn't keep a change out.
 - That a command keeps to one book at whichever step that's replaced, and that restoring as above loses nothing while others are adding (test/restore.py).
+- That a journal has the permissions of `pages` from its first byte. No second user was tried.
 - That commands on a sound book do succeed, and don't panic or call it damaged. Deep trees are compared after each change with a model that tries every live offer, and test/large.py and test/limits.py check large books with exact fractions. The second also holds each command to its time.
 - That the trees stay balanced, that nodes fit their pages, that no page is leaked, and that a stretch isn't listed in two pieces when no offer has limits.
 - That a line of `stretches --whole` which starts at 2^63 names the right offer.

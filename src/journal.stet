@@ -28,6 +28,7 @@ pub InDoubt is Shown {
 }
 
 const name = "journal"
+const draft = ".journal.draft"  // A kill can leave one, which the next change removes.
 
 // Returns the committed change that may not be in the file of pages yet.
 pub fn pending(folder: io.Folder) -> Change? {
@@ -38,20 +39,35 @@ pub fn pending(folder: io.Folder) -> Change? {
   bytes.try_decode<Change>(saved[4..]) else fail DamagedJournal {}
 }
 
-// Makes the change durable. If this fails, other than with InDoubt, nothing has changed.
-pub fn commit(folder: io.Folder, change: Change) {
-  claim if succeeds { io.Folder.save(folder, name, durable: true) returned _ }
-  claim before io.Folder.save(_, _, saved, _, _) {
+// Makes the change durable, in a file with the permissions of the one called `pages_name`. If this
+// fails, other than with InDoubt, nothing has changed.
+pub fn commit(folder: io.Folder, pages_name: Str, change: Change) {
+  claim if succeeds {
+    io.Folder.rename(folder, draft, name, durable: true) returned _
+  }
+
+  claim before io.Folder.rename(_, _, _, _, _) {
+    io.Folder.stage(folder, pages_name, at: draft) returned _
+  }
+
+  claim before io.Folder.stage(_, _, saved, _, _, _, _) {
     saved.size >= 4
       and saved.le32(0) == crc.crc32c(0, saved[4..])
       and bytes.spells(saved[4..], change)
   }
 
-  claim if fails io.Error(_) { io.Folder.remove(folder, name, durable: true) returned _ }
+  claim if fails io.Error(_) {
+    io.Folder.rename never called or io.Folder.remove(folder, name, durable: true) returned _
+  }
 
   body = bytes.encode(change)
-  folder.save(name, concat([crc.crc32c(0, body).le_bytes(), body])) catch cause {
-    // A save can fail after the file has its name.
+  contents = concat([crc.crc32c(0, body).le_bytes(), body])
+  folder.remove(draft, durable: false)
+  folder.stage(pages_name, contents, at: draft, durable: false)
+
+  // This syncs the draft first, and can fail after the file has its name.
+  folder.rename(draft, name) catch cause {
+    folder.remove(draft, durable: false) catch _ {}
     folder.remove(name) catch _ { fail InDoubt { cause } }
     fail cause
   }

@@ -985,6 +985,7 @@ test "at every step of a change, a file with offers in it has the permissions of
 ) with scenarios {
   set_time_limit(120s)
   with_desk(() => {
+    set_permissions(0o600 | others, umask & 0o077, group)
     if is_link {
       main_host().run_function(() => {
         io.rename("desk/pages", "desk/real")
@@ -992,7 +993,6 @@ test "at every step of a change, a file with offers in it has the permissions of
       })
     }
 
-    set_permissions(0o600 | others, umask & 0o077, group)
     var has_seen_journal = false
     for operation in 1..=most_file_operations {
       (added, seen) = sim.pause_at_file_operation(

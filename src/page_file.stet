@@ -1,4 +1,5 @@
 // A book's file of pages, which is locked while it's open, and changes only through the journal.
+import file_details
 import io
 import ./journal { Change, Images }
 import ./page { Damaged, Page, PageNumber, page_size }
@@ -16,20 +17,28 @@ pub Replaced is Shown {
 
 // What a book's name led to when it was opened. The name may come to lead to another book, so
 // nothing is read, locked or written by it after that.
-pub type Files { path: Path, folder: io.Folder, pages: io.File }
+pub type Files {
+  path: Path,
+  folder: io.Folder,
+  pages: io.File,
+  pages_name: Text,  // In the folder. If `pages` is a link, this is what it leads to.
+}
 
 pub type PageFile { files: Files, as_opened: io.Stat, journaled: Images }
 
 fn path_in(folder: Path) -> Path { "{folder}/pages" }
 
 pub fn find(path: Path, access: Access) -> Files {
-  match access {
-    :query => Files { path, pages: io.open(path_in(path)), folder: io.Folder.open_to_read(path) }
-    :change => Files {
-      path,
-      pages: io.open_to_write(path_in(path), create: false),
-      folder: io.Folder.open_to_edit(path),
-    }
+  (pages, folder) = match access {
+    :query => (io.open(path_in(path)), io.Folder.open_to_read(path))
+    :change => (io.open_to_write(path_in(path), create: false), io.Folder.open_to_edit(path))
+  }
+
+  Files {
+    path,
+    folder,
+    pages,
+    pages_name: file_details.resolve_inside_text(path, "pages", :follow),
   }
 }
 
@@ -138,16 +147,16 @@ pub fn PageFile.read(self, number: PageNumber) -> Page {
 pub fn PageFile.commit(take self, take images: Images) {
   claim before io.File.write_at(_, _, _) { journal.commit returned _ }
   claim if succeeds { journal.commit returned _ }
-  claim before journal.commit(_, saved) { saved.images == images }
-  claim before journal.apply(_, _, applied) { journal.commit(_, applied) returned _ }
-  claim before journal.commit(_, _) { Files.check_in_place returned _ }
+  claim before journal.commit(_, _, saved) { saved.images == images }
+  claim before journal.apply(_, _, applied) { journal.commit(_, _, applied) returned _ }
+  claim before journal.commit(_, _, _) { Files.check_in_place returned _ }
 
   // No other command has had a turn since it was opened, so any write was a copy over it.
   @files.check_in_place()
   if @files.pages.stat() != @as_opened { fail Replaced {} }
 
   change = Change { old_file_size: @files.pages.size(), images }
-  journal.commit(@files.folder, change)
+  journal.commit(@files.folder, @files.pages_name, change)
 
   // The change is made by now, so reporting a failure would invite the user to make it twice.
   journal.apply(@files.folder, @files.pages, change) catch cause {

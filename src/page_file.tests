@@ -24,7 +24,10 @@ fn holds(pages: [Page]) -> Bool {
 fn leave_a_journal() {
   create("book", old_pages)
   images = Map.of_pairs([(PageNumber(0), Page.free(30).image(0))])
-  journal.commit(io.Folder.open_to_edit("book"), Change { old_file_size: 2 * page_size, images })
+  journal.commit(io.Folder.open_to_edit("book"), "pages", Change {
+    old_file_size: 2 * page_size,
+    images,
+  })
 }
 
 test "a commit replaces and adds pages, and leaves no journal" {
@@ -100,7 +103,11 @@ fn leave_a_journal_whose_name_isnt_synced() {
   var images: Images = Map()
   for number, page in new_pages { images[number] = page.image(number) }
   io.make_folders("other")
-  journal.commit(io.Folder.open_to_edit("other"), Change { old_file_size: 2 * page_size, images })
+  journal.commit(io.Folder.open_to_edit("other"), "pages", Change {
+    old_file_size: 2 * page_size,
+    images,
+  })
+
   io.save("book/unnamed", io.read("other/journal"))
   io.rename("book/unnamed", "book/journal", durable: false)
 }
@@ -201,4 +208,12 @@ test "however its book was replaced, a change that hasn't started to save touche
   before = copy Fs.files
   expect file.commit(Map.of_pairs([(PageNumber(0), Page.free(30).image(0))])) fails Replaced {}
   expect Fs.files == before
+}
+
+test "a draft of a journal that a kill left is ignored, and removed by the next change" {
+  create("book", old_pages)
+  io.save("book/.journal.draft", "half")
+  expect holds(old_pages)
+  replace_pages()
+  expect holds(new_pages) and io.list_names("book") == ["pages"]
 }

@@ -133,13 +133,16 @@ pub fn run(
   }
 
   // It has the book to itself from before its first read until its change is written.
-  claim before journal.commit(_, _) { io.File.lock(shared: false) returned _ }
+  claim before journal.commit(_, _, _) { io.File.lock(shared: false) returned _ }
   claim page_file.open.calls.size <= 1
   claim never uses io.File.unlock
 
   // Each request is answered in its turn, and nothing is saved unless all of them were.
   claim before answer(_, request, _) { requests.get(answer.calls.size) == request }
-  claim before journal.commit(_, _) { answer.calls.size == requests.size and answer never failed }
+  claim before journal.commit(_, _, _) {
+    answer.calls.size == requests.size and answer never failed
+  }
+
   claim if succeeds { answer.calls.size == requests.size }
 
   // The result is their answers, with nothing added or dropped.
