@@ -360,3 +360,19 @@ test "branches of offers with limits that lead to one page many times over are r
   expect book.stretches() fails Mismatch {}
   expect book.offers() fails Mismatch {}
 }
+
+test "a batch of best stops reading pages, even if they're more than the cache starts with" {
+  create("book", tiny)
+  var ships = open("book", :change)
+  for step in 0..9000 {
+    _ = ships.add(Money(step), 1, offer.Limits { max: whole_tons(9) }.kept())
+  }
+
+  ships.commit()
+
+  var book = open("book", :query)
+  for _ in 0..2 { _ = book.winner(whole_tons(5)) }
+  reads = Disk.read_at.calls.size
+  expect book.winner(whole_tons(5))?.number == 1
+  expect Disk.read_at.calls.size == reads
+}
