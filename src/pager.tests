@@ -58,3 +58,27 @@ test "a node that has offers both with limits and without is reported" {
   var pager = open("book", :query)
   for page in 1..=2 { expect pager.node(page) fails Damaged { flaw: :mixed, .. } }
 }
+
+type SmallPage = Int where 1 <= it <= 12
+type CacheSize = Int where 1 <= it <= 8
+
+// So a book's size brings no sudden slowdown, whichever requests a batch repeats.
+test "a transaction makes at most two reads for each page that it uses" (
+  pages: List<SmallPage>,
+  have_limits: [Bool; 12],
+  cache_size: CacheSize,
+) {
+  create("book", Capacity {}, have_limits.map(has_limits => {
+    limits = if has_limits { some(Frozen.of(Limits {})) } else { none }
+    Node.leaf([Offer { number: 1, fixed: 1, rate: 1, limits }])
+  }))
+
+  var pager = open("book", :query)
+  pager.cache = Lru.new(cache_size, 0)
+  reads = Disk.read_at.calls.size
+  for _ in 0..5 {
+    for page in pages { _ = pager.node(page) }
+  }
+
+  expect Disk.read_at.calls.size - reads <= 2 * Set.of(pages).size
+}
