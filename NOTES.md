@@ -42,4 +42,5 @@
 - A journal belongs to whoever made the change, or to the owner of `pages` if that was root. If that user isn't in the group of `pages`, the journal's permissions are narrowed, so that nobody gains access.
 - A kill can leave `.journal.draft` in the folder. It's no part of the book, and the next change removes it.
 - A command syncs the book's folder first, so a power cut doesn't take back what it showed. If that sync fails, a change is refused, and a query answers with a warning and exit code 0.
+- A command keeps in memory the pages that it has to read again, so a long batch may come to hold the whole book.
 - The file of pages never shrinks, but freed pages are used again. A book's first offer with limits takes two pages, which stay in use even if all such offers are withdrawn.

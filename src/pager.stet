@@ -13,14 +13,14 @@ import ./page {
 import ./page_file { Access, PageFile }
 
 pub const header_page = 0
-const cached_nodes = 4096
+const initial_cache_size = 4096
 const wrong_count = Damaged { page: header_page, flaw: :wrong_count }
 
 pub type Pager {
   file: PageFile,
   pub readonly header: Header,
   cache: Lru<PageNumber, Frozen<Node>>,  // Nodes as they are in the file.
-  read_once: Set<PageNumber> = Set(),
+  already_read: Set<PageNumber> = Set(),
   changed: Map<PageNumber, Frozen<Node>> = Map(),
   freed: List<PageNumber> = [],  // These join the file's free list at the commit.
 
@@ -89,7 +89,7 @@ pub fn open(folder: Path, access: Access, expected: ProofOnly<Contents?> = unkno
   Pager {
     file,
     header,
-    cache: Lru.new(cached_nodes, 0),
+    cache: Lru.new(initial_cache_size, 0),
     expected: proof_only(saved),
     free_list: proof_only(saved.free_list),
     is_as_expected: proof_only(is_well_formed(saved) and saved.header == header),
@@ -124,13 +124,18 @@ pub fn Pager.node(edit self, page: PageNumber) -> Frozen<Node> {
     or @expected.says(page, :node(@expected.layout.slot(page).subtree.node))
   node = Frozen.of(stored)
 
-  // One `best` reads thousands of leaves with limits, and keeping them would add half to its time.
-  if node.value is :leaf(_) and node.has_limits() and not @read_once.has(page) {
-    @read_once.add(page)
+  if @already_read.has(page) {
+    // A batch may go round more pages than the cache holds, and would then never find one there.
+    @cache.raise_max_entries(@cache.max_entries + 1)
   } else {
-    _ = @cache.put(page, node, 0)
+    @already_read.add(page)
+
+    // One `best` reads thousands of leaves with limits, and keeping them would add half to its
+    // time.
+    if node.value is :leaf(_) and node.has_limits() { return node }
   }
 
+  _ = @cache.put(page, node, 0)
   node
 }
 
