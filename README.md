@@ -92,7 +92,7 @@ The offers with limits are in two more trees, by min and by number, which are ma
 
 A million offers without limits take about 100 MB, and `best`, `add` or `withdraw` on them takes a few milliseconds. In a batch, a change takes about 15 µs for random offers and 100 µs if every offer wins somewhere. The slowest case found takes 1 ms: withdrawing the winner among offers that all tie at one tonnage. A batch is held in memory, at about 250 bytes for each offer added.
 
-100,000 offers with limits take about 30 MB. On them, `add` or `withdraw` takes a few milliseconds, and `stretches`, `check` or a batch that adds them all takes about a second or less. `best` takes about 30 ms if the file is in the system's cache, or 5 ms in a batch, and that grows in step with their number.
+100,000 offers with limits take about 30 MB. On them, `add` or `withdraw` takes a few milliseconds, and `stretches`, `check` or a batch that adds them all takes about a second or less. `best` takes about 10 ms if the file is in the system's cache, or 1.5 ms in a batch, and its work grows in step with their number. On a million, it takes 90 ms, or 26 ms in a batch, which keeps about 100 MB of them in memory. Each comparison is slower there, since they no longer fit in the processor's cache.
 
 ## What's proved
 A book is *sound* if its trees are in order and agree on its offers, every recorded crossover is true, and no offer's number is shared or still to be given out. A new book is sound.
@@ -133,6 +133,7 @@ src/layout.stet says how the proofs see the pages, src/subtree.stet, src/section
 - That a command keeps to one book at whichever step that's replaced, and that restoring as above loses nothing while others are adding (test/restore.py).
 - That a journal has the permissions of `pages` from its first byte. No second user was tried.
 - That commands on a sound book do succeed, and don't panic or call it damaged. Deep trees are compared after each change with a model that tries every live offer, and test/large.py and test/limits.py check large books with exact fractions. The second also holds each command to its time.
+- That a command makes at most two reads for each page of a tree that it uses, and that a batch of `best` has no sudden slowdown up to a million offers (test/ships.py).
 - That the trees stay balanced, that nodes fit their pages, that no page is leaked, and that a stretch isn't listed in two pieces when no offer has limits.
 - That a line of `stretches --whole` which starts at 2^63 names the right offer.
 - That a book from before offers had limits opens, with a journal too.
