@@ -1016,3 +1016,16 @@ test "at every step of a change, a file with offers in it has the permissions of
     expect has_seen_journal
   })
 }
+
+test "a new query follows a waiting change, even if another query was waiting first"
+    with scenarios {
+  scenarios.run(main, autostart: false, () => {
+    _ = prints("desk init")
+    _ = prints("desk add 1000 30")
+    lock = lock_desk()
+    waiting = ["best 5", "withdraw 1", "best 5"].map(command => start("desk {command}"))
+    _ = take lock
+    expect outcome(waiting[2]) == CommandResult { stdout: "no offers\n" }
+    expect waiting.all(process => outcome(process).exit_code == 0)
+  })
+}
