@@ -1029,3 +1029,28 @@ test "a new query follows a waiting change, even if another query was waiting fi
     expect waiting.all(process => outcome(process).exit_code == 0)
   })
 }
+
+test "a waiting query that's suspended keeps nobody out" with scenarios {
+  with_desk(() => {
+    lock = lock_desk()
+    suspended = start("desk best 5")
+    suspended.signal(:stop)
+    waiting = ["withdraw 1", "best 5"].map(command => start("desk {command}"))
+    _ = take lock
+    expect outcome(waiting[0]).exit_code == 0 and outcome(waiting[1]).stdout.starts_with("offer 2:")
+
+    suspended.signal(:cont)
+    expect outcome(suspended).exit_code == 0
+  })
+}
+
+test "a waiting command that's killed gives up its place" with scenarios {
+  with_desk(() => {
+    lock = lock_desk()
+    killed = start(each("desk withdraw 1", "desk list"))
+    waiting = ["withdraw 2", "best 5"].map(command => start("desk {command}"))
+    killed.signal(:kill)
+    _ = take lock
+    expect outcome(waiting[0]).exit_code == 0 and outcome(waiting[1]).stdout.starts_with("offer 1:")
+  })
+}

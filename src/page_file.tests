@@ -217,3 +217,38 @@ test "a draft of a journal that a kill left is ignored, and removed by the next 
   replace_pages()
   expect holds(new_pages) and io.list_names("book") == ["pages"]
 }
+
+data Turn { access: Access, asked: MonotonicTime, given: MonotonicTime }
+
+fn take_turn(access: Access, delay: Duration, length: Duration) -> Turn {
+  _ = tasks.sleep(delay)
+  asked = Clock.monotonic()
+  _file = open("book", access)
+  turn = Turn { access, asked, given: Clock.monotonic() }
+  _ = tasks.sleep(length)
+  turn
+}
+
+// So neither kind can keep the other out, however many come.
+test "in any crowd, nobody goes ahead of an earlier command unless both are queries" (
+  crowd: [(Access, Millis, Millis); 6],
+) {
+  create("book", old_pages)
+  turns =
+    tasks.map(crowd, ((access, delay, length)) => take_turn(access, 1ms * delay, 2ms * length))
+  for first in turns {
+    for later in turns.filter(turn => first.asked < turn.asked) {
+      expect first.given < later.given or (first.access, later.access) == (:query, :query)
+    }
+  }
+}
+
+test "a query waits only for the changes that came before it" (length: Millis, arrival: Millis) {
+  create("book", old_pages)
+  each_for = 300ms + 1ms * length
+  (_, query) = tasks.all(
+    () => tasks.map([1, 2, 3], _ => for _ in 0..5 { _ = take_turn(:change, 0s, each_for) }),
+    () => take_turn(:query, 1ms * arrival, 0s),
+  )
+  expect query.given - query.asked < each_for * 4
+}
