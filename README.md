@@ -51,6 +51,7 @@ An offer with `--min` or `--max` competes only for the cargoes from its min to i
 - The limits follow the rate, in either order, on the command line or in a batch. Each is a tonnage, and either may be left out.
 - A book from before offers had limits opens as it is. **Once this program has created or changed a book, that older one calls it damaged,** even if no offer has limits.
 - `desk` is the folder that holds the book. A journal in it gets the permissions and the group that `desk/pages` has at that moment, whatever the umask.
+- Commands that have to wait take their turns in the order that they came, and queries share a turn. So **a change that's suspended, as by Ctrl-Z, can hold up queries** and other changes until it's resumed or killed, even if it was only waiting.
 - An amount has up to four decimal places. A tonnage is written as `1200`, `12.5` or `2500/3`.
 - In a stretch, a square bracket includes its tonnage and a round one doesn't.
 - With `--whole`, a line includes both of its figures, and names what `best` would at every whole tonnage in it. A stretch that has no whole tonnage is left out, so **for a cargo with a fraction of a ton, ask `best`.**
@@ -69,7 +70,9 @@ An offer with `--min` or `--max` competes only for the cargoes from its min to i
 ## Copying and restoring a book
 To copy a book while it may be changing, hold its lock and copy to a new folder.
 
-    flock -s desk/pages cp -a desk backup
+    flock -s desk/pages cp -a desk backup && offers backup check
+
+**Check the copy afterwards, and never the book while you hold its lock.** If a change arrives meanwhile, it waits for your lock, `check` waits behind it, and the whole desk hangs.
 
 To restore it, make a whole copy beside the book, and swap the two folders while you hold both locks.
 
@@ -84,7 +87,7 @@ A command whose book is moved, removed or replaced while it waits, for its turn 
 - A command that starts while `cp -a backup desk` is still running sees half a book, and a change could damage it.
 
 ## How it works
-`desk/pages` holds B+ trees in checksummed pages of 4 KB. The offers without limits are in two of them. One has them by falling rate, and each of its branches records the exact point at which each child takes the lead (src/crossovers.stet). So `best` reads one page at each level, and a change repairs crossovers only as far up as the offer's subtree leads. The other tree finds an offer by its number. A change is saved in `desk/journal` before any page is overwritten (src/journal.stet). src/book.stet is the engine's interface.
+`desk/pages` holds B+ trees in checksummed pages of 4 KB. The offers without limits are in two of them. One has them by falling rate, and each of its branches records the exact point at which each child takes the lead (src/crossovers.stet). So `best` reads one page at each level, and a change repairs crossovers only as far up as the offer's subtree leads. The other tree finds an offer by its number. A change is saved in `desk/journal` before any page is overwritten (src/journal.stet). Commands line up for the file's lock by tickets (src/queue.stet). src/book.stet is the engine's interface.
 
 The offers with limits are in two more trees, by min and by number, which are made when the first is added (src/section.stet). Such an offer can win many stretches, so those trees record no crossovers. `best` compares each of them whose min isn't above the cargo (src/by_min.stet), and `stretches` and `check` work out where they win (src/envelope.stet).
 
@@ -129,7 +132,7 @@ src/layout.stet says how the proofs see the pages, src/subtree.stet, src/section
 
 ## What's only tested
 - That the journal and the file give back the pages that were committed. This is what joins one command's proof to the next one's. A kill, a power cut or a failing disk at any step leaves the old book or the new one, and loses nothing that was confirmed.
-- That commands which run at the same time act as if they took turns, on a simulated machine and in test/races.py, and that a stream of queries doesn't keep a change out.
+- That commands which run at the same time act as if they took turns, on a simulated machine and in test/races.py, and that they're served in order, so that neither queries nor changes keep the others out.
 - That a command keeps to one book at whichever step that's replaced, and that restoring as above loses nothing while others are adding (test/restore.py).
 - That a journal has the permissions of `pages` from its first byte. No second user was tried.
 - That commands on a sound book do succeed, and don't panic or call it damaged. Deep trees are compared after each change with a model that tries every live offer, and test/large.py and test/limits.py check large books with exact fractions. The second also holds each command to its time.

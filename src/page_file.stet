@@ -3,6 +3,7 @@ import file_details
 import io
 import ./journal { Change, Images }
 import ./page { Damaged, Page, PageNumber, page_size }
+import ./queue
 
 // Any number of commands can query a book at once, but one that changes it has it to itself.
 pub type Access = query | change
@@ -78,7 +79,10 @@ pub fn open(path: Path, access: Access) -> PageFile {
   claim if access is :query { journal.apply never called }
 
   // Nothing is read before its turn, and only queries share one.
-  claim before journal.pending(_) { io.File.lock(shared: access is :query) returned _ }
+  claim before journal.pending(_) {
+    last io.File.lock(_, _, shared) returned _ and shared == (access is :query)
+  }
+
   claim if succeeds { journal.pending returned _ }
   claim before journal.apply(_, _, _) { io.Folder.sync returned _ }
 
@@ -95,12 +99,7 @@ pub fn open(path: Path, access: Access) -> PageFile {
   claim if succeeds { Files.check_in_place returned _ }
 
   files = find(path, access)
-
-  // Overlapping queries would keep a change waiting for ever. So each command passes through a lock
-  // on the folder, and a change that's waiting there lets no new query by.
-  gate = files.folder.lock(shared: access is :query)
-  files.pages.lock(shared: access is :query)
-  _ = take gate
+  queue.take_turn(files.folder, files.pages, access)
 
   // The last writer may have named or removed its journal without making that durable. A query goes
   // on even if it can't mend that, so that a book can still be read from a failing disk.

@@ -133,7 +133,7 @@ pub fn run(
   }
 
   // It has the book to itself from before its first read until its change is written.
-  claim before journal.commit(_, _, _) { io.File.lock(shared: false) returned _ }
+  claim before journal.commit(_, _, _) { last io.File.lock(_, _, shared) returned _ and not shared }
   claim page_file.open.calls.size <= 1
   claim never uses io.File.unlock
 
