@@ -126,7 +126,7 @@ pub fn Pager.node(edit self, page: PageNumber) -> Frozen<Node> {
 
   if @already_read.has(page) {
     // A batch may go round more pages than the cache holds, and would then never find one there.
-    @cache.raise_max_entries(@cache.max_entries + 1)
+    @cache.raise_max_entries(@cache.size() + 1)
   } else {
     @already_read.add(page)
 
