@@ -5,7 +5,6 @@
 // the book's folder, which needs no right to write, and which ends if the command is killed.
 import io
 import system
-import tasks
 import ./page_file { Access }
 
 const ticket_count = 1 << 60
@@ -74,5 +73,5 @@ fn set_ticket(folder: io.Folder, access: Access, ticket: Int, mode: system.Lock)
 }
 
 fn pause(folder: io.Folder) {
-  if tasks.sleep(1ms) is not :woke { fail folder.error("", :canceled) }
+  if Timer.sleep(1ms) is not :woke { fail folder.error("", :canceled) }
 }
