@@ -1054,3 +1054,58 @@ test "a waiting command that's killed gives up its place" with scenarios {
     expect outcome(waiting[0]).exit_code == 0 and outcome(waiting[1]).stdout.starts_with("offer 1:")
   })
 }
+
+fn refused(message: Str) -> CommandResult { failure(2, "{message} (see --help)") }
+
+fn bad_part(line: Int, message: Str) -> CommandResult {
+  failure(2, "line {line} isn't a valid request: {message}")
+}
+
+test "a database's export is read, and a refusal gives its reason" with scenarios {
+  scenarios.run(main, autostart: false, () => {
+    expect prints("ships init") == ""
+    expect prints("ships add 1000 30 --max 5000.000000000000000000")
+      == "added offer 1: 1000 + 30 per ton, max 5000\n"
+    expect batch_prints([
+      "add 3500 27 --min 900.50000000000000000000000 --max 50000.000000000000000",
+      "best 0.00000000000000000000",
+      "best 900.000000000000000000",
+      "best 900.500000000000000000",
+      "best 50000.000000000000000",
+      "stretches",
+    ])
+      == [
+        "added offer 2: 3500 + 27 per ton, min 1801/2, max 50000",
+        "offer 1: 1000 + 30 per ton, max 5000, 1000 in all",
+        "offer 1: 1000 + 30 per ton, max 5000, 28000 in all",
+        "offer 2: 3500 + 27 per ton, min 1801/2, max 50000, 27813.5 in all",
+        "offer 2: 3500 + 27 per ton, min 1801/2, max 50000, 1353500 in all",
+        "[0, 1801/2) offer 1: 1000 + 30 per ton, max 5000",
+        "[1801/2, 50000] offer 2: 3500 + 27 per ton, min 1801/2, max 50000",
+        "(50000, inf) no offer",
+      ]
+
+    expect run_command("ships add 922337203685477.5808 1") == refused("FIXED is out of range")
+    expect run_command("ships best 9223372036854775808") == refused("TONS is out of range")
+    expect run_command("ships add 1 1 --max 5000.000000000000000001")
+      == refused("--max is out of range")
+    expect run_command("ships batch", input: "withdraw 1\n\nadd 1 1 --min 5 --max 4\n")
+      == bad_part(3, "--min is above --max")
+
+    largest = "offer 3: 922337203685477.5807 + 0 per ton, min 9223372036854775807"
+    expect batch_prints([
+      "best 9223372036854775807.000",
+      "add 922337203685477.5807 0 --min 9223372036854775807.0",
+      "best 9223372036854775807.000",
+      "list",
+    ])
+      == [
+        "no offer takes that cargo",
+        "added {largest}",
+        "{largest}, 922337203685477.5807 in all",
+        "offer 1: 1000 + 30 per ton, max 5000",
+        "offer 2: 3500 + 27 per ton, min 1801/2, max 50000",
+        largest,
+      ]
+  })
+}
