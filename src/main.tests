@@ -1109,3 +1109,53 @@ test "a database's export is read, and a refusal gives its reason" with scenario
       ]
   })
 }
+
+table Slot | label: Str | before: Str             | after: Str {
+  fixed    | "FIXED"    | "add"                   | "1 --max 5"
+  rate     | "RATE"     | "add 1"                 | ""
+  tons     | "TONS"     | "best"                  | ""
+  min      | "--min"    | "add 1 1 --min"         | ""
+  max      | "--max"    | "add 1 1 --min 0 --max" | ""
+  offer    | "OFFER"    | "withdraw"              | ""
+}
+
+// Some words that can't go in the slot, each with the reason.
+fn Slot.misfits(self, digits: u64) -> List<(Text, Text)> {
+  huge = "{i128(Int.max_value()) + 1 + digits}"
+  (range, junk) = ("is out of range", ["{digits}x", "{huge}x", "1.2.{digits}", "."])
+  reasons: List<(List<Text>, Text)> = match self {
+    :fixed | :rate => [
+      (["{huge}e-4", "{huge}.0000", "-{huge}", "{digits}1e15"], range),
+      (["-{digits % 1000}.5"], "must be at least 0"),
+      (
+        junk + ["0.{digits}0001", "922337203685477.58069"],
+        "has to be a number with at most 4 decimal places",
+      ),
+    ]
+    :tons | :min | :max => [
+      ([huge, "{huge}.0", "{huge}/7", "7/{huge}", "0.{huge}1", "0.{"0".repeat(18)}1"], range),
+      (
+        junk + ["-{huge}", "{huge}/0", "1e3"],
+        "must be a number of tons, such as 1200, 12.5 or 2500/3",
+      ),
+    ]
+    :offer => [([huge], range), (["0"], "must be at least 1"), (junk, "has to be an integer")]
+  }
+
+  reasons.flat_map(((words, reason)) => words.map(word => (copy word, copy reason)))
+}
+
+test "a bad number's refusal names its part and the true reason, in a batch too" (
+  slot: Slot,
+  digits: u64,
+) with scenarios {
+  set_time_limit(120s)
+  scenarios.run(main, autostart: false, () => {
+    for (word, reason) in slot.misfits(digits) {
+      line = "{slot.before} {word} {slot.after}".trim()
+      expect run_command("desk {line}") == refused("{slot.label} {reason}")
+      expect run_command("desk batch", input: "list\n{line}\n")
+        == bad_part(2, "{slot.label} {reason}")
+    }
+  })
+}

@@ -22,6 +22,19 @@ pub spec fn number_in(text: [u8]) -> Fraction? {
   Fraction { numerator: value(whole) * scale + value(places), denominator: scale }
 }
 
+// The two numbers that a text needs room for. Zeros at the end of its decimals aren't part of them.
+pub spec fn room_for(text: [u8]) -> Fraction? {
+  written = try number_in(text)
+  if text.has('/') { written } else { without_tens(written) }
+}
+
+pub spec fn without_tens(number: Fraction) -> Fraction {
+  decreases max(number.denominator, 0)
+
+  if number.denominator < 10 or number.numerator % 10 != 0 { return number }
+  without_tens(Fraction { numerator: number.numerator / 10, denominator: number.denominator / 10 })
+}
+
 pub spec fn are_digits(text: [u8]) -> Bool {
   every c in text { '0' <= c <= '9' }
 }

@@ -1,7 +1,7 @@
 // Exact cargo sizes, and the points along them at which the lead can change hands.
 part proofs/tonnage
 
-import ./numerals { Fraction, is_in_lowest_terms, number_in, spells }
+import ./numerals { Fraction, is_in_lowest_terms, number_in, room_for, spells }
 
 pub type Natural = Int where it >= 0
 pub type Positive = Int where it >= 1
@@ -19,16 +19,13 @@ pub Tonnage is Shown, FromText {
   }
 
   fn read(text: Str) -> Tonnage? {
-    // It's the number as it's written, and is refused only if it isn't one or needs more than 64
-    // bits.
-    claim match number_in(text) {
-      some(written) if max(written.numerator, written.denominator) <= Int.max_value() => {
-        result is some(tons)
-          and tons.numerator == written.numerator
-          and tons.denominator == written.denominator
-      }
-      else => result is none
-    }
+    // It's exactly the number that's written.
+    claim if result is some(tons) { spells(text, tons.numerator, tons.denominator) }
+
+    // It's refused only if it isn't a number, or needs more than 64 bits.
+    claim (result is not none)
+      == (room_for(text) is some(needed)
+        and max(needed.numerator, needed.denominator) <= Int.max_value())
 
     proof unfold number_in(text)
     if text.cut('/') is (above, some(below)) {

@@ -27,3 +27,8 @@ test "just above a tonnage is after it, and before any larger one" {
   expect third.is_before(above) and not above.is_before(third)
   expect above.is_before(at(try Tonnage.read("0.333333333333333334")))
 }
+
+test "zeros at the end of the decimals change nothing" (whole: Natural, places: u32, zeros: u8) {
+  text = each("{whole}.", "{whole % 1000}.{places}", ".{places}")
+  expect reprinted(text) is not none and reprinted(text + "0".repeat(zeros)) == reprinted(text)
+}
