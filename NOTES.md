@@ -16,6 +16,7 @@
 10. The lines of `stretches --whole` cover every whole tonnage once, and agree with `best` at each. Neighboring lines never name the same offer, or both say `no offer`.
 11. Asking for whole tons never changes the book, and no answer without `--whole` is different or slower for it.
 12. Restoring a backup as README.md says never damages it, and every change that's confirmed afterwards is in the restored book.
+13. A number is read exactly or refused, and never rounded.
 
 ## Other rules
 - An offer is known only by its number. The book gives out 1, 2, 3 and so on, and the earlier offer is the one with the lower number.
@@ -29,7 +30,7 @@
 - After a max of 2^63 - 1, the final line of `stretches --whole` starts at 9223372036854775808, though that's a ton more than `best` can be asked for.
 - `--whole` is refused with exit code 2 if it has a value, is given twice or is given to another command. In a batch that makes the line invalid.
 - An offer's number is never used again. Adding the same terms twice makes two offers, and an offer that's withdrawn and added again loses its place in ties.
-- Numbers have 64 bits. An amount is at most 922,337,203,685,477.5807, and a tonnage's numerator and denominator, as written, are each below 2^63. Anything larger or finer is refused, and never rounded.
+- Numbers have 64 bits. An amount is at most 922,337,203,685,477.5807, and a tonnage's numerator and denominator are each below 2^63, before the fraction is reduced. An amount with a fifth decimal place is refused for that, and a negative one for being negative, unless it's too large either way, which is `out of range`.
 - A tonnage is printed as a whole number or a fraction in its lowest terms. A cost is a decimal if four places hold it exactly, and otherwise a fraction.
 - Only `init` creates a book, and it refuses a folder that already has a book's pages or journal.
 - `best` prints `no offers` on an empty book, which has no stretches, and `no offer takes that cargo` if there are live offers but none does. Both succeed.

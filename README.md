@@ -52,7 +52,7 @@ An offer with `--min` or `--max` competes only for the cargoes from its min to i
 - A book from before offers had limits opens as it is. **Once this program has created or changed a book, that older one calls it damaged,** even if no offer has limits.
 - `desk` is the folder that holds the book. A journal in it gets the permissions and the group that `desk/pages` has at that moment, whatever the umask.
 - Commands that have to wait take their turns in the order that they came, and queries share a turn. So **a change that's suspended, as by Ctrl-Z, can hold up queries** and other changes until it's resumed or killed, even if it was only waiting.
-- An amount has up to four decimal places. A tonnage is written as `1200`, `12.5` or `2500/3`.
+- An amount has up to four decimal places. A tonnage is written as `1200`, `12.5` or `2500/3`. Zeros at the end of the decimals don't count. An amount that's too large, or a tonnage that's too large or too fine, is refused as `out of range`, and a bad line of a batch is refused with its number and the part that's wrong.
 - In a stretch, a square bracket includes its tonnage and a round one doesn't.
 - With `--whole`, a line includes both of its figures, and names what `best` would at every whole tonnage in it. A stretch that has no whole tonnage is left out, so **for a cargo with a fraction of a ton, ask `best`.**
 - `batch` reads `add`, `withdraw`, `best`, `stretches`, `stretches --whole` and `list` from standard input, one to a line, and saves all of its changes or none.
@@ -115,7 +115,7 @@ The second list holds whatever is in the pages.
 - A batch is accepted just when each line that ends with a newline is blank or a valid request, and what follows the last of them is blank. Its requests are those of its whole lines, in order, so cutting a valid batch off may drop requests but never alters one. If a batch isn't accepted, none of it is run, and the refusal has the number of the first line at fault.
 - A batch's requests are answered in order, with no answer dropped. Its changes are saved together, and only if every request was answered. No answer is printed until then.
 - A stretch's brackets include just the tonnages that are in it. Every tonnage, amount and cost is printed exactly, and a tonnage in its lowest terms.
-- A tonnage is read as exactly the number that's written. It's refused only if it's malformed, or its numerator or denominator, as written, is above 2^63 - 1. A decimal is read as its digits over a power of ten, so trailing zeros count.
+- A tonnage is read as exactly the number that's written. It's refused only if it's malformed, or its numerator or denominator is above 2^63 - 1, and it's `out of range` just in the second case. A fraction counts as it's written, and a decimal as its digits over a power of ten, without any zeros at the end of its decimals.
 - Finding the winner, the stretches or the list never panics on any page, unless the stack runs out, and gives up after 51 levels of pages. That leaves out opening the book and printing.
 - A page is taken for new use only if it's free or beyond the end of the file, and never if it holds another of the command's changes.
 - A page's bytes read back as that page, limits included, and aren't used unless they match their checksum.
@@ -140,7 +140,7 @@ src/layout.stet says how the proofs see the pages, src/subtree.stet, src/section
 - That the trees stay balanced, that nodes fit their pages, that no page is leaked, and that a stretch isn't listed in two pieces when no offer has limits.
 - That a line of `stretches --whole` which starts at 2^63 names the right offer.
 - That a book from before offers had limits opens, with a journal too.
-- Turning the command line into a request, whether a batch's line is blank, reading its words, amounts and limits, choosing the exit code and the error's words, and whether a cost is printed as a decimal or a fraction.
+- Turning the command line into a request, whether a batch's line is blank, reading its words, amounts and limits, choosing the exit code, the part that a refusal names and its words, and whether a cost is printed as a decimal or a fraction.
 - That `check` finds each kind of flaw and counts the winners, and that a page which is out of date or malformed makes no change panic.
 
 ## What's checked at run time

@@ -3,32 +3,33 @@ import cli
 import io
 import ./book
 import ./journal
-import ./offer { Amount, Limits, OfferNumber }
+import ./offer { OfferNumber }
+import ./operands
 import ./page
 import ./page_file
 import ./requests
-import ./tonnage { Tonnage }
 
 // Keeps a book of offers in the folder BOOK, and finds the cheapest one for any cargo.
 data Arguments { book: cli.File, command: Command }
 
 Arguments is cli.Cli { book as "BOOK", command as "COMMAND" }
 
+// Amounts and tonnages are left as text, so that they're read and refused just as in a batch.
 type Command =
   | init  // create an empty book
   // add an offer of a fixed charge plus a price per ton, with any --min TONS and --max TONS
-  | add(fixed: Amount, rate: Amount, Cargo)
+  | add(fixed: Text, rate: Text, Cargo)
   | withdraw(offer: OfferNumber)  // withdraw the offer with this number
-  | best(tons: Tonnage)           // name the winner for a cargo, such as 1200, 12.5 or 2500/3
+  | best(tons: Text)              // name the winner for a cargo, such as 1200, 12.5 or 2500/3
   | stretches(Rounding)           // list who wins where, in whole tons with --whole
   | list                          // list every live offer, hidden or not
   | batch                         // run commands from standard input, all or none
   | check                         // verify every page and every crossover point
 
 data Cargo {
-  min: Tonnage?,  // the least cargo that the offer takes
-  max: Tonnage?,  // the greatest cargo that the offer takes
-} where offer.is_range(min, max), "--min is above --max"
+  min: Text?,  // the least cargo that the offer takes
+  max: Text?,  // the greatest cargo that the offer takes
+}
 
 Cargo is cli.Cli { min as "--min TONS", max as "--max TONS" }
 
@@ -59,9 +60,9 @@ fn run(folder: Path, command: Command) -> Text {
       ""
     }
     :add(fixed, rate, Cargo { min, max }) =>
-      requests.run(folder, [:add(fixed, rate, Limits { min, max }.kept())])
+      requests.run(folder, [requests.addition(fixed, rate, min, max)])
     :withdraw(number) => requests.run(folder, [:withdraw(number)])
-    :best(tons) => requests.run(folder, [:best(tons)])
+    :best(tons) => requests.run(folder, [:best(operands.tons(:tons, tons))])
     :stretches(Rounding { is_whole }) =>
       requests.run(folder, [if is_whole { :whole_stretches } else { :stretches }])
     :list => requests.run(folder, [:list])
@@ -98,6 +99,7 @@ fn main() -> u8 {
 
   answers = run(arguments.book.path(), arguments.command) catch e {
     exit: Exit = match e {
+      operands.Mistake(mistake) => return cli.report(cli.invalid("offers", "{mistake}"))
       book.NoSuchOffer(_) => :no_such_offer
       requests.BadLine(_) | requests.CutOff(_) => :bad_input
       io.Error(_) | page.Damaged(_) | page.Mismatch(_) | journal.DamagedJournal(_) => :bad_storage

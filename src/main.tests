@@ -7,6 +7,7 @@ import server/scenarios {
   CommandResult, HostProcess, check_all_or_nothing, check_concurrent, main_host, power_loss,
   read_file_bytes, run_command, start_command, wait, write_file,
 }
+import ./tonnage
 
 fn prints(command: Str, input: Str = "") -> Text {
   result = run_command(command, input: input)
@@ -28,6 +29,14 @@ fn with_desk(scene: fn()) {
 fn failure(exit_code: u8, message: Str) -> CommandResult {
   CommandResult { exit_code, stderr: "offers: {message}\n" }
 }
+
+fn refused(message: Str) -> CommandResult { failure(2, "{message} (see --help)") }
+
+fn bad_line(line: Int, message: Str) -> CommandResult {
+  failure(2, "line {line} isn't a valid request: {message}")
+}
+
+const not_tons = "must be a number of tons, such as 1200, 12.5 or 2500/3"
 
 fn cut_off(line: Int) -> CommandResult {
   failure(2, "line {line} doesn't end with a newline, so the batch may have been cut off")
@@ -120,10 +129,19 @@ test "a batch with a mistake does nothing, and confirms nothing" with scenarios 
     before = prints("desk list")
     expect run_command("desk batch", input: "add 1 1\nwithdraw 2\nwithdraw 2\n")
       == failure(1, "there's no live offer 2")
-    for line in ["add 1", "add 1 2 3", "add -1 2", "withdraw 0", "best 1/0", "init"] {
-      result = run_command("desk batch", input: "add 1 1\n\n{line}\n")
-      expect result.exit_code == 2 and result.stdout == ""
-      expect result.stderr.starts_with("offers: line 3 isn't a valid add")
+    for (line, message) in [
+      ("add", "FIXED is missing"),
+      ("add 1", "RATE is missing"),
+      ("add 1 2 3", "the word 3 doesn't belong there"),
+      ("add -1 2", "FIXED must be at least 0"),
+      ("withdraw", "OFFER is missing"),
+      ("withdraw 0", "OFFER must be at least 1"),
+      ("best", "TONS is missing"),
+      ("best 1/0", "TONS {not_tons}"),
+      ("best 1 tons", "the word tons doesn't belong there"),
+      ("init", "a batch has no command init"),
+    ] {
+      expect run_command("desk batch", input: "add 1 1\n\n{line}\n") == bad_line(3, message)
     }
 
     expect prints("desk list") == before
@@ -149,10 +167,8 @@ test "only a newline ends a batch's line, and the first bad line is reported" wi
     expect run_command("desk batch", input: "withdraw 1") == cut_off(1)
     expect run_command("desk batch", input: "add 4000 27.5\nwithdraw 9\n\nbest 200") == cut_off(4)
     expect run_command("desk batch", input: "withdraw 2\r\nadd 4000 27.5\r") == cut_off(2)
-    expect run_command("desk batch", input: "add 4000\nadd 3000 2") == failure(
-      2,
-      "line 1 isn't a valid add FIXED RATE, withdraw OFFER, best TONS, stretches or list",
-    )
+    expect run_command("desk batch", input: "add 4000\nadd 3000 2")
+      == bad_line(1, "RATE is missing")
     expect prints("desk batch", "add 4000 27.5\nlist\nbest 2000\n").lines() == [
       "added offer 3: 4000 + 27.5 per ton",
       "offer 1: 1000 + 30 per ton",
@@ -210,13 +226,6 @@ fn batch_prints(lines: [Str]) -> List<Text> {
   prints("ships batch", lines.join("\n") + "\n").lines().map(line => "{line}")
 }
 
-fn bad_line(line: Int) -> CommandResult {
-  failure(
-    2,
-    "line {line} isn't a valid add FIXED RATE, withdraw OFFER, best TONS, stretches or list",
-  )
-}
-
 test "a day at a desk whose ships have limits" with scenarios {
   scenarios.run(main, autostart: false, () => {
     expect prints("ships init") == ""
@@ -249,7 +258,7 @@ test "a day at a desk whose ships have limits" with scenarios {
     expect run_command("ships add 1000 20 --min 5000 --max 4999.5")
       is CommandResult { exit_code: 2, stdout: "", .. }
     expect run_command("ships batch", input: "withdraw 1\nadd 1000 20 --max 5000 --max 6000\n")
-      == bad_line(2)
+      == bad_line(2, "--max was given twice")
     expect batch_prints([
       "add 29000 24 --min 9000 --max 16000",
       "add 0 20 --min 18000 --max 18000",
@@ -315,25 +324,25 @@ test "a day at a desk whose ships have limits" with scenarios {
 }
 
 test "bad limits are refused, and use up no number" with scenarios {
-  words = each(
-    "--min 5 --max 4.9999",
-    "--max 0 --min 1/3",
-    "--min 1 --min 1",
-    "--min 0 --min 5",
-    "--max 5 --min 1 --max 6",
-    "--min",
-    "--min 1 --max",
-    "--min --max 5",
-    "--max -1",
-    "--max 1/0",
-    "--min inf",
-    "--max 9223372036854775808",
-    "--most 5",
+  (words, message) = each(
+    ("--min 5 --max 4.9999", "--min is above --max"),
+    ("--max 0 --min 1/3", "--min is above --max"),
+    ("--min 1 --min 1", "--min was given twice"),
+    ("--min 0 --min 5", "--min was given twice"),
+    ("--max 5 --min 1 --max 6", "--max was given twice"),
+    ("--min", "--min needs a value after it"),
+    ("--min 1 --max", "--max needs a value after it"),
+    ("--min --max 5", "--min needs a value after it"),
+    ("--max -1", "--max {not_tons}"),
+    ("--max 1/0", "--max {not_tons}"),
+    ("--min inf", "--min {not_tons}"),
+    ("--max 9223372036854775808", "--max is out of range"),
+    ("--most 5", "the word --most doesn't belong there"),
   )
   with_desk(() => {
     before = read_file_bytes("desk/pages")
     expect run_command("desk add 1 1 {words}") is CommandResult { exit_code: 2, stdout: "", .. }
-    expect run_command("desk batch", input: "add 1 1\nadd 1 1 {words}\n") == bad_line(2)
+    expect run_command("desk batch", input: "add 1 1\nadd 1 1 {words}\n") == bad_line(2, message)
     expect read_file_bytes("desk/pages") == before
   })
 }
@@ -441,25 +450,25 @@ test "a crossover at the largest tonnage is printed in whole tons" with scenario
 }
 
 test "--whole is refused twice, with a value or with another command" with scenarios {
-  words = each(
-    "stretches --whole --whole",
-    "stretches --whole 1",
-    "stretches --whole=true",
-    "stretches --whole=false",
-    "stretches --whole=",
-    "--whole stretches",
-    "init --whole",
-    "add 1 1 --whole",
-    "withdraw 1 --whole",
-    "best 5 --whole",
-    "list --whole",
-    "batch --whole",
-    "check --whole",
+  (words, message) = each(
+    ("stretches --whole --whole", "the word --whole doesn't belong there"),
+    ("stretches --whole 1", "the word 1 doesn't belong there"),
+    ("stretches --whole=true", `the word "--whole=true" doesn't belong there`),
+    ("stretches --whole=false", `the word "--whole=false" doesn't belong there`),
+    ("stretches --whole=", `the word "--whole=" doesn't belong there`),
+    ("--whole stretches", "a batch has no command --whole"),
+    ("init --whole", "a batch has no command init"),
+    ("add 1 1 --whole", "the word --whole doesn't belong there"),
+    ("withdraw 1 --whole", "the word --whole doesn't belong there"),
+    ("best 5 --whole", "the word --whole doesn't belong there"),
+    ("list --whole", "the word --whole doesn't belong there"),
+    ("batch --whole", "a batch has no command batch"),
+    ("check --whole", "a batch has no command check"),
   )
   with_desk(() => {
     before = read_file_bytes("desk/pages")
     expect run_command("desk {words}") is CommandResult { exit_code: 2, stdout: "", .. }
-    expect run_command("desk batch", input: "withdraw 1\n{words}\n") == bad_line(2)
+    expect run_command("desk batch", input: "withdraw 1\n{words}\n") == bad_line(2, message)
     expect read_file_bytes("desk/pages") == before
   })
 }
@@ -1055,12 +1064,6 @@ test "a waiting command that's killed gives up its place" with scenarios {
   })
 }
 
-fn refused(message: Str) -> CommandResult { failure(2, "{message} (see --help)") }
-
-fn bad_part(line: Int, message: Str) -> CommandResult {
-  failure(2, "line {line} isn't a valid request: {message}")
-}
-
 test "a database's export is read, and a refusal gives its reason" with scenarios {
   scenarios.run(main, autostart: false, () => {
     expect prints("ships init") == ""
@@ -1090,7 +1093,7 @@ test "a database's export is read, and a refusal gives its reason" with scenario
     expect run_command("ships add 1 1 --max 5000.000000000000000001")
       == refused("--max is out of range")
     expect run_command("ships batch", input: "withdraw 1\n\nadd 1 1 --min 5 --max 4\n")
-      == bad_part(3, "--min is above --max")
+      == bad_line(3, "--min is above --max")
 
     largest = "offer 3: 922337203685477.5807 + 0 per ton, min 9223372036854775807"
     expect batch_prints([
@@ -1134,10 +1137,7 @@ fn Slot.misfits(self, digits: u64) -> List<(Text, Text)> {
     ]
     :tons | :min | :max => [
       ([huge, "{huge}.0", "{huge}/7", "7/{huge}", "0.{huge}1", "0.{"0".repeat(18)}1"], range),
-      (
-        junk + ["-{huge}", "{huge}/0", "1e3"],
-        "must be a number of tons, such as 1200, 12.5 or 2500/3",
-      ),
+      (junk + ["-{huge}", "{huge}/0", "1e3"], not_tons),
     ]
     :offer => [([huge], range), (["0"], "must be at least 1"), (junk, "has to be an integer")]
   }
@@ -1155,7 +1155,7 @@ test "a bad number's refusal names its part and the true reason, in a batch too"
       line = "{slot.before} {word} {slot.after}".trim()
       expect run_command("desk {line}") == refused("{slot.label} {reason}")
       expect run_command("desk batch", input: "list\n{line}\n")
-        == bad_part(2, "{slot.label} {reason}")
+        == bad_line(2, "{slot.label} {reason}")
     }
   })
 }

@@ -7,7 +7,8 @@ import ./envelope
 import ./journal
 import ./layout { Contents }
 import ./numerals { spells }
-import ./offer { Amount, Limits, Money, Offer, OfferNumber }
+import ./offer { Amount, Limits, Offer, OfferNumber }
+import ./operands { Mistake, Operand }
 import ./page_file
 import ./pager
 import ./rate_card { Band }
@@ -28,12 +29,10 @@ table changes_book(request: Request) -> Bool {
   :best(_) or :stretches or :whole_stretches or :list => false
 }
 
-pub data BadLine { number: Int }
+pub data BadLine { number: Int, mistake: Mistake }
 
 pub BadLine is Shown {
-  fn text(self) -> LogLine {
-    "line {@number} isn't a valid add FIXED RATE, withdraw OFFER, best TONS, stretches or list"
-  }
+  fn text(self) -> LogLine { "line {@number} isn't a valid request: {@mistake}" }
 }
 
 pub data CutOff { number: Int }
@@ -52,7 +51,7 @@ pub fn parse_batch(batch: [u8]) -> List<Request> {
 
   // The first line that's at fault is the one reported.
   claim if fails CutOff { number } { number == lines.size and are_valid(whole_lines(batch)) }
-  claim if fails BadLine { number } {
+  claim if fails BadLine { number, .. } {
     1 <= number < lines.size and are_valid(lines[..number - 1]) and not are_valid(lines[..number])
   }
 
@@ -61,7 +60,10 @@ pub fn parse_batch(batch: [u8]) -> List<Request> {
     invariant 1 <= number <= lines.size and lines[number - 1..] == rest.parts('\n')
     invariant are_valid(lines[..number - 1]) and requests == requests_in(lines[..number - 1])
 
-    if not is_blank(line) { requests.push(parse_line(line) else fail BadLine { number }) }
+    if not is_blank(line) {
+      requests.push(parse_line(line) catch mistake { fail BadLine { number, mistake } })
+    }
+
     rest = after
     number += 1
   }
@@ -77,43 +79,78 @@ spec fn whole_lines(batch: [u8]) -> [[u8]] {
 }
 
 spec fn are_valid(lines: [[u8]]) -> Bool {
-  every line in lines { is_blank(line) or parse_line(line) is not none }
+  every line in lines { is_blank(line) or request_in(line) is not none }
 }
 
 spec fn requests_in(lines: [[u8]]) -> [Request] {
-  lines.filter(line => not is_blank(line)).filter_map(line => parse_line(line))
+  lines.filter(line => not is_blank(line)).filter_map(line => request_in(line))
+}
+
+spec fn request_in(line: [u8]) -> Request? {
+  parse_line(line) catch _ { none }
 }
 
 fn is_blank(line: [u8]) -> Bool { line.utf8() is some(text) and text.is_blank() }
 
-fn parse_line(line: [u8]) -> Request? { parse((try line.utf8()).words().list()) }
+fn parse_line(line: [u8]) -> Request {
+  text = line.utf8() else fail Mistake.not_text
+  parse(text.words().list())
+}
 
-fn parse(words: [Str]) -> Request? {
+fn parse(words: [Str]) -> Request {
   match words {
-    ["add", fixed, rate, ..] =>
-      :add(try parse_amount(fixed), try parse_amount(rate), (try parse_limits(words[3..])).kept())
-    ["withdraw", number] => :withdraw(try OfferNumber.of(try number.to_int()))
-    ["best", tons] => :best(try Tonnage.read(tons))
+    ["add", fixed, rate, ..] => {
+      (min, max) = limit_words(words[3..])
+      addition(fixed, rate, min, max)
+    }
+    ["withdraw", number] => :withdraw(operands.offer_number(number))
+    ["best", tons] => :best(operands.tons(:tons, tons))
     ["stretches"] => :stretches
     ["stretches", "--whole"] => :whole_stretches
     ["list"] => :list
-    else => none
+    else => fail mistake_in(words)
   }
 }
 
-fn parse_amount(text: Str) -> Amount? { Amount.of(try Money.read(text)) }
-
-fn parse_limits(words: [Str]) -> Limits? {
+// Says why these words don't have the shape of any request.
+fn mistake_in(words: [Str]) -> Mistake {
   match words {
-    [] => Limits {}
-    ["--min", min] => Limits { min: try Tonnage.read(min) }
-    ["--max", max] => Limits { max: try Tonnage.read(max) }
-    ["--min", min, "--max", max] | ["--max", max, "--min", min] => {
-      (least, greatest) = (try Tonnage.read(min), try Tonnage.read(max))
-      if offer.is_range(least, greatest) { Limits { min: least, max: greatest } } else { none }
-    }
-    else => none
+    ["add"] => :bad(:fixed, :missing)
+    ["add", _] => :bad(:rate, :missing)
+    ["withdraw"] => :bad(:offer, :missing)
+    ["best"] => :bad(:tons, :missing)
+    ["withdraw" | "best", _, extra, ..] | ["stretches", "--whole", extra, ..] => :extra_word(extra)
+    ["stretches" | "list", extra, ..] => :extra_word(extra)
+    [command, ..] => :unknown_command(command)
+    [] => :unknown_command("")
   }
+}
+
+// Returns what follows --min, and what follows --max.
+fn limit_words(words: [Str]) -> (Str?, Str?) {
+  var min: Str? = none, max: Str? = none
+  for pair in words.chunks(2) {
+    operand: Operand = match pair[0] {
+      "--min" => :min
+      "--max" => :max
+      else => fail Mistake.extra_word(pair[0])
+    }
+
+    edit value = if operand is :min { min } else { max }
+    if value is not none { fail Mistake.bad(operand, :repeated) }
+    if pair.size < 2 or pair[1].starts_with("--") { fail Mistake.bad(operand, :no_value) }
+    value = pair[1]
+  }
+
+  (min, max)
+}
+
+pub fn addition(fixed: Str, rate: Str, min: Str?, max: Str?) -> Request {
+  :add(
+    operands.amount(:fixed, fixed),
+    operands.amount(:rate, rate),
+    operands.limits(min, max).kept(),
+  )
 }
 
 // Carries out the requests as one transaction. The answers are returned only once it's durable and

@@ -1,4 +1,8 @@
-fn parsed(line: Str) -> Request? { parse(line.words().list()) }
+import ./offer { Money }
+
+fn parsed(line: Str) -> Request? {
+  parse(line.words().list()) catch _ { none }
+}
 
 test "any amounts are read exactly, with or without their zeros" (fixed: Amount, rate: Amount) {
   padded = "{fixed.units / 10_000}.{(fixed.units % 10_000).zero_pad(4)}"
@@ -26,12 +30,15 @@ test "a request with a word too many or too few is refused" {
     "list",
   )
   words = line.words().list()
-  expect parse(words) is not none
-  expect parsed("{line} 1") is none and parse(words[..words.size - 1]) is none
+  expect parsed(line) is not none
+  expect parsed("{line} 1") is none and parsed(words[..words.size - 1].join(" ")) is none
 }
 
 test "a line that isn't text is refused, and not skipped" {
-  expect parse_batch(concat(["list\nadd 1 ", [u8(0xff)], "\nlist\n"])) fails BadLine { number: 2 }
+  expect parse_batch(concat(["list\nadd 1 ", [u8(0xff)], "\nlist\n"])) fails BadLine {
+    number: 2,
+    mistake: :not_text,
+  }
 }
 
 test "white space needs no newline after it" {

@@ -9,39 +9,63 @@ pub type Positive = Int where it >= 1
 // A number of tons. It's reduced only for printing, so compare two as Points, and not with `==`.
 pub data Tonnage { numerator: Natural, denominator: Positive }
 
-pub Tonnage is Shown, FromText {
-  misfit = "must be a number of tons, such as 1200, 12.5 or 2500/3"
-
+pub Tonnage is Shown {
   fn text(self) -> Text {
     claim spells(result, @numerator, @denominator) and is_in_lowest_terms(result)
 
     fraction_text(@numerator, @denominator)
   }
+}
 
-  fn read(text: Str) -> Tonnage? {
-    // It's exactly the number that's written.
-    claim if result is some(tons) { spells(text, tons.numerator, tons.denominator) }
+pub fn Tonnage.read(text: Str) -> Tonnage? {
+  // It's exactly the number that's written.
+  claim if result is some(tons) { spells(text, tons.numerator, tons.denominator) }
 
-    // It's refused only if it isn't a number, or needs more than 64 bits.
-    claim (result is not none)
-      == (room_for(text) is some(needed)
-        and max(needed.numerator, needed.denominator) <= Int.max_value())
+  // It's refused only if it isn't a number, or needs more than 64 bits.
+  claim (result is not none)
+    == (room_for(text) is some(needed)
+      and max(needed.numerator, needed.denominator) <= Int.max_value())
 
-    proof unfold number_in(text)
-    if text.cut('/') is (above, some(below)) {
-      denominator = try Positive.of(try below.parse_digits(10))
-      return Tonnage { numerator: try above.parse_digits(10), denominator }
-    }
-
-    (whole, after_point) = text.cut('.')
-    places = after_point else ""
-    proof numerals.digits_join(whole, places)
-    Tonnage {
-      numerator: try "{whole}{places}".parse_digits(10),
-      denominator: try 10.checked_pow(places.size),
+  proof unfold number_in(text)
+  if not is_numeral(text) { return none }
+  if text.cut('/') is (above, some(below)) {
+    return Tonnage {
+      numerator: try above.parse_digits(10),
+      denominator: try Positive.of(try below.parse_digits(10)),
     }
   }
+
+  (whole, after_point) = text.cut('.')
+  written = after_point else ""
+  places = written.trim_end_chars("0")
+  proof numerals.last_zeros_drop(whole, written, places.size)
+  proof numerals.digits_join("0", whole)
+  proof numerals.digits_join("0" + whole, places)
+  Tonnage {
+    numerator: try "0{whole}{places}".parse_digits(10),
+    denominator: try 10.checked_pow(places.size),
+  }
 }
+
+// Whether it's written as a tonnage is, however many digits it has.
+pub fn is_numeral(text: Str) -> Bool {
+  claim result == (number_in(text) is not none)
+
+  proof unfold number_in(text)
+  if text.cut('/') is (above, some(below)) {
+    proof if numerals.are_digits(below) { numerals.only_zeros_are_zero(below) }
+    return not above.is_empty()
+      and are_digits(above)
+      and are_digits(below)
+      and below.bytes.any(c => c != '0')
+  }
+
+  (whole, after_point) = text.cut('.')
+  places = after_point else ""
+  whole.size + places.size > 0 and are_digits(whole) and are_digits(places)
+}
+
+fn are_digits(text: Str) -> Bool { text.bytes.all(c => c.is_digit()) }
 
 // A page holds the two numbers, which are shorter and quicker to write than the text.
 pub Tonnage is StandIn {

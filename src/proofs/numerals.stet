@@ -8,6 +8,41 @@ pub proof fn digits_join(whole: [u8], places: [u8]) {
   if places.size > 0 { digits_join(whole, places[..places.size - 1]) }
 }
 
+pub proof fn only_zeros_are_zero(digits: [u8]) {
+  require are_digits(digits)
+  decreases digits.size
+  claim (value(digits) == 0) == every c in digits { c == '0' }
+
+  if digits.size > 0 { only_zeros_are_zero(digits[..digits.size - 1]) }
+}
+
+spec fn decimal_of(whole: [u8], places: [u8]) -> Fraction {
+  scale = Int(10).power(places.size)
+  Fraction { numerator: value(whole) * scale + value(places), denominator: scale }
+}
+
+// Only zeros follow the first `kept` places, which don't end with one.
+pub proof fn last_zeros_drop(whole: [u8], places: [u8], kept: Int) {
+  require are_digits(places), 0 <= kept <= places.size, kept == 0 or places[kept - 1] != '0'
+  require every k in kept..places.size { places[k] == '0' }
+  decreases places.size
+
+  spec (long, short) = (decimal_of(whole, places), decimal_of(whole, places[..kept]))
+  claim without_tens(long) == short
+  claim long.numerator * short.denominator == short.numerator * long.denominator
+
+  if places.size > 0 {
+    fewer = places[..places.size - 1]
+    before = decimal_of(whole, fewer)
+    prove long.denominator == before.denominator * 10
+    prove long.numerator == before.numerator * 10 + (Int(places[places.size - 1]) - Int('0'))
+    if kept < places.size {
+      last_zeros_drop(whole, fewer, kept)
+      prove fewer[..kept] == places[..kept]
+    }
+  }
+}
+
 pub proof fn printed_digits(n: Int) {
   require n >= 0
   claim signed_decimal(n).size > 0
