@@ -1,7 +1,7 @@
 # Notes
 
 ## Open questions about the spec
-- The ticket for `stretches --whole` says that the ends are "rounded", but not which way. Rounding to the nearest ton could quote an offer for a cargo that it doesn't take or doesn't win, against rule 1. So a line has just the whole tonnages that its offer wins: `[0, 2000/3]` is `0 to 666 tons`, and `[0, 9000)` is `0 to 8999 tons`.
+None.
 
 ## Rules that must always hold
 1. No offer ever wins a cargo outside its limits. The winner for my cargo is the one I'd find by comparing every live offer that takes it, and a tie goes to the earlier offer. I'm told that none takes it only when that's so.
@@ -26,6 +26,7 @@
 - The command line also takes `--min=8000`, and a limit that comes before the amounts, as with any option. A batch line takes neither.
 - Neighboring stretches never name the same offer, or both say `no offer`. An offer may win several, and `check` counts it once.
 - Zero tons is a cargo, so the stretches start at 0. A single tonnage can be a stretch, where an offer wins a tie there and wins nowhere else.
+- With `--whole`, a line has just the whole tonnages that its offer wins: `[0, 2000/3]` is `0 to 666 tons`, and `[0, 9000)` is `0 to 8999 tons`.
 - With `--whole`, a stretch that has no whole tonnage gets no line, and its neighbors become one line if they have the same offer, or both have none. So a book whose offers take no whole tonnage prints `0 tons and up, no offer`.
 - After a max of 2^63 - 1, the final line of `stretches --whole` starts at 9223372036854775808, though that's a ton more than `best` can be asked for.
 - `--whole` is refused with exit code 2 if it has a value, is given twice or is given to another command. In a batch that makes the line invalid.
