@@ -51,7 +51,6 @@ pub fn Tonnage.read(text: Str) -> Tonnage? {
 pub fn is_numeral(text: Str) -> Bool {
   claim result == (number_in(text) is not none)
 
-  proof unfold number_in(text)
   if text.cut('/') is (above, some(below)) {
     proof if numerals.are_digits(below) { numerals.only_zeros_are_zero(below) }
     return not above.is_empty()

@@ -36,10 +36,7 @@ pub proof fn last_zeros_drop(whole: [u8], places: [u8], kept: Int) {
     before = decimal_of(whole, fewer)
     prove long.denominator == before.denominator * 10
     prove long.numerator == before.numerator * 10 + (Int(places[places.size - 1]) - Int('0'))
-    if kept < places.size {
-      last_zeros_drop(whole, fewer, kept)
-      prove fewer[..kept] == places[..kept]
-    }
+    if kept < places.size { last_zeros_drop(whole, fewer, kept) }
   }
 }
 
