@@ -59,6 +59,7 @@ fn is_beyond_money(text: Str) -> Bool {
 pub fn tons(operand: Operand, text: Str) -> Tonnage {
   claim if succeeds { spells(text, result.numerator, result.denominator) }
   claim succeeds == (Tonnage.read(text) is not none)
+  claim succeeds or fails Mistake.bad(_, _)
   claim if fails Mistake.bad(_, fault) {
     fault == if number_in(text) is none { :not_a_tonnage } else { :out_of_range }
   }
