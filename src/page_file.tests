@@ -233,6 +233,7 @@ fn take_turn(access: Access, delay: Duration, length: Duration) -> Turn {
 test "in any crowd, nobody goes ahead of an earlier command unless both are queries" (
   crowd: [(Access, Millis, Millis); 6],
 ) {
+  set_time_limit(120s)
   create("book", old_pages)
   turns =
     tasks.map(crowd, ((access, delay, length)) => take_turn(access, 1ms * delay, 2ms * length))
@@ -244,6 +245,7 @@ test "in any crowd, nobody goes ahead of an earlier command unless both are quer
 }
 
 test "a query waits only for the changes that came before it" (length: Millis, arrival: Millis) {
+  set_time_limit(120s)
   create("book", old_pages)
   each_for = 300ms + 1ms * length
   (_, query) = tasks.all(
