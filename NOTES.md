@@ -36,7 +36,7 @@ None.
 - Only `init` creates a book, and it refuses a folder that already has a book's pages or journal.
 - `best` prints `no offers` on an empty book, which has no stretches, and `no offer takes that cargo` if there are live offers but none does. Both succeed.
 - A command waits, with no time limit, while another has the book. Waiters are served in the order that they came, except that a change passes a waiting query which could have had the book for half a second, as one that's suspended could. A `flock` of `pages` has no place in that order. A command prints nothing until its change is durable.
-- A command's book is the one that had the name when it started, even for a batch that's still reading its input. If there was none, a batch takes the one that's there when its input ends. A change also counts its book as replaced if something else writes to `pages`, or touches it, during its turn.
+- A command's book is the one that had the name when it started, even for a batch that's still reading its input. If there was none, a batch takes the one that's there when its input ends. A change also counts its book as replaced if the size or the modification time of `pages` changes during its turn, even by `touch`.
 - A batch skips blank lines. Its queries see its earlier changes, and if it fails it prints no answers.
 - A batch's lines are all read before any is carried out, so a bad or unfinished line exits with 2 even if an earlier one withdraws an offer that isn't live. The first such line is reported, and blank lines count toward its number.
 - A carriage return and a newline end a line, but a carriage return alone doesn't. What follows the last newline is accepted only if it would be a blank line, which may have Unicode's spaces too.
