@@ -1,39 +1,15 @@
 // These tests run the real main on a simulated machine.
-import codec
 import file_details
 import sim
 import unix
 import server/scenarios {
-  CommandResult, HostProcess, check_all_or_nothing, check_concurrent, main_host, power_loss,
-  read_file_bytes, run_command, start_command, wait, write_file,
+  CommandResult, check_all_or_nothing, check_concurrent, main_host, power_loss, read_file_bytes,
+  run_command, write_file,
 }
 import ./tonnage
-
-fn prints(command: Str, input: Str = "") -> Text {
-  result = run_command(command, input: input)
-  expect result.exit_code == 0 and result.stderr == ""
-  result.stdout
-}
-
-// Offer 3 is hidden behind offer 2.
-fn with_desk(scene: fn()) {
-  scenarios.run(main, autostart: false, () => {
-    for command in ["init", "add 1000 30", "add 3500 27", "add 4000 27.5", "add 20000 22"] {
-      _ = prints("desk {command}")
-    }
-
-    scene()
-  })
-}
-
-fn failure(exit_code: u8, message: Str) -> CommandResult {
-  CommandResult { exit_code, stderr: "offers: {message}\n" }
-}
-
-fn refused(message: Str) -> CommandResult { failure(2, "{message} (see --help)") }
-
-fn bad_line(line: Int, message: Str) -> CommandResult {
-  failure(2, "line {line} isn't a valid request: {message}")
+import ./scenes/desk {
+  bad_line, batch_prints, failure, files_of, fill_leaves, lock_desk, most_file_operations, outcome,
+  prints, reads, refused, start, with_desk, with_no_book, with_old_desk,
 }
 
 const not_tons = "must be a number of tons, such as 1200, 12.5 or 2500/3"
@@ -159,7 +135,7 @@ test "a batch that's cut off in a line does nothing, and uses up no number" with
 }
 
 test "only a newline ends a batch's line, and the first bad line is reported" with scenarios {
-  scenarios.run(main, autostart: false, () => {
+  with_no_book(() => {
     _ = prints("desk init")
     expect run_command("desk batch", input: "add 1000 30\nadd 3500 2") == cut_off(2)
     expect prints("desk batch", "add 1000 30\r\n\nadd 3500 27\n \t").lines()
@@ -190,7 +166,7 @@ test "wherever a batch is cut, it's refused or just its whole lines are done" wi
 
   arrived = batch[..each(0..=batch.size)]
   whole = arrived.count("\n")
-  scenarios.run(main, autostart: false, () => {
+  with_no_book(() => {
     _ = prints("desk init")
     _ = prints("desk batch", "add 900 9\n".repeat(12))
     before = read_file_bytes("desk/pages")
@@ -222,14 +198,10 @@ test "crossovers that no float could tell apart are exact" with scenarios {
   })
 }
 
-fn batch_prints(lines: [Str]) -> List<Text> {
-  prints("ships batch", lines.join("\n") + "\n").lines().map(line => "{line}")
-}
-
 test "a day at a desk whose ships have limits" with scenarios {
-  scenarios.run(main, autostart: false, () => {
+  with_no_book(() => {
     expect prints("ships init") == ""
-    expect batch_prints([
+    expect batch_prints("ships", [
       "best 10",
       "add 1000 30 --max 5000",
       "add 20000 25 --min 8000 --max 20000",
@@ -259,7 +231,7 @@ test "a day at a desk whose ships have limits" with scenarios {
       is CommandResult { exit_code: 2, stdout: "", .. }
     expect run_command("ships batch", input: "withdraw 1\nadd 1000 20 --max 5000 --max 6000\n")
       == bad_line(2, "--max was given twice")
-    expect batch_prints([
+    expect batch_prints("ships", [
       "add 29000 24 --min 9000 --max 16000",
       "add 0 20 --min 18000 --max 18000",
       "add 40000 31 --min 0",
@@ -285,7 +257,7 @@ test "a day at a desk whose ships have limits" with scenarios {
         "offer 3: 5000 + 24 per ton, min 10000, max 25001/2, 305012 in all",
       ]
 
-    expect batch_prints([
+    expect batch_prints("ships", [
       "add 20000 25 --min 7000",
       "best 8000",
       "withdraw 2",
@@ -309,7 +281,7 @@ test "a day at a desk whose ships have limits" with scenarios {
         "(18000, inf) offer 7: 20000 + 25 per ton, min 7000",
       ]
 
-    expect batch_prints(["add 7 1 --max 0", "best 0", "best 1/3", "list"]) == [
+    expect batch_prints("ships", ["add 7 1 --max 0", "best 0", "best 1/3", "list"]) == [
       "added offer 8: 7 + 1 per ton, max 0",
       "offer 8: 7 + 1 per ton, max 0, 7 in all",
       "no offer takes that cargo",
@@ -358,9 +330,11 @@ test "a min of zero is no min, however it's written" with scenarios {
 }
 
 test "a book whose offers with limits are all withdrawn is empty again" with scenarios {
-  scenarios.run(main, autostart: false, () => {
+  with_no_book(() => {
     _ = prints("ships init")
-    expect batch_prints(["add 1 1 --min 5", "best 4", "withdraw 1", "best 4", "stretches", "list"])
+    expect batch_prints("ships", [
+      "add 1 1 --min 5", "best 4", "withdraw 1", "best 4", "stretches", "list",
+    ])
       == [
         "added offer 1: 1 + 1 per ton, min 5",
         "no offer takes that cargo",
@@ -371,29 +345,30 @@ test "a book whose offers with limits are all withdrawn is empty again" with sce
 }
 
 test "the help shows the limits" with scenarios {
-  scenarios.run(main, autostart: false, () => {
+  with_no_book(() => {
     help = prints(each("--help", "desk add --help"))
     expect help.contains("--min") and help.contains("--max")
   })
 }
 
 test "a desk quotes from the stretches in whole tons" with scenarios {
-  scenarios.run(main, autostart: false, () => {
+  with_no_book(() => {
     expect prints("ships init") == "" and prints("ships stretches --whole") == ""
-    expect batch_prints(["add 1000 30 --max 5000", "add 3500 27 --max 20000", "stretches"]) == [
-      "added offer 1: 1000 + 30 per ton, max 5000",
-      "added offer 2: 3500 + 27 per ton, max 20000",
-      "[0, 2500/3] offer 1: 1000 + 30 per ton, max 5000",
-      "(2500/3, 20000] offer 2: 3500 + 27 per ton, max 20000",
-      "(20000, inf) no offer",
-    ]
+    expect batch_prints("ships", ["add 1000 30 --max 5000", "add 3500 27 --max 20000", "stretches"])
+      == [
+        "added offer 1: 1000 + 30 per ton, max 5000",
+        "added offer 2: 3500 + 27 per ton, max 20000",
+        "[0, 2500/3] offer 1: 1000 + 30 per ton, max 5000",
+        "(2500/3, 20000] offer 2: 3500 + 27 per ton, max 20000",
+        "(20000, inf) no offer",
+      ]
     expect prints("ships stretches --whole").lines() == [
       "0 to 833 tons, offer 1: 1000 + 30 per ton, max 5000",
       "834 to 20000 tons, offer 2: 3500 + 27 per ton, max 20000",
       "20001 tons and up, no offer",
     ]
 
-    expect batch_prints([
+    expect batch_prints("ships", [
       "add 9000 40 --max 20001",
       "add 60000 39",
       "stretches --whole",
@@ -413,7 +388,7 @@ test "a desk quotes from the stretches in whole tons" with scenarios {
         "20002 tons and up, offer 4: 60000 + 39 per ton",
       ]
 
-    expect batch_prints([
+    expect batch_prints("ships", [
       "withdraw 1",
       "withdraw 3",
       "stretches --whole",
@@ -439,9 +414,9 @@ test "a desk quotes from the stretches in whole tons" with scenarios {
 }
 
 test "a crossover at the largest tonnage is printed in whole tons" with scenarios {
-  scenarios.run(main, autostart: false, () => {
+  with_no_book(() => {
     _ = prints("ships init")
-    _ = batch_prints(["add 0 0.0001", "add 922337203685477.5807 0"])
+    _ = batch_prints("ships", ["add 0 0.0001", "add 922337203685477.5807 0"])
     expect prints("ships stretches --whole").lines() == [
       "0 to 9223372036854775807 tons, offer 1: 0 + 0.0001 per ton",
       "9223372036854775808 tons and up, offer 2: 922337203685477.5807 + 0 per ton",
@@ -488,17 +463,10 @@ test "asking for whole tons during a change takes its turn" with scenarios {
 }
 
 test "the help shows --whole" with scenarios {
-  scenarios.run(main, autostart: false, () => {
+  with_no_book(() => {
     help = prints(each("--help", "desk stretches --help"))
     expect help.contains("--whole") and not help.contains("repeated")
   })
-}
-
-const reads: List<Text> = ["desk list", "desk stretches", "desk check"]
-
-// Brings the desk to 150 offers, so that one more splits both roots.
-fn fill_leaves() {
-  _ = prints("desk batch", List.filled_by(146, step => "add {step * step} {200 - step}\n").join(""))
 }
 
 test "the changes that the next tests interrupt do split and join pages" with scenarios {
@@ -583,11 +551,11 @@ test "whatever fails, a batch that joins pages is made whole or not at all" with
 }
 
 test "whatever fails, a book is created whole or not at all" with scenarios {
-  scenarios.run(main, autostart: false, () => check_all_or_nothing("desk init", reads: reads))
+  with_no_book(() => check_all_or_nothing("desk init", reads: reads))
 }
 
 test "a book that's created but can't be synced is reported as in doubt" with scenarios {
-  scenarios.run(main, autostart: false, () => {
+  with_no_book(() => {
     main_host().edit_disk(disk => disk.syncs_before_failure = 2)
     expect run_command("desk init").exit_code == 4
     expect read_file_bytes("desk/pages") is not none
@@ -629,7 +597,7 @@ test "two commands at once act as if they had taken turns" with scenarios {
 
 test "a book can be used or created again while it's being created" with scenarios {
   second = each("desk init", "desk add 1 1")
-  scenarios.run(main, autostart: false, () => check_concurrent("desk init", second, reads: reads))
+  with_no_book(() => check_concurrent("desk init", second, reads: reads))
 }
 
 const mismatch = "the book is damaged: its pages don't agree with each other"
@@ -704,33 +672,6 @@ test "a header that's out of date doesn't let an addition overwrite other offers
     expect run_command("desk add 1 500")
       == failure(3, "the book is damaged: page 0 has a wrong count of pages or offers")
     expect prints("desk stretches") == before
-  })
-}
-
-// The program from before offers had limits wrote these. It had added two offers, and had got
-// partway through applying a batch that adds a third and withdraws the first.
-const old_pages: List<Text> = [
-  "db5db5ac1800c1e830845e9943a191a555b103e082c28f1deb1838189604",
-  "d8c90f682100c1ccffc11deba203e432766b0ce81ae09304011a8096981ab01e04021bc00e1602",
-  "3991d9a72100c1ccffc11deba203e432766b0ce81ae09304011a8096981ab01e04021bc00e1602",
-]
-
-const old_journal: List<Text> = [
-  "60d73017824a497c9719003066015828e27cfbee2200c1ccffc11deba203e432766b0ce81a383204",
-  "031b005a62021ab01e04021bc00e160202582854b68ed22200c1ccffc11deba203e432766b0ce81a",
-  "b01e04021bc00e16021a383204031b005a620200581edb5db5ac1800c1e830845e9943a191a555b1",
-  "03e082c28f1deb1838189604",
-]
-
-fn from_hex(text: Str) -> List<u8> { codec.from_hex(text) else panic("the test gives hex") }
-
-fn with_old_desk(scene: fn()) {
-  scenarios.run(main, autostart: false, () => {
-    _ = prints("desk init")
-    blocks = old_pages.map(image => image.pad_end(2 * page.page_size, '0'))
-    write_file("desk/pages", from_hex(blocks.join("")))
-    write_file("desk/journal", from_hex(old_journal.join("")))
-    scene()
   })
 }
 
@@ -831,26 +772,6 @@ test "a header from before the first offer with limits gives out no number" with
   })
 }
 
-// Returns once the command has got as far as it can.
-fn start(command: Str, input: Str = "") -> HostProcess {
-  process = start_command(command)
-  process.type_text(input)
-  wait(300ms)
-  process
-}
-
-fn outcome(process: HostProcess) -> CommandResult {
-  exit_code = process.wait_for_exit(10s) else panic("the command is still waiting")
-  CommandResult { exit_code, stdout: process.stdout(), stderr: process.stderr() }
-}
-
-// As `flock desk/pages` does, until the result is dropped.
-fn lock_desk() -> io.Lock { main_host().run_function(() => io.lock("desk/pages")) }
-
-fn files_of(folder: Str) -> (List<u8>?, List<u8>?) {
-  (read_file_bytes("{folder}/pages"), read_file_bytes("{folder}/journal"))
-}
-
 // As `cp -a from/. to/` does.
 fn copy_book(from: Str, to: Str) {
   for name in ["pages", "journal"] {
@@ -902,7 +823,7 @@ test "a batch whose book is restored while it reads its input changes neither bo
 }
 
 test "a batch's book may be created while it reads its input" with scenarios {
-  scenarios.run(main, autostart: false, () => {
+  with_no_book(() => {
     batch = start("desk batch", "add 1 1\n")
     _ = prints("desk init")
     batch.close_input()
@@ -916,8 +837,6 @@ fn undisturbed(folder: Str, command: Str) -> (CommandResult, Text) {
   result = run_command("{folder}-copy {command}")
   (result, prints("{folder}-copy list"))
 }
-
-const most_file_operations = 90
 
 test "wherever a command has got to when its book is replaced, it keeps to one book"
     with scenarios {
@@ -1028,7 +947,7 @@ test "at every step of a change, a file with offers in it has the permissions of
 
 test "a new query follows a waiting change, even if another query was waiting first"
     with scenarios {
-  scenarios.run(main, autostart: false, () => {
+  with_no_book(() => {
     _ = prints("desk init")
     _ = prints("desk add 1000 30")
     lock = lock_desk()
@@ -1065,11 +984,11 @@ test "a waiting command that's killed gives up its place" with scenarios {
 }
 
 test "a database's export is read, and a refusal gives its reason" with scenarios {
-  scenarios.run(main, autostart: false, () => {
+  with_no_book(() => {
     expect prints("ships init") == ""
     expect prints("ships add 1000 30 --max 5000.000000000000000000")
       == "added offer 1: 1000 + 30 per ton, max 5000\n"
-    expect batch_prints([
+    expect batch_prints("ships", [
       "add 3500 27 --min 900.50000000000000000000000 --max 50000.000000000000000",
       "best 0.00000000000000000000",
       "best 900.000000000000000000",
@@ -1096,7 +1015,7 @@ test "a database's export is read, and a refusal gives its reason" with scenario
       == bad_line(3, "--min is above --max")
 
     largest = "offer 3: 922337203685477.5807 + 0 per ton, min 9223372036854775807"
-    expect batch_prints([
+    expect batch_prints("ships", [
       "best 9223372036854775807.000",
       "add 922337203685477.5807 0 --min 9223372036854775807.0",
       "best 9223372036854775807.000",
@@ -1150,7 +1069,7 @@ test "a bad number's refusal names its part and the true reason, in a batch too"
   digits: u64,
 ) with scenarios {
   set_time_limit(120s)
-  scenarios.run(main, autostart: false, () => {
+  with_no_book(() => {
     for (word, reason) in slot.misfits(digits) {
       line = "{slot.before} {word} {slot.after}".trim()
       expect run_command("desk {line}") == refused("{slot.label} {reason}")
