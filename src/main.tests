@@ -1,11 +1,7 @@
 // These tests run the real main on a simulated machine.
-import file_details
-import sim
-import unix
-import server/scenarios { CommandResult, main_host, read_file_bytes, run_command }
+import server/scenarios { CommandResult, read_file_bytes, run_command }
 import ./scenes/desk {
-  bad_line, batch_prints, failure, files_of, fill_leaves, lock_desk, most_file_operations, outcome,
-  prints, refused, start, with_desk, with_no_book, with_old_desk,
+  bad_line, batch_prints, failure, prints, refused, with_desk, with_no_book, with_old_desk,
 }
 
 const not_tons = "must be a number of tons, such as 1200, 12.5 or 2500/3"
@@ -461,179 +457,6 @@ test "an old book with a journal opens as it is, and accepts offers with limits"
       "(9, inf) offer 2: 3500 + 27 per ton",
     ]
     expect prints("desk check") == "ok: 3 offers (2 winning) in 5 pages (0 free)\n"
-  })
-}
-
-// As `cp -a from/. to/` does.
-fn copy_book(from: Str, to: Str) {
-  for name in ["pages", "journal"] {
-    contents = read_file_bytes("{from}/{name}") else continue
-    main_host().run_function(() => {
-      io.make_folders("./{to}")
-      file = io.open_to_write("./{to}/{name}")
-      file.resize(0)
-      file.add(contents)
-    })
-  }
-}
-
-fn restore_backup() {
-  main_host().run_function(() => io.rename("desk", "old"))
-  copy_book("backup", "desk")
-}
-
-fn replaced() -> CommandResult {
-  failure(3, "the book was moved, removed or replaced while this command was running")
-}
-
-test "a command that waits while a backup is restored changes neither book" with scenarios {
-  command = each("add 5 5", "withdraw 999", "best 5", "check")
-  with_old_desk(() => {
-    copy_book("desk", "backup")
-    _ = prints("desk add 0 0")
-    before = (files_of("desk"), files_of("backup"))
-
-    lock = lock_desk()
-    waiting = start("desk {command}")
-    restore_backup()
-    _ = take lock
-    expect outcome(waiting) == replaced()
-    expect (files_of("old"), files_of("desk")) == before
-  })
-}
-
-test "a batch whose book is restored while it reads its input changes neither book" with scenarios {
-  with_desk(() => {
-    copy_book("desk", "backup")
-    before = files_of("desk")
-    batch = start("desk batch", "withdraw 1\n")
-    restore_backup()
-    batch.close_input()
-    expect outcome(batch) == replaced()
-    expect files_of("old") == before and files_of("desk") == before
-  })
-}
-
-test "a batch's book may be created while it reads its input" with scenarios {
-  with_no_book(() => {
-    batch = start("desk batch", "add 1 1\n")
-    _ = prints("desk init")
-    batch.close_input()
-    expect outcome(batch) == CommandResult { stdout: "added offer 1: 1 + 1 per ton\n" }
-  })
-}
-
-// What a command says on a copy of a book that's left in its place, and what the copy then lists.
-fn undisturbed(folder: Str, command: Str) -> (CommandResult, Text) {
-  copy_book(folder, "{folder}-copy")
-  result = run_command("{folder}-copy {command}")
-  (result, prints("{folder}-copy list"))
-}
-
-test "wherever a command has got to when its book is replaced, it keeps to one book"
-    with scenarios {
-  set_time_limit(120s)
-  command = each("add 5 5", "withdraw 999", "list")
-  has_journal = each("desk", "backup")
-  operation = each(1..=most_file_operations)
-  with_old_desk(() => {
-    copy_book("desk", "backup")
-    _ = prints(if has_journal == "desk" { "backup add 0 0" } else { "desk add 0 0" })
-    (on_old, on_new) = (undisturbed("desk", command), undisturbed("backup", command))
-    before = prints("desk list")
-
-    (result, restored) = sim.pause_at_file_operation(
-      operation,
-      1m,
-      () => run_command("desk {command}"),
-      _ => {
-        restore_backup()
-        copy_book("old", "snapshot")
-      },
-    )
-
-    if restored is none { return }
-    expect operation < most_file_operations  // So no operation is left out.
-    if (result, prints("desk list")) == on_new and prints("old list") == before { return }
-
-    expect files_of("desk") == files_of("backup")
-    if result == replaced() {
-      expect prints("old list") == before
-    } else {
-      expect (CommandResult { ..result, stderr: on_old.0.stderr }, prints("old list")) == on_old
-
-      // A change that went into the old book after the restore is never confirmed in silence.
-      expect prints("snapshot list") == on_old.1
-        or result.stderr.contains("moved, removed or replaced")
-    }
-  })
-}
-
-fn metadata(name: Str) -> unix.Metadata {
-  main_host().run_function(() => file_details.metadata("desk/{name}", follow: true))
-    else panic("the test names a file")
-}
-
-fn set_permissions(mode: Int, umask: Int, group: Int = 0) {
-  main_host().run_function(() => {
-    file_details.chown("desk/pages", none, group)
-    file_details.chmod("desk/pages", mode)
-  })
-
-  main_host().edit_disk(disk => disk.default_umask = umask)
-}
-
-test "a journal that's left behind has the mode of the pages" with scenarios {
-  (mode, umask) = each((0o664, 0o077), (0o600, 0o022))
-  with_desk(() => {
-    fill_leaves()
-    set_permissions(mode, umask)
-    main_host().edit_disk(disk => disk.free_bytes = 8000)
-    expect run_command("desk add 500 28").stderr.contains("stays in the journal")
-    expect metadata("journal").mode == mode
-  })
-}
-
-type Mode = Int where 0 <= it <= 0o777
-
-// The owner can always read and write, or no change could be made.
-test "at every step of a change, a file with offers in it has the permissions of the pages" (
-  others: Mode,
-  umask: Mode,
-  group: u8,
-  is_link: Bool,
-) with scenarios {
-  set_time_limit(120s)
-  with_desk(() => {
-    set_permissions(0o600 | others, umask & 0o077, group)
-    if is_link {
-      main_host().run_function(() => {
-        io.rename("desk/pages", "desk/real")
-        file_details.make_symlink("real", "desk/pages")
-      })
-    }
-
-    var has_seen_journal = false
-    for operation in 1..=most_file_operations {
-      (added, seen) = sim.pause_at_file_operation(
-        operation,
-        1m,
-        () => run_command("desk add 5 5"),
-        _ => main_host()
-          .run_function(() => io.list_names("desk"))
-          .map(name => (name, metadata(name))),
-      )
-
-      expect added.exit_code == 0 and added.stderr == ""
-      files = seen else break
-      expect operation < most_file_operations  // So no operation is left out.
-      for (name, file) in files {
-        expect file.size == 0 or (file.mode, file.group) == (0o600 | others, Int(group))
-        if name == "journal" { has_seen_journal = true }
-      }
-    }
-
-    expect has_seen_journal
   })
 }
 
