@@ -1,259 +1,11 @@
-// These tests run the real main on a simulated machine.
-import server/scenarios { CommandResult, run_command }
-import ./scenes/desk { bad_line, batch_prints, prints, with_desk, with_no_book }
-
-test "a hidden offer comes back when its better is withdrawn" with scenarios {
-  with_desk(() => {
-    expect prints("desk stretches").lines() == [
-      "[0, 2500/3] offer 1: 1000 + 30 per ton",
-      "(2500/3, 3300] offer 2: 3500 + 27 per ton",
-      "(3300, inf) offer 4: 20000 + 22 per ton",
-    ]
-    expect prints("desk check") == "ok: 4 offers (3 winning) in 3 pages (0 free)\n"
-    expect prints("desk best 2500/3") == "offer 1: 1000 + 30 per ton, 26000 in all\n"
-    expect prints("desk best 833.34") == "offer 2: 3500 + 27 per ton, 26000.18 in all\n"
-    expect prints("desk withdraw 2") == "withdrew offer 2: 3500 + 27 per ton\n"
-    expect prints("desk best 2000") == "offer 3: 4000 + 27.5 per ton, 59000 in all\n"
-    expect prints("desk list").lines() == [
-      "offer 1: 1000 + 30 per ton",
-      "offer 3: 4000 + 27.5 per ton",
-      "offer 4: 20000 + 22 per ton",
-    ]
-  })
-}
-
-test "an offer that's withdrawn and made again goes behind its twin" with scenarios {
-  with_desk(() => {
-    expect prints("desk add 1000 30") == "added offer 5: 1000 + 30 per ton\n"
-    expect prints("desk best 0").starts_with("offer 1:")
-    _ = prints("desk withdraw 1")
-    expect prints("desk add 1000 30") == "added offer 6: 1000 + 30 per ton\n"
-    expect prints("desk best 0").starts_with("offer 5:")
-  })
-}
-
-test "an empty book has no winner" with scenarios {
-  with_desk(() => {
-    expect prints("new init") == ""
-    expect prints("new best 5") == "no offers\n"
-    expect prints("new stretches") == "" and prints("new list") == ""
-  })
-}
-
-test "crossovers that no float could tell apart are exact" with scenarios {
-  with_desk(() => {
-    _ = prints("wide init")
-    _ = prints("wide add 0 922337203685477.5807")
-    _ = prints("wide add 922337203685477.5805 0.0001")
-    _ = prints("wide add 922337203685477.5806 0")
-    expect prints("wide stretches").lines().map(line => line.cut(':').0) == [
-      "[0, 9223372036854775805/9223372036854775806] offer 1",
-      "(9223372036854775805/9223372036854775806, 1] offer 2",
-      "(1, inf) offer 3",
-    ]
-    expect prints("wide best 9223372036854775806/9223372036854775807").starts_with("offer 2:")
-  })
-}
-
-test "a day at a desk whose ships have limits" with scenarios {
-  with_no_book(() => {
-    expect prints("ships init") == ""
-    expect batch_prints("ships", [
-      "best 10",
-      "add 1000 30 --max 5000",
-      "add 20000 25 --min 8000 --max 20000",
-      "stretches",
-      "best 5000",
-      "best 5000.0001",
-      "best 8000",
-      "best 60000",
-    ])
-      == [
-        "no offers",
-        "added offer 1: 1000 + 30 per ton, max 5000",
-        "added offer 2: 20000 + 25 per ton, min 8000, max 20000",
-        "[0, 5000] offer 1: 1000 + 30 per ton, max 5000",
-        "(5000, 8000) no offer",
-        "[8000, 20000] offer 2: 20000 + 25 per ton, min 8000, max 20000",
-        "(20000, inf) no offer",
-        "offer 1: 1000 + 30 per ton, max 5000, 151000 in all",
-        "no offer takes that cargo",
-        "offer 2: 20000 + 25 per ton, min 8000, max 20000, 220000 in all",
-        "no offer takes that cargo",
-      ]
-
-    expect prints("ships add 5000 24 --max 12500.5 --min 10000")
-      == "added offer 3: 5000 + 24 per ton, min 10000, max 25001/2\n"
-    expect run_command("ships add 1000 20 --min 5000 --max 4999.5")
-      is CommandResult { exit_code: 2, stdout: "", .. }
-    expect run_command("ships batch", input: "withdraw 1\nadd 1000 20 --max 5000 --max 6000\n")
-      == bad_line(2, "--max was given twice")
-    expect batch_prints("ships", [
-      "add 29000 24 --min 9000 --max 16000",
-      "add 0 20 --min 18000 --max 18000",
-      "add 40000 31 --min 0",
-      "stretches",
-      "best 9000",
-      "best 25001/2",
-    ])
-      == [
-        "added offer 4: 29000 + 24 per ton, min 9000, max 16000",
-        "added offer 5: 0 + 20 per ton, min 18000, max 18000",
-        "added offer 6: 40000 + 31 per ton",
-        "[0, 5000] offer 1: 1000 + 30 per ton, max 5000",
-        "(5000, 8000) offer 6: 40000 + 31 per ton",
-        "[8000, 9000] offer 2: 20000 + 25 per ton, min 8000, max 20000",
-        "(9000, 10000) offer 4: 29000 + 24 per ton, min 9000, max 16000",
-        "[10000, 25001/2] offer 3: 5000 + 24 per ton, min 10000, max 25001/2",
-        "(25001/2, 16000] offer 4: 29000 + 24 per ton, min 9000, max 16000",
-        "(16000, 18000) offer 2: 20000 + 25 per ton, min 8000, max 20000",
-        "[18000, 18000] offer 5: 0 + 20 per ton, min 18000, max 18000",
-        "(18000, 20000] offer 2: 20000 + 25 per ton, min 8000, max 20000",
-        "(20000, inf) offer 6: 40000 + 31 per ton",
-        "offer 2: 20000 + 25 per ton, min 8000, max 20000, 245000 in all",
-        "offer 3: 5000 + 24 per ton, min 10000, max 25001/2, 305012 in all",
-      ]
-
-    expect batch_prints("ships", [
-      "add 20000 25 --min 7000",
-      "best 8000",
-      "withdraw 2",
-      "withdraw 6",
-      "withdraw 1",
-      "withdraw 3",
-      "stretches",
-    ])
-      == [
-        "added offer 7: 20000 + 25 per ton, min 7000",
-        "offer 2: 20000 + 25 per ton, min 8000, max 20000, 220000 in all",
-        "withdrew offer 2: 20000 + 25 per ton, min 8000, max 20000",
-        "withdrew offer 6: 40000 + 31 per ton",
-        "withdrew offer 1: 1000 + 30 per ton, max 5000",
-        "withdrew offer 3: 5000 + 24 per ton, min 10000, max 25001/2",
-        "[0, 7000) no offer",
-        "[7000, 9000) offer 7: 20000 + 25 per ton, min 7000",
-        "[9000, 16000] offer 4: 29000 + 24 per ton, min 9000, max 16000",
-        "(16000, 18000) offer 7: 20000 + 25 per ton, min 7000",
-        "[18000, 18000] offer 5: 0 + 20 per ton, min 18000, max 18000",
-        "(18000, inf) offer 7: 20000 + 25 per ton, min 7000",
-      ]
-
-    expect batch_prints("ships", ["add 7 1 --max 0", "best 0", "best 1/3", "list"]) == [
-      "added offer 8: 7 + 1 per ton, max 0",
-      "offer 8: 7 + 1 per ton, max 0, 7 in all",
-      "no offer takes that cargo",
-      "offer 4: 29000 + 24 per ton, min 9000, max 16000",
-      "offer 5: 0 + 20 per ton, min 18000, max 18000",
-      "offer 7: 20000 + 25 per ton, min 7000",
-      "offer 8: 7 + 1 per ton, max 0",
-    ]
-
-    expect prints("ships check") == "ok: 4 offers (4 winning) in 5 pages (0 free)\n"
-  })
-}
-
-test "a min of zero is no min, however it's written" with scenarios {
-  zero = each("0", "0.00", "0/7")
-  with_desk(() => {
-    expect prints("desk add 1 1 --min {zero}") == "added offer 5: 1 + 1 per ton\n"
-    expect prints("desk check").ends_with("in 3 pages (0 free)\n")
-    expect prints("desk add 1 1 --min {zero} --max {zero}")
-      == "added offer 6: 1 + 1 per ton, max 0\n"
-  })
-}
-
-test "a book whose offers with limits are all withdrawn is empty again" with scenarios {
-  with_no_book(() => {
-    _ = prints("ships init")
-    expect batch_prints("ships", [
-      "add 1 1 --min 5", "best 4", "withdraw 1", "best 4", "stretches", "list",
-    ])
-      == [
-        "added offer 1: 1 + 1 per ton, min 5",
-        "no offer takes that cargo",
-        "withdrew offer 1: 1 + 1 per ton, min 5",
-        "no offers",
-      ]
-  })
-}
+// The help. The command's other tests are in src/scenes, which has a file for each rule.
+import server/scenarios
+import ./scenes/desk { prints, with_no_book }
 
 test "the help shows the limits" with scenarios {
   with_no_book(() => {
     help = prints(each("--help", "desk add --help"))
     expect help.contains("--min") and help.contains("--max")
-  })
-}
-
-test "a desk quotes from the stretches in whole tons" with scenarios {
-  with_no_book(() => {
-    expect prints("ships init") == "" and prints("ships stretches --whole") == ""
-    expect batch_prints("ships", ["add 1000 30 --max 5000", "add 3500 27 --max 20000", "stretches"])
-      == [
-        "added offer 1: 1000 + 30 per ton, max 5000",
-        "added offer 2: 3500 + 27 per ton, max 20000",
-        "[0, 2500/3] offer 1: 1000 + 30 per ton, max 5000",
-        "(2500/3, 20000] offer 2: 3500 + 27 per ton, max 20000",
-        "(20000, inf) no offer",
-      ]
-    expect prints("ships stretches --whole").lines() == [
-      "0 to 833 tons, offer 1: 1000 + 30 per ton, max 5000",
-      "834 to 20000 tons, offer 2: 3500 + 27 per ton, max 20000",
-      "20001 tons and up, no offer",
-    ]
-
-    expect batch_prints("ships", [
-      "add 9000 40 --max 20001",
-      "add 60000 39",
-      "stretches --whole",
-      "withdraw 2",
-      "stretches --whole",
-    ])
-      == [
-        "added offer 3: 9000 + 40 per ton, max 20001",
-        "added offer 4: 60000 + 39 per ton",
-        "0 to 833 tons, offer 1: 1000 + 30 per ton, max 5000",
-        "834 to 20000 tons, offer 2: 3500 + 27 per ton, max 20000",
-        "20001 to 20001 tons, offer 3: 9000 + 40 per ton, max 20001",
-        "20002 tons and up, offer 4: 60000 + 39 per ton",
-        "withdrew offer 2: 3500 + 27 per ton, max 20000",
-        "0 to 5000 tons, offer 1: 1000 + 30 per ton, max 5000",
-        "5001 to 20001 tons, offer 3: 9000 + 40 per ton, max 20001",
-        "20002 tons and up, offer 4: 60000 + 39 per ton",
-      ]
-
-    expect batch_prints("ships", [
-      "withdraw 1",
-      "withdraw 3",
-      "stretches --whole",
-      "add 100 50 --max 12.25",
-      "add 7 1 --max 0",
-      "stretches --whole",
-      "stretches",
-    ])
-      == [
-        "withdrew offer 1: 1000 + 30 per ton, max 5000",
-        "withdrew offer 3: 9000 + 40 per ton, max 20001",
-        "0 tons and up, offer 4: 60000 + 39 per ton",
-        "added offer 5: 100 + 50 per ton, max 49/4",
-        "added offer 6: 7 + 1 per ton, max 0",
-        "0 to 0 tons, offer 6: 7 + 1 per ton, max 0",
-        "1 to 12 tons, offer 5: 100 + 50 per ton, max 49/4",
-        "13 tons and up, offer 4: 60000 + 39 per ton",
-        "[0, 0] offer 6: 7 + 1 per ton, max 0",
-        "(0, 49/4] offer 5: 100 + 50 per ton, max 49/4",
-        "(49/4, inf) offer 4: 60000 + 39 per ton",
-      ]
-  })
-}
-
-test "a crossover at the largest tonnage is printed in whole tons" with scenarios {
-  with_no_book(() => {
-    _ = prints("ships init")
-    _ = batch_prints("ships", ["add 0 0.0001", "add 922337203685477.5807 0"])
-    expect prints("ships stretches --whole").lines() == [
-      "0 to 9223372036854775807 tons, offer 1: 0 + 0.0001 per ton",
-      "9223372036854775808 tons and up, offer 2: 922337203685477.5807 + 0 per ton",
-    ]
   })
 }
 
