@@ -69,8 +69,6 @@ pub fn failure(exit_code: u8, message: Str) -> CommandResult {
   CommandResult { exit_code, stderr: "offers: {message}\n" }
 }
 
-pub fn refused(message: Str) -> CommandResult { failure(2, "{message} (see --help)") }
-
 pub fn bad_line(line: Int, message: Str) -> CommandResult {
   failure(2, "line {line} isn't a valid request: {message}")
 }

@@ -1,6 +1,10 @@
 // A request with a mistake is refused with its reason, and changes nothing.
 import server/scenarios { CommandResult, read_file_bytes, run_command }
-import ./desk { bad_line, batch_prints, failure, prints, refused, with_desk, with_no_book }
+import ./desk { bad_line, batch_prints, failure, prints, with_desk, with_no_book }
+
+const not_tons = "must be a number of tons, such as 1200, 12.5 or 2500/3"
+
+fn refused(message: Str) -> CommandResult { failure(2, "{message} (see --help)") }
 
 test "a mistake is refused, and changes nothing" with scenarios {
   with_desk(() => {
@@ -15,8 +19,6 @@ test "a mistake is refused, and changes nothing" with scenarios {
     expect read_file_bytes("desk/pages") == before
   })
 }
-
-const not_tons = "must be a number of tons, such as 1200, 12.5 or 2500/3"
 
 test "a batch with a mistake does nothing, and confirms nothing" with scenarios {
   with_desk(() => {
