@@ -1,6 +1,6 @@
 // The cheapest offer wins, a tie goes to the earlier one, and a hidden one takes over in its turn.
-import server/scenarios
-import ./desk { prints, with_desk }
+import server/scenarios { CommandResult, run_command }
+import ./desk { batch_prints, failure, prints, with_desk, with_no_book }
 
 test "a hidden offer comes back when its better is withdrawn" with scenarios {
   with_desk(() => {
@@ -52,5 +52,49 @@ test "crossovers that no float could tell apart are exact" with scenarios {
       "(1, inf) offer 3",
     ]
     expect prints("wide best 9223372036854775806/9223372036854775807").starts_with("offer 2:")
+  })
+}
+
+test "a day at a desk with twins, and a ship that takes no whole tonnage" with scenarios {
+  with_no_book(() => {
+    expect prints("quay init") == ""
+    expect batch_prints("quay", [
+      "add 1000 30",
+      "add 1000 30",
+      "add 3.5e3 27",
+      "best 1/7",
+      "best 2500/3",
+      "withdraw 1",
+      "add 1000 30",
+      "best 0",
+    ])
+      == [
+        "added offer 1: 1000 + 30 per ton",
+        "added offer 2: 1000 + 30 per ton",
+        "added offer 3: 3500 + 27 per ton",
+        "offer 1: 1000 + 30 per ton, 7030/7 in all",
+        "offer 1: 1000 + 30 per ton, 26000 in all",
+        "withdrew offer 1: 1000 + 30 per ton",
+        "added offer 4: 1000 + 30 per ton",
+        "offer 2: 1000 + 30 per ton, 1000 in all",
+      ]
+
+    expect run_command("quay batch", input: "add 0 0\nwithdraw 1\n")
+      == failure(1, "there's no live offer 1")
+    expect prints("quay add --min=10.25 1 1 --max 10.75")
+      == "added offer 5: 1 + 1 per ton, min 41/4, max 43/4\n"
+    expect run_command("quay init") is CommandResult { exit_code: 3, stdout: "", .. }
+    expect batch_prints("quay", ["stretches", "stretches --whole", "best 10.5"]) == [
+      "[0, 41/4) offer 2: 1000 + 30 per ton",
+      "[41/4, 43/4] offer 5: 1 + 1 per ton, min 41/4, max 43/4",
+      "(43/4, 2500/3] offer 2: 1000 + 30 per ton",
+      "(2500/3, inf) offer 3: 3500 + 27 per ton",
+      "0 to 833 tons, offer 2: 1000 + 30 per ton",
+      "834 tons and up, offer 3: 3500 + 27 per ton",
+      "offer 5: 1 + 1 per ton, min 41/4, max 43/4, 11.5 in all",
+    ]
+
+    expect prints("quay check") == "ok: 4 offers (3 winning) in 5 pages (0 free)\n"
+    expect run_command("qauy best 5") == failure(3, `"qauy/pages": no such file or folder`)
   })
 }
