@@ -1,6 +1,7 @@
 // offers BOOK COMMAND
 import cli
 import io
+import ./batch
 import ./book
 import ./journal
 import ./offer { OfferNumber }
@@ -51,7 +52,7 @@ fn run(folder: Path, command: Command) -> Text {
   // A batch goes to the book only if all of its input was accepted, and just as it was read.
   claim before requests.run(_, asked, _) {
     command is not :batch
-      or any io.read_stdin(_) returned input { requests.parse_batch(input) returned asked }
+      or any io.read_stdin(_) returned input { batch.parse(input) returned asked }
   }
 
   match command {
@@ -70,7 +71,7 @@ fn run(folder: Path, command: Command) -> Text {
       // All the input is read before the book is locked, since a query of it may be what's writing.
       // So may `init`, and a book that can't be opened is reported only after the input is read.
       meant: page_file.Files? = page_file.find(folder, :query) catch _ { none }
-      asked = requests.parse_batch(io.read_stdin())
+      asked = batch.parse(io.read_stdin())
       if meant is some(files) { files.check_in_place() }
       requests.run(folder, asked)
     }
@@ -101,7 +102,7 @@ fn main() -> u8 {
     exit: Exit = match e {
       operands.Mistake(mistake) => return cli.report(cli.invalid("offers", "{mistake}"))
       book.NoSuchOffer(_) => :no_such_offer
-      requests.BadLine(_) | requests.CutOff(_) => :bad_input
+      batch.BadLine(_) | batch.CutOff(_) => :bad_input
       io.Error(_) | page.Damaged(_) | page.Mismatch(_) | journal.DamagedJournal(_) => :bad_storage
       page_file.Replaced(_) => :bad_storage
       TooDeep(_) => return io.report(Exit.bad_storage.code, "offers: {page.Mismatch {}}")

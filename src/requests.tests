@@ -34,28 +34,6 @@ test "a request with a word too many or too few is refused" {
   expect parsed("{line} 1") is none and parsed(words[..words.size - 1].join(" ")) is none
 }
 
-test "a line that isn't text is refused, and not skipped" {
-  expect parse_batch(concat(["list\nadd 1 ", [u8(0xff)], "\nlist\n"])) fails BadLine {
-    number: 2,
-    mistake: :not_text,
-  }
-}
-
-test "white space needs no newline after it" {
-  space = each("", " ", "\t", "\r", "\u{a0}", "\u{feff}")
-  expect parse_batch(space) == []
-  expect parse_batch("list\n{space}") == [:list]
-}
-
-test "an unfinished line is cut off, whatever it holds" {
-  line = each("list", "list ", "list\r", "add 1", "init", "\0")
-  expect parse_batch("list\n\n{line}") fails CutOff { number: 3 }
-}
-
-test "a batch that ends inside a character is cut off" {
-  expect parse_batch(concat(["list\n", "\u{a0}".bytes[..1]])) fails CutOff { number: 2 }
-}
-
 test "any limits are read exactly, in either order" (min: Tonnage, max: Tonnage) {
   (least, greatest) =
     ("--min {min.numerator}/{min.denominator}", "--max {max.numerator}/{max.denominator}")

@@ -1,11 +1,11 @@
 // Why a batch that's cut off can't ask for anything that the full one doesn't.
-part of requests
+part of batch
 
 // Wherever a batch is cut off, what's accepted of it is the first few of its requests, unaltered.
 pub proof fn a_cut_alters_no_request(batch: [u8], cut: Size) {
   require cut <= batch.size
-  claim if parse_batch(batch) succeeds and parse_batch(batch[..cut]) succeeds {
-    parse_batch(batch).starts_with(parse_batch(batch[..cut]))
+  claim if parse(batch) succeeds and parse(batch[..cut]) succeeds {
+    parse(batch).starts_with(parse(batch[..cut]))
   }
 
   // Up to the last newline that arrived, the two have the same lines.
