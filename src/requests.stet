@@ -1,10 +1,9 @@
-// What a user can ask of a book, and the words of each answer.
+// What a user can ask of a book.
 import io
 import ./book { Book }
 import ./envelope
 import ./journal
 import ./layout { Contents }
-import ./numerals { spells }
 import ./offer { Amount, Limits, Offer, OfferNumber }
 import ./operands { Mistake, Operand }
 import ./page_file
@@ -13,6 +12,7 @@ import ./rate_card { Band }
 import ./stretches { Stretch }
 import ./tonnage { Tonnage }
 import ./tree { Edit, Tree }
+import ./wording { band_line, describe, offer_line, stretch_line }
 import ./batch
 
 pub type Request =
@@ -198,81 +198,14 @@ fn answer(edit opened: Book, request: Request, edit out: Text) {
   }
 
   match request {
-    :add(fixed, rate, limits) => out.add("added {describe(opened.add(fixed, rate, limits))}\n")
-    :withdraw(number) => out.add("withdrew {describe(opened.withdraw(number))}\n")
-    :best(tons) => if opened.winner(tons) is some(winner) {
-      out.add("{describe(winner)}, {winner.cost_text(tons)} in all\n")
-    } else if opened.is_empty() {
-      out.add("no offers\n")
-    } else {
-      out.add("no offer takes that cargo\n")
+    :add(fixed, rate, limits) => wording.add_addition(edit out, opened.add(fixed, rate, limits))
+    :withdraw(number) => wording.add_withdrawal(edit out, opened.withdraw(number))
+    :best(tons) => match opened.winner(tons) {
+      some(winner) => wording.add_winner(edit out, winner, tons)
+      none => wording.add_no_winner(edit out, is_book_empty: opened.is_empty())
     }
-    :stretches => add_stretches(edit out, opened.stretches())
-    :whole_stretches => add_bands(edit out, rate_card.bands(opened.stretches()))
-    :list => add_offers(edit out, opened.offers())
+    :stretches => wording.add_stretches(edit out, opened.stretches())
+    :whole_stretches => wording.add_bands(edit out, rate_card.bands(opened.stretches()))
+    :list => wording.add_offers(edit out, opened.offers())
   }
 }
-
-fn add_stretches(edit out: Text, found: [Stretch]) {
-  claim out == old out + found.flat_map(stretch => stretch_line(stretch).bytes)
-
-  for stretch in found { out.add(stretch_line(stretch)) }
-}
-
-fn add_bands(edit out: Text, card: [Band]) {
-  claim out == old out + card.flat_map(band => band_line(band).bytes)
-
-  for band in card { out.add(band_line(band)) }
-}
-
-fn add_offers(edit out: Text, offers: [Offer]) {
-  claim out == old out + offers.flat_map(offer => offer_line(offer).bytes)
-
-  for offer in offers { out.add(offer_line(offer)) }
-}
-
-fn stretch_line(stretch: Stretch) -> Text {
-  claim result == match stretch.winner {
-    some(winner) => "{stretch.span} {describe(winner)}\n"
-    none => "{stretch.span} no offer\n"
-  }
-
-  winner = stretch.winner else return "{stretch.span} no offer\n"
-  "{stretch.span} {describe(winner)}\n"
-}
-
-fn band_line(band: Band) -> Text {
-  claim result == match band.winner {
-    some(winner) => "{band.tons_text()}, {describe(winner)}\n"
-    none => "{band.tons_text()}, no offer\n"
-  }
-
-  winner = band.winner else return "{band.tons_text()}, no offer\n"
-  "{band.tons_text()}, {describe(winner)}\n"
-}
-
-fn offer_line(offer: Offer) -> Text {
-  claim result == "{describe(offer)}\n"
-
-  "{describe(offer)}\n"
-}
-
-fn describe(offer: Offer) -> Text {
-  claim any fixed: Text {
-    any rate: Text {
-      spells(fixed, offer.fixed.units, 10_000)
-        and spells(rate, offer.rate.units, 10_000)
-        and result
-          == "offer {offer.number}: {fixed} + {rate} per ton"
-            + (if offer.limits?.min is some(min) { ", min {min}" } else { "" })
-            + (if offer.limits?.max is some(max) { ", max {max}" } else { "" })
-    }
-  }
-
-  var text = "offer {offer.number}: {amount_text(offer.fixed)} + {amount_text(offer.rate)} per ton"
-  if offer.limits?.min is some(min) { text.add(", min {min}") }
-  if offer.limits?.max is some(max) { text.add(", max {max}") }
-  text
-}
-
-fn amount_text(amount: Amount) -> Text { offer.money_text(amount.units) }

@@ -1,4 +1,5 @@
 import ./offer { Money }
+import ./wording { amount_text }
 
 fn parsed(line: Str) -> Request? {
   parse(line.words().list()) catch _ { none }
