@@ -9,6 +9,7 @@ import ./operands
 import ./page
 import ./page_file
 import ./requests
+import ./transaction
 
 // Keeps a book of offers in the folder BOOK, and finds the cheapest one for any cargo.
 data Arguments { book: cli.File, command: Command }
@@ -50,7 +51,7 @@ table Exit      | code: u8 {
 
 fn run(folder: Path, command: Command) -> Text {
   // A batch goes to the book only if all of its input was accepted, and just as it was read.
-  claim before requests.run(_, asked, _) {
+  claim before transaction.run(_, asked, _) {
     command is not :batch
       or any io.read_stdin(_) returned input { batch.parse(input) returned asked }
   }
@@ -61,19 +62,19 @@ fn run(folder: Path, command: Command) -> Text {
       ""
     }
     :add(fixed, rate, Cargo { min, max }) =>
-      requests.run(folder, [requests.addition(fixed, rate, min, max)])
-    :withdraw(number) => requests.run(folder, [:withdraw(number)])
-    :best(tons) => requests.run(folder, [:best(operands.tons(:tons, tons))])
+      transaction.run(folder, [requests.addition(fixed, rate, min, max)])
+    :withdraw(number) => transaction.run(folder, [:withdraw(number)])
+    :best(tons) => transaction.run(folder, [:best(operands.tons(:tons, tons))])
     :stretches(Rounding { is_whole }) =>
-      requests.run(folder, [if is_whole { :whole_stretches } else { :stretches }])
-    :list => requests.run(folder, [:list])
+      transaction.run(folder, [if is_whole { :whole_stretches } else { :stretches }])
+    :list => transaction.run(folder, [:list])
     :batch => {
       // All the input is read before the book is locked, since a query of it may be what's writing.
       // So may `init`, and a book that can't be opened is reported only after the input is read.
       meant: page_file.Files? = page_file.find(folder, :query) catch _ { none }
       asked = batch.parse(io.read_stdin())
       if meant is some(files) { files.check_in_place() }
-      requests.run(folder, asked)
+      transaction.run(folder, asked)
     }
     :check => {
       found = book.check(folder)
