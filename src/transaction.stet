@@ -19,6 +19,11 @@ table changes_book(request: Request) -> Bool {
   :best(_) or :stretches or :whole_stretches or :list => false
 }
 
+// The claims go by this, so that a slip in `changes_book` can't change them too.
+spec fn is_query(request: Request) -> Bool {
+  request is :best(_) | :stretches | :whole_stretches | :list
+}
+
 // Carries out the requests as one transaction. The answers are returned only once it's durable and
 // the book is unlocked, so a slow reader of them holds nobody up.
 pub fn run(
@@ -26,14 +31,13 @@ pub fn run(
   requests: [Request],
   expected: ProofOnly<Contents?> = pager.unknown(),
 ) -> Text {
+  spec are_all_queries = every request in requests { is_query(request) }
   proved require expected is not some(saved) or book.is_sound_book(saved.header, saved.layout)
-  claim if succeeds and requests.any(changes_book) { journal.commit returned _ }
+  claim if succeeds and not are_all_queries { journal.commit returned _ }
   claim journal.commit.calls.size <= 1
 
-  // Asking for whole tons never changes the book.
-  claim if every request in requests { request is :whole_stretches } {
-    journal.commit never called and journal.apply never called
-  }
+  // A query never changes the book.
+  claim if are_all_queries { journal.commit never called and journal.apply never called }
 
   // It has the book to itself from before its first read until its change is written.
   claim before journal.commit(_, _, _) { last io.File.lock(_, _, shared) returned _ and not shared }
@@ -78,8 +82,7 @@ fn answer(edit opened: Book, request: Request, edit out: Text) {
   spec was = (old opened).live()
   proved require opened.is_sound()
   claim if succeeds { opened.is_sound() }
-  claim changes_book(request) or opened.has_only_read(old opened)
-  claim if request is :whole_stretches { opened.has_only_read(old opened) }
+  claim if is_query(request) { opened.has_only_read(old opened) }
   claim if succeeds and opened.is_as_expected() and request is :add(fixed, rate, limits) {
     any offer: Offer {
       offer.number == (old opened).next_number()
