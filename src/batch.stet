@@ -1,8 +1,7 @@
 // Reads a batch's input, and refuses one that has a bad line or may have been cut off.
 part proofs/batch
 
-import ./operands { Mistake }
-import ./requests { Request }
+import ./requests { Mistake, Request }
 
 pub data BadLine { number: Int, mistake: Mistake }
 

@@ -5,7 +5,6 @@ import ./batch
 import ./book
 import ./journal
 import ./offer { OfferNumber }
-import ./operands
 import ./page
 import ./page_file
 import ./requests
@@ -64,7 +63,7 @@ fn run(folder: Path, command: Command) -> Text {
     :add(fixed, rate, Cargo { min, max }) =>
       transaction.run(folder, [requests.addition(fixed, rate, min, max)])
     :withdraw(number) => transaction.run(folder, [:withdraw(number)])
-    :best(tons) => transaction.run(folder, [:best(operands.tons(:tons, tons))])
+    :best(tons) => transaction.run(folder, [requests.best(tons)])
     :stretches(Rounding { is_whole }) =>
       transaction.run(folder, [if is_whole { :whole_stretches } else { :stretches }])
     :list => transaction.run(folder, [:list])
@@ -101,7 +100,7 @@ fn main() -> u8 {
 
   answers = run(arguments.book.path(), arguments.command) catch e {
     exit: Exit = match e {
-      operands.Mistake(mistake) => return cli.report(cli.invalid("offers", "{mistake}"))
+      requests.Mistake(mistake) => return cli.report(cli.invalid("offers", "{mistake}"))
       book.NoSuchOffer(_) => :no_such_offer
       batch.BadLine(_) | batch.CutOff(_) => :bad_input
       io.Error(_) | page.Damaged(_) | page.Mismatch(_) | journal.DamagedJournal(_) => :bad_storage
