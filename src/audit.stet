@@ -11,8 +11,9 @@ import ./tree { Tree }
 
 pub data Summary { offers: Size, winners: Size, pages: Size, free_pages: Size }
 
-// The offers below a page and those of them that win there, both in the tree's order.
-data Subtree { height: Int, offers: List<Offer>, winners: List<Offer> }
+// What the check found below a page: its offers and those of them that win there, both in the
+// tree's order.
+data Findings { height: Int, offers: List<Offer>, winners: List<Offer> }
 
 fn insist(holds: Bool, page: PageNumber, flaw: Flaw) {
   if not holds { fail Damaged { page, flaw } }
@@ -56,7 +57,7 @@ fn count_winners(leaders: [Offer], limited: [Offer]) -> Size {
 }
 
 // Returns its offers from the earliest, and the winners in its index.
-fn check_section(edit pages: Pager, edit seen: Set<PageNumber>, checked: Section) -> Subtree {
+fn check_section(edit pages: Pager, edit seen: Set<PageNumber>, checked: Section) -> Findings {
   root = checked.index.root()
   var index = check_node(edit pages, edit seen, checked.index, root)
   offers = check_node(edit pages, edit seen, checked.by_number, checked.by_number.root()).offers
@@ -77,7 +78,7 @@ fn check_node(
   edit seen: Set<PageNumber>,
   tree: Tree,
   page: PageNumber,
-) -> Subtree {
+) -> Findings {
   max_depth max_height
 
   visit(edit seen, page)
@@ -95,7 +96,7 @@ fn check_node(
   match node {
     :leaf(offers) => {
       insist(tree.is_sorted(offers), page, :out_of_order)
-      Subtree { height: 1, offers, winners: winners_among(tree, offers) }
+      Findings { height: 1, offers, winners: winners_among(tree, offers) }
     }
     :branch(children) => {
       subtrees = children.map(child => check_node(edit pages, edit seen, tree, child.page))
@@ -108,8 +109,8 @@ fn check_branch(
   tree: Tree,
   page: PageNumber,
   children: [Child],
-  take subtrees: List<Subtree>,
-) -> Subtree {
+  take subtrees: List<Findings>,
+) -> Findings {
   // Each subtree is in order, and isn't empty.
   for at in 1..subtrees.size {
     earlier = subtrees[at - 1].offers
@@ -128,11 +129,11 @@ fn check_branch(
   var offers = List<Offer>()
   offers.reserve(subtrees.sum(subtree => subtree.offers.size))
   for subtree in take subtrees { offers.append(take subtree.offers) }
-  Subtree { height, offers, winners }
+  Findings { height, offers, winners }
 }
 
 // Where each subtree takes the lead. This goes by the offers, and by no recorded crossover.
-fn lead_starts(subtrees: [Subtree]) -> List<Point?> {
+fn lead_starts(subtrees: [Findings]) -> List<Point?> {
   var contenders = List<Offer>(), owners = List<Size>()
   for at, subtree in subtrees {
     contenders.extend(subtree.winners)

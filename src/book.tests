@@ -128,7 +128,7 @@ test "best skips the leaves whose mins are too large, and a batch reads the othe
   create("book")
   var book = open("book", :change)
   for step in 1..=2800 {
-    _ = book.add(Money(3000 - step), 1, Limits { min: whole_tons(step) }.kept())
+    _ = book.add(Money(3000 - step), 1, Limits { min: whole_tons(step) }.without_zero_min())
   }
 
   book.commit()
@@ -365,7 +365,7 @@ test "a batch of best stops reading pages, even if they're more than the cache s
   create("book", tiny)
   var ships = open("book", :change)
   for step in 0..9000 {
-    _ = ships.add(Money(step), 1, offer.Limits { max: whole_tons(9) }.kept())
+    _ = ships.add(Money(step), 1, offer.Limits { max: whole_tons(9) }.without_zero_min())
   }
 
   ships.commit()

@@ -19,7 +19,7 @@ Arguments is cli.Cli { book as "BOOK", command as "COMMAND" }
 type Command =
   | init  // create an empty book
   // add an offer of a fixed charge plus a price per ton, with any --min TONS and --max TONS
-  | add(fixed: Text, rate: Text, Cargo)
+  | add(fixed: Text, rate: Text, LimitOptions)
   | withdraw(offer: OfferNumber)  // withdraw the offer with this number
   | best(tons: Text)              // name the winner for a cargo, such as 1200, 12.5 or 2500/3
   | stretches(Rounding)           // list who wins where, in whole tons with --whole
@@ -27,12 +27,12 @@ type Command =
   | batch                         // run commands from standard input, all or none
   | check                         // verify every page and every crossover point
 
-data Cargo {
+data LimitOptions {
   min: Text?,  // the least cargo that the offer takes
   max: Text?,  // the greatest cargo that the offer takes
 }
 
-Cargo is cli.Cli { min as "--min TONS", max as "--max TONS" }
+LimitOptions is cli.Cli { min as "--min TONS", max as "--max TONS" }
 
 data Rounding {
   is_whole: Bool,  // list just the whole tons that each offer wins
@@ -60,7 +60,7 @@ fn run(folder: Path, command: Command) -> Text {
       book.create(folder)
       ""
     }
-    :add(fixed, rate, Cargo { min, max }) =>
+    :add(fixed, rate, LimitOptions { min, max }) =>
       transaction.run(folder, [requests.addition(fixed, rate, min, max)])
     :withdraw(number) => transaction.run(folder, [:withdraw(number)])
     :best(tons) => transaction.run(folder, [requests.best(tons)])

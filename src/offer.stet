@@ -18,8 +18,8 @@ pub fn is_range(min: Tonnage?, max: Tonnage?) -> Bool {
   not tonnage.at(greatest).is_before(tonnage.at(least))
 }
 
-// Returns them as an offer keeps them. A min of zero is no min.
-pub fn Limits.kept(self) -> Frozen<Limits>? {
+// A min of zero is no min. Returns none if that leaves no limit, as for an offer without any.
+pub fn Limits.without_zero_min(self) -> Frozen<Limits>? {
   claim result?.max == @max
   claim result?.min == if @min is some(min) and min.numerator > 0 { @min } else { none }
   claim (result is none) == (result?.min is none and result?.max is none)

@@ -103,7 +103,11 @@ fn limit_words(words: [Str]) -> (Str?, Str?) {
 }
 
 pub fn addition(fixed: Str, rate: Str, min: Str?, max: Str?) -> Request {
-  :add(read_amount(:fixed, fixed), read_amount(:rate, rate), read_limits(min, max).kept())
+  :add(
+    read_amount(:fixed, fixed),
+    read_amount(:rate, rate),
+    read_limits(min, max).without_zero_min(),
+  )
 }
 
 pub fn best(tons: Str) -> Request { :best(read_tons(:tons, tons)) }
