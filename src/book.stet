@@ -75,7 +75,8 @@ pub fn create(folder: Path, capacity: Capacity = Capacity {}) {
     }
   }
 
-  tree.create_all(folder, capacity)
+  // These are the two roots of the section without limits. The other section is made when needed.
+  pager.create(folder, capacity, [:leaf([]), :leaf([])])
 }
 
 pub spec fn new_book(capacity: Capacity) -> Contents {

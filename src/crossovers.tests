@@ -1,5 +1,6 @@
 import random
 import system { FakeDisk }
+import ./book
 import ./model { Market }
 import ./page { Capacity }
 import ./tonnage { Tonnage }
@@ -18,7 +19,7 @@ fn expect_winners(edit pages: Pager, live: [Offer]) {
 test "each hidden offer takes over in its turn, as the winners are withdrawn" {
   market = each(Market.all)
   cargo = Tonnage { numerator: each(0, 7, 1000), denominator: 1 }
-  tree.create_all("book", Capacity { leaf: 4, branch: each(4, 9) })
+  book.create("book", Capacity { leaf: 4, branch: each(4, 9) })
   var pages = pager.open("book", :change), live = List<Offer>(), rng = random.new(1)
 
   for number in 1..=80 {

@@ -1,11 +1,11 @@
-// A B+ tree of offers. A book keeps each offer in two of them, in different orders.
+// A B+ tree of offers. A book has up to four, and keeps each offer in the two of its section.
 part proofs/splitting, proofs/editing, proofs/replacing
 
 import ./crossovers
 import ./layout { Layout, children_of, refers_to }
 import ./leads { Lead }
 import ./offer { Offer, rank }
-import ./page { Capacity, Child, Damaged, Mismatch, Node, PageNumber, max_height }
+import ./page { Child, Damaged, Mismatch, Node, PageNumber, max_height }
 import ./pager { Pager }
 import ./subtree {
   Subtree, has_started, has_true_crossovers, has_true_crossovers_in, is_in_order, is_row,
@@ -47,11 +47,6 @@ pub spec fn Tree.contents(self, now: Layout) -> Subtree { now.slot(@root()).subt
 
 pub spec fn Tree.is_sound_in(self, now: Layout) -> Bool {
   now.slot(@root()).role is :loose and @contents(now).is_sound(self)
-}
-
-// Creates a book's file, with an empty tree by rate and an empty one by number.
-pub fn create_all(folder: Path, capacity: Capacity) {
-  pager.create(folder, capacity, [:leaf([]), :leaf([])])
 }
 
 // The highest rate comes first, so that the lead passes from left to right as the cargo grows.
@@ -189,7 +184,7 @@ pub fn Tree.apply(self, edit pages: Pager, change: Edit) {
     @is_sound_in(pages.layout) and change.is_made(@contents(before), @contents(pages.layout))
   }
 
-  // The other tree is left alone.
+  // Every other tree is left alone.
   claim if succeeds and pages.is_as_expected {
     every page: PageNumber {
       if page != @root() and before.is_held(page) { pages.layout.slot(page) == before.slot(page) }

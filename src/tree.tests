@@ -1,7 +1,9 @@
 import random
 import system { FakeDisk }
+import ./book
 import ./model { Fleet }
 import ./offer { Limits, Money }
+import ./page { Capacity }
 
 with Fs, Disk, FileInfo, FileControl = FakeDisk.new()
 
@@ -9,7 +11,7 @@ test "a tree keeps its offers in order as it grows deep and shrinks to nothing" 
   tree = each(Tree.by_rate, Tree.by_number, Tree.by_min(1), Tree.limited_by_number(2))
   fleet: Fleet = if tree is :by_rate | :by_number { :unlimited } else { :narrow }
   var rng = random.new(each(1, 2, 3))
-  create_all("book", Capacity { leaf: 4, branch: 4 })
+  book.create("book", Capacity { leaf: 4, branch: 4 })
   var pages = pager.open("book", :change), live = List<Offer>()
   var offers = List.filled_by(100, i => {
     Offer { number: i + 1, fixed: 5, rate: Money(rng.below(20)), limits: fleet.limits(edit rng) }
@@ -33,7 +35,7 @@ test "a tree keeps its offers in order as it grows deep and shrinks to nothing" 
 }
 
 test "removing an offer that the tree lacks is reported" {
-  create_all("book", Capacity {})
+  book.create("book", Capacity {})
   var pages = pager.open("book", :change)
   Tree.by_rate.apply(edit pages, :insert(Offer { number: 2, fixed: 5, rate: 1 }))
   expect Tree.by_rate.apply(edit pages, :remove(Offer {
@@ -59,7 +61,7 @@ test "a leaf whose sibling is a branch is reported, and not joined to it" {
 }
 
 test "an offer with limits is never put among offers without them, or the other way round" {
-  create_all("book", Capacity {})
+  book.create("book", Capacity {})
   var pages = pager.open("book", :change)
   limits = [none, some(Frozen.of(Limits {}))]
   first = each(0, 1)
