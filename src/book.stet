@@ -15,7 +15,7 @@ import ./subtree { Subtree }
 import ./tonnage { Tonnage }
 import ./tree { Edit, Tree }
 
-pub type Book { pages: Pager, has_added: Bool = false }
+pub type Book { pages: Pager, has_looked_for_lost_section: Bool = false }
   // A number that has been given out stays given out.
   claim every pub method { @next_number() >= (old self).next_number() }
   claim every pub method { (old self).is_as_expected() or not @is_as_expected() }
@@ -145,19 +145,30 @@ pub fn Book.add(edit self, fixed: Amount, rate: Amount, limits: Frozen<Limits>? 
   }
 
   offer = Offer { number: @pages.take_offer_number(), fixed, rate, limits }
-
-  // A header that's out of date would give a live offer's number out again. The offer's own section
-  // notices that as it's inserted.
-  if @find(offer.number, has_limits: not offer.has_limits()) is not none { fail Mismatch {} }
-
-  // One from before the first offer with limits doesn't lead to them, but has their pages as
-  // unused.
-  if not @has_added and @pages.header.limited is none { @pages.check_unused_pages() }
-  @has_added = true
-
+  @check_number_is_free(offer)
+  @check_no_section_is_lost()
   if offer.has_limits() and @pages.header.limited is none { @make_limited_section() }
   @apply(:insert(offer))
   offer
+}
+
+// A header that's out of date would give a live offer's number out again. This looks just in the
+// other section, since the new offer's own notices that as it's inserted.
+fn Book.check_number_is_free(edit self, offer: Offer) {
+  claim @has_only_read(old self)
+
+  if @find(offer.number, has_limits: not offer.has_limits()) is not none { fail Mismatch {} }
+}
+
+// A header from before the book's first offer with limits doesn't lead to their section, so their
+// numbers can't be looked up. It gives itself away by counting that section's pages as unused.
+// The header is read once for each transaction, so one look is enough.
+fn Book.check_no_section_is_lost(edit self) {
+  claim @has_only_read(old self)
+
+  if @has_looked_for_lost_section or @pages.header.limited is not none { return }
+  @pages.check_unused_pages()
+  @has_looked_for_lost_section = true
 }
 
 fn Book.make_limited_section(edit self) {
