@@ -3,9 +3,9 @@
 part proofs/pager
 
 import io
-import lru { Lru }
 import ./journal { Images }
 import ./layout { Contents, Layout, children_of }
+import ./node_cache { NodeCache }
 import ./offer { OfferNumber }
 import ./page {
   Capacity, Child, Damaged, Header, Mismatch, Node, Page, PageNumber, Roots, is_image_of, page_size,
@@ -13,14 +13,12 @@ import ./page {
 import ./page_file { Access, PageFile }
 
 pub const header_page = 0
-const initial_cache_size = 4096
 const wrong_count = Damaged { page: header_page, flaw: :wrong_count }
 
 pub type Pager {
   file: PageFile,
   pub readonly header: Header,
-  cache: Lru<PageNumber, Frozen<Node>>,  // Nodes as they are in the file.
-  already_read: Set<PageNumber> = Set(),
+  cache: NodeCache,
   changed: Map<PageNumber, Frozen<Node>> = Map(),
   freed: List<PageNumber> = [],  // These join the file's free list at the commit.
 
@@ -31,7 +29,6 @@ pub type Pager {
   pub readonly is_as_expected: ProofOnly<Bool>,
   pub readonly layout: ProofOnly<Layout>,  // As this transaction has changed it.
 }
-  claim lru.is_well_formed(@cache)
   claim if @is_as_expected { @layout.is_consistent() }
   claim if @is_as_expected { is_cache_of(@cache, @expected.layout) }
   claim if @is_as_expected { is_laid_over(@changed, @expected.layout, @layout) }
@@ -89,7 +86,7 @@ pub fn open(folder: Path, access: Access, expected: ProofOnly<Contents?> = unkno
   Pager {
     file,
     header,
-    cache: Lru.new(initial_cache_size, 0),
+    cache: NodeCache.new(),
     expected: proof_only(saved),
     free_list: proof_only(saved.free_list),
     is_as_expected: proof_only(is_well_formed(saved) and saved.header == header),
@@ -117,26 +114,19 @@ pub fn Pager.node(edit self, page: PageNumber) -> Frozen<Node> {
   if @changed.get(page) is some(node) { return node }
   if @cache.get(page) is some(node) { return node }
 
+  node = Frozen.of(@read_node(page))
+  prove @expected.layout.slot(page).role is :unused
+    or @expected.says(page, :node(@expected.layout.slot(page).subtree.node))
+  @cache.note_read(page, node)
+  node
+}
+
+// Fails if the page has no node, or has one that no change could have saved.
+fn Pager.read_node(edit self, page: PageNumber) -> Node {
   :node(stored) = @read(page) else fail Damaged { page, flaw: :wrong_kind }
   if not stored.has_possible_count(@header.capacity) { fail Damaged { page, flaw: :unbalanced } }
   if stored.is_mixed() { fail Damaged { page, flaw: :mixed } }
-  prove @expected.layout.slot(page).role is :unused
-    or @expected.says(page, :node(@expected.layout.slot(page).subtree.node))
-  node = Frozen.of(stored)
-
-  if @already_read.has(page) {
-    // A batch may go round more pages than the cache holds, and would then never find one there.
-    @cache.raise_max_entries(@cache.size() + 1)
-  } else {
-    @already_read.add(page)
-
-    // One `best` reads thousands of leaves with limits, and keeping them would add half to its
-    // time.
-    if node.value is :leaf(_) and node.has_limits() { return node }
-  }
-
-  _ = @cache.put(page, node, 0)
-  node
+  stored
 }
 
 // Follows a branch to one of its children. The page has to start with the offer that the branch

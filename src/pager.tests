@@ -74,7 +74,7 @@ test "a transaction makes at most two reads for each page that it uses" (
   }))
 
   var pager = open("book", :query)
-  pager.cache = Lru.new(cache_size, 0)
+  pager.cache = NodeCache.new(cache_size)
   reads = Disk.read_at.calls.size
   for _ in 0..5 {
     for page in pages { _ = pager.node(page) }

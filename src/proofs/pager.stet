@@ -1,9 +1,9 @@
 // How a transaction's cache and changes are tied to its layout.
 part of pager
 
-spec fn is_cache_of(cache: Lru<PageNumber, Frozen<Node>>, saved: Layout) -> Bool {
+spec fn is_cache_of(cache: NodeCache, saved: Layout) -> Bool {
   every page: PageNumber {
-    if saved.slot(page).role is not :unused and lru.value_of(cache, page) is some(node) {
+    if saved.slot(page).role is not :unused and cache.node_of(page) is some(node) {
       node.value == saved.slot(page).subtree.node
     }
   }
