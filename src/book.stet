@@ -7,8 +7,9 @@ import ./envelope
 import ./layout { Contents, Layout, Slot }
 import ./offer { Amount, Limits, Offer, OfferNumber, better }
 import ./page { Capacity, Header, Mismatch, Page, PageNumber, Roots }
-import ./page_file { Access }
+import ./page_file
 import ./pager { Pager }
+import ./queue { Access }
 import ./section { unlimited }
 import ./stretches { Stretch }
 import ./subtree { Subtree }

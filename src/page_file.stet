@@ -3,10 +3,7 @@ import file_details
 import io
 import ./journal { Change, Images }
 import ./page { Damaged, Page, PageNumber, page_size }
-import ./queue
-
-// Any number of commands can query a book at once, but one that changes it has it to itself.
-pub type Access = query | change
+import ./queue { Access }
 
 pub data Replaced {}
 
@@ -25,7 +22,13 @@ pub type Files {
   pages_name: Text,  // In the folder. If `pages` is a link, this is what it leads to.
 }
 
-pub type PageFile { files: Files, as_opened: io.Stat, journaled: Images }
+pub type PageFile {
+  files: Files,
+  // How `pages` looked as this command's turn began. A backup that's copied over it keeps the
+  // file's identity, so `commit` notices one only by a change in this.
+  as_opened: io.Stat,
+  journaled: Images,  // The pages of a journal that a query reads through.
+}
 
 fn path_in(folder: Path) -> Path { "{folder}/pages" }
 

@@ -10,7 +10,8 @@ import ./offer { OfferNumber }
 import ./page {
   Capacity, Child, Damaged, Header, Mismatch, Node, Page, PageNumber, Roots, is_image_of, page_size,
 }
-import ./page_file { Access, PageFile }
+import ./page_file { PageFile }
+import ./queue { Access }
 
 pub const header_page = 0
 const wrong_count = Damaged { page: header_page, flaw: :wrong_count }

@@ -5,7 +5,9 @@
 // the book's folder, which needs no right to write, and which ends if the command is killed.
 import io
 import system
-import ./page_file { Access }
+
+// Any number of commands can query a book at once, but one that changes it has it to itself.
+pub type Access = query | change
 
 const ticket_count = 1 << 60
 
@@ -39,7 +41,8 @@ pub fn take_turn(folder: io.Folder, pages: io.File, access: Access) {
   set_ticket(folder, access, ticket, :unlock)
 }
 
-// Tickets start again from 0 whenever nobody is waiting.
+// Returns the least ticket above all that are held. The system only says whether a range has a lock
+// in it, so this is a binary search. It tries 0 first, which settles it if nobody is waiting.
 fn next_ticket(folder: io.Folder) -> Int {
   var low = 0, high = ticket_count, tried = 0
   while low < high {
