@@ -107,6 +107,19 @@ pub fn open(
   Book { pages: pager.open(folder, access, expected) }
 }
 
+// Remembers which book a folder held, without taking a turn or keeping anyone out.
+pub type Bookmark { files: page_file.Files? }
+
+// If no book can be opened there, it marks nothing, and leaves `open` to report that.
+pub fn bookmark(folder: Path) -> Bookmark {
+  Bookmark { files: page_file.find(folder, :query) catch _ { none } }
+}
+
+// Fails if the book that was marked has since been moved, removed or replaced.
+pub fn Bookmark.check_in_place(self) {
+  if @files is some(files) { files.check_in_place() }
+}
+
 // Reads every page of a book, and fails with the first flaw that it finds.
 pub fn check(folder: Path) -> Summary {
   var pages = pager.open(folder, :query)

@@ -68,11 +68,11 @@ fn run(folder: Path, command: Command) -> Text {
       transaction.run(folder, [if is_whole { :whole_stretches } else { :stretches }])
     :list => transaction.run(folder, [:list])
     :batch => {
-      // All the input is read before the book is locked, since a query of it may be what's writing.
-      // So may `init`, and a book that can't be opened is reported only after the input is read.
-      meant: page_file.Files? = page_file.find(folder, :query) catch _ { none }
+      // The input may come from a query of this book, or follow its `init`, so all of it is read
+      // before the book is opened. It's still meant for the book that was there at the start.
+      bookmark = book.bookmark(folder)
       asked = batch.parse(io.read_stdin())
-      if meant is some(files) { files.check_in_place() }
+      bookmark.check_in_place()
       transaction.run(folder, asked)
     }
     :check => {
