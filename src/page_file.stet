@@ -86,6 +86,10 @@ pub fn open(path: Path, access: Access) -> PageFile {
     last io.File.lock(_, _, shared) returned _ and shared == (access is :query)
   }
 
+  claim if succeeds {
+    last io.File.lock(_, _, shared) returned _ and shared == (access is :query)
+  }
+
   claim if succeeds { journal.pending returned _ }
   claim before journal.apply(_, _, _) { io.Folder.sync returned _ }
 
