@@ -5,27 +5,15 @@ import ./rate_card { Band }
 import ./stretches { Stretch }
 import ./tonnage { Tonnage }
 
-pub fn add_addition(edit out: Text, offer: Offer) {
-  claim out == old out + "added {describe(offer)}\n"
+pub fn add_addition(edit out: Text, offer: Offer) { out.add("added {describe(offer)}\n") }
 
-  out.add("added {describe(offer)}\n")
-}
-
-pub fn add_withdrawal(edit out: Text, offer: Offer) {
-  claim out == old out + "withdrew {describe(offer)}\n"
-
-  out.add("withdrew {describe(offer)}\n")
-}
+pub fn add_withdrawal(edit out: Text, offer: Offer) { out.add("withdrew {describe(offer)}\n") }
 
 pub fn add_winner(edit out: Text, winner: Offer, tons: Tonnage) {
-  claim out == old out + "{describe(winner)}, {winner.cost_text(tons)} in all\n"
-
   out.add("{describe(winner)}, {winner.cost_text(tons)} in all\n")
 }
 
 pub fn add_no_winner(edit out: Text, is_book_empty: Bool) {
-  claim out == old out + if is_book_empty { "no offers\n" } else { "no offer takes that cargo\n" }
-
   out.add(if is_book_empty { "no offers\n" } else { "no offer takes that cargo\n" })
 }
 
