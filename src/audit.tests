@@ -2,12 +2,13 @@ import system { FakeDisk }
 import ./book
 import ./offer { Limits, Money }
 import ./page_file
-import ./page { Capacity, Header, Node, Page, Roots, page_size }
+import ./page { Header, Node, Page, Roots, page_size }
+import ./samples { numbered, tiny, whole_tons }
 
 with Fs, Disk, FileInfo, FileControl = FakeDisk.new()
 
 fn create_book() {
-  book.create("book", Capacity { leaf: 4, branch: 4 })
+  book.create("book", tiny)
   var opened = book.open("book", :change)
   for step in 0..30 { _ = opened.add(Money(step * step), Money(30 - step)) }
   opened.commit()
@@ -59,8 +60,6 @@ test "each kind of wrong branch is named" {
   }) == :wrong_crossover
 }
 
-fn numbered(number: offer.OfferNumber) -> Offer { Offer { number, fixed: 1, rate: 1 } }
-
 fn leaf(numbers: [offer.OfferNumber]) -> Page {
   :node(:leaf(numbers.map(number => numbered(number))))
 }
@@ -81,13 +80,7 @@ fn damage_in(
   pages: List<Page>,
   limited: Roots? = none,
 ) -> Damaged? {
-  header = Header {
-    capacity: Capacity { leaf: 4, branch: 4 },
-    page_count,
-    first_free: none,
-    next_offer,
-    limited,
-  }
+  header = Header { capacity: tiny, page_count, first_free: none, next_offer, limited }
 
   page_file.create(folder, [Page.header(header)] + pages)
   _ = book.check(folder) catch Damaged(damage) { return damage }
@@ -133,8 +126,7 @@ test "a leaf that's too full or out of order, or a lopsided tree, is named" {
 // Takes each offer's number and min.
 fn limited_leaf(offers: [(offer.OfferNumber, tonnage.Natural)]) -> Page {
   :node(:leaf(offers.map(((number, numerator)) => {
-    min = tonnage.Tonnage { numerator, denominator: 1 }
-    Offer { ..numbered(number), limits: Frozen.of(Limits { min }) }
+    Offer { ..numbered(number), limits: Frozen.of(Limits { min: whole_tons(numerator) }) }
   })))
 }
 

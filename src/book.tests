@@ -4,10 +4,9 @@ import system { FakeDisk }
 import ./model { Fleet, Market }
 import ./offer { Money }
 import ./page { Damaged, Mismatch, page_size }
+import ./samples { numbered, tiny, whole_tons }
 
 with Fs, Disk, FileInfo, FileControl = FakeDisk.new()
-
-const tiny = Capacity { leaf: 4, branch: 4 }
 
 fn Book.expect_to_hold(edit self, live: [Offer]) {
   expect @offers() == live
@@ -55,8 +54,6 @@ test "a deep book of offers with limits agrees with the model too" {
   set_time_limit(120s)
   grow_and_empty(each(Market.all), each(Fleet.mixed, Fleet.narrow), tiny, 1)
 }
-
-fn whole_tons(numerator: tonnage.Natural) -> Tonnage { Tonnage { numerator, denominator: 1 } }
 
 type Few = Int where 0 <= it <= 12
 
@@ -116,7 +113,7 @@ test "a query reads one page at each level, and a hidden offer changes only its 
 
   book = open("book", :change)
   (reads, writes) = (Disk.read_at.calls.size, Disk.write_at.calls.size)
-  expect book.winner(Tonnage { numerator: 5000, denominator: 1 })?.number == 2501
+  expect book.winner(whole_tons(5000))?.number == 2501
   expect Disk.read_at.calls.size - reads == 3
 
   _ = book.add(1_000_000_000, 7500)
@@ -184,11 +181,7 @@ fn try_every_request(market: Market, fleet: Fleet, edit rng: random.Rng) {
     }
   })
 
-  works_or_reports_damage(
-    (edit book) => for tons in 0..45 {
-      _ = book.winner(Tonnage { numerator: tons, denominator: 1 })
-    }
-  )
+  works_or_reports_damage((edit book) => for tons in 0..45 { _ = book.winner(whole_tons(tons)) })
 
   for _ in 0..3 {
     works_or_reports_damage(
@@ -232,8 +225,6 @@ test "a page that's out of date among offers with limits fails the check too, wi
   try_each_stale_page(:curved, each(Fleet.mixed, Fleet.narrow), each(1, 2))
 }
 
-const coaster = Offer { number: 1, fixed: 1, rate: 1 }
-
 // Writes a book page by page, with good checksums.
 fn forge(nodes: [page.Node], next_offer: OfferNumber = 2, limited: Roots? = none) {
   header = Header {
@@ -249,15 +240,15 @@ fn forge(nodes: [page.Node], next_offer: OfferNumber = 2, limited: Roots? = none
 
 fn branch_to(below: PageNumber, leads_from: [tonnage.Natural]) -> page.Node {
   :branch(leads_from.map(numerator => page.Child {
-    first: coaster,
+    first: numbered(1),
     page: below,
-    leads_from: tonnage.at(Tonnage { numerator, denominator: 1 }),
+    leads_from: tonnage.at(whole_tons(numerator)),
   }))
 }
 
 test "a branch with no children, or only one, is reported" {
   root = branch_to(3, List.filled(each(0, 1), 0))
-  forge([root, root, :leaf([coaster])])
+  forge([root, root, :leaf([numbered(1)])])
   var book = open("book", :change)
   expect book.withdraw(1) fails Damaged { page: 2, flaw: :unbalanced }
 }
@@ -271,7 +262,7 @@ test "a header that has given out every number is reported" {
 // Each level multiplies the work, so a few more would take for ever.
 test "branches that lead to one page many times over are reported" {
   chain = List.filled_by(6, at => branch_to(at + 3, [0, 5, 0, 5]))
-  forge([chain[0]] + chain + [page.Node.leaf([coaster])])
+  forge([chain[0]] + chain + [page.Node.leaf([numbered(1)])])
   var book = open("book", :query)
   if each(false, true) {
     expect book.offers() fails Mismatch {}
@@ -345,7 +336,7 @@ test "offers with limits are kept, listed and withdrawn like any other" {
 }
 
 test "branches of offers with limits that lead to one page many times over are reported" {
-  ship = Offer { ..coaster, limits: Frozen.of(Limits { max: whole_tons(9) }) }
+  ship = Offer { ..numbered(1), limits: Frozen.of(Limits { max: whole_tons(9) }) }
   chain = List.filled_by(20, at => {
     page.Node.branch(List.filled(4, page.Child { first: ship, page: at + 4, leads_from: none }))
   })

@@ -7,19 +7,19 @@ fn described(offers: [Offer]) -> Text {
     .join(", ")
 }
 
-const small = Offer { number: 2, fixed: 0, rate: 30 }
-const large = Offer { number: 3, fixed: 2000, rate: 10 }
+const steep = Offer { number: 2, fixed: 0, rate: 30 }
+const flat = Offer { number: 3, fixed: 2000, rate: 10 }
 
 test "an offer between two others leads over a stretch, at one point or nowhere" {
   middle = Offer { number: 1, fixed: 1000, rate: 20 }
   expect described([]) == ""
-  expect described([small, Offer { ..middle, fixed: 900 }, large])
+  expect described([steep, Offer { ..middle, fixed: 900 }, flat])
     == "2 from 0, 1 from 90, 3 above 110"
-  expect described([small, middle, large]) == "2 from 0, 1 from 100, 3 above 100"
-  expect described([small, Offer { ..middle, number: 4 }, large]) == "2 from 0, 3 above 100"
+  expect described([steep, middle, flat]) == "2 from 0, 1 from 100, 3 above 100"
+  expect described([steep, Offer { ..middle, number: 4 }, flat]) == "2 from 0, 3 above 100"
 }
 
 test "a tie at zero tons goes to the earlier offer" {
-  expect described([small, Offer { ..large, fixed: 0 }]) == "2 from 0, 3 above 0"
-  expect described([small, Offer { ..large, fixed: 0, number: 1 }]) == "1 from 0"
+  expect described([steep, Offer { ..flat, fixed: 0 }]) == "2 from 0, 3 above 0"
+  expect described([steep, Offer { ..flat, fixed: 0, number: 1 }]) == "1 from 0"
 }

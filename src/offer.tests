@@ -1,7 +1,4 @@
-fn tons(text: Str) -> Tonnage { Tonnage.read(text) else panic("the test gives a tonnage") }
-
-const coaster = Offer { number: 1, fixed: 1000, rate: 30 }
-const handy = Offer { number: 2, fixed: 3500, rate: 27 }
+import ./samples { coaster, handy, tons }
 
 test "the earlier offer has the crossover point itself" {
   crossover = try handy.overtakes(coaster)

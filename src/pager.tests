@@ -1,9 +1,10 @@
 import system { FakeDisk }
 import ./offer { Limits, Offer }
+import ./samples { numbered }
 
 with Fs, Disk, FileInfo, FileControl = FakeDisk.new()
 
-fn leaf(number: OfferNumber) -> Node { :leaf([Offer { number, fixed: 1, rate: 1 }]) }
+fn leaf(number: OfferNumber) -> Node { :leaf([numbered(number)]) }
 
 fn transact<E>(work: fn(edit Pager) fails E) {
   var pager = open("book", :change)
@@ -50,7 +51,7 @@ test "a free page that's out of date doesn't get a page used twice" {
 }
 
 test "a node that has offers both with limits and without is reported" {
-  plain = Offer { number: 1, fixed: 1, rate: 1 }
+  plain = numbered(1)
   var offers = [plain, Offer { ..plain, number: 2, limits: Frozen.of(Limits {}) }]
   if each(false, true) { offers.reverse() }
   children = offers.map(first => Child { first, page: 1, leads_from: none })
@@ -70,7 +71,7 @@ test "a transaction makes at most two reads for each page that it uses" (
 ) {
   create("book", Capacity {}, have_limits.map(has_limits => {
     limits = if has_limits { some(Frozen.of(Limits {})) } else { none }
-    Node.leaf([Offer { number: 1, fixed: 1, rate: 1, limits }])
+    Node.leaf([Offer { ..numbered(1), limits }])
   }))
 
   var pager = open("book", :query)

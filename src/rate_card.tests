@@ -1,8 +1,7 @@
 import random
 import ./envelope
 import ./model { Fleet, Market }
-import ./offer { Limits }
-import ./tonnage { Tonnage }
+import ./samples { between, large, small }
 
 fn described(offers: [Offer]) -> Text {
   bands(envelope.among(offers))
@@ -13,17 +12,9 @@ fn described(offers: [Offer]) -> Text {
     .join("; ")
 }
 
-fn Offer.between(self, min: Str, max: Str) -> Offer {
-  Offer { ..self, limits: Frozen.of(Limits { min: Tonnage.read(min), max: Tonnage.read(max) }) }
-}
-
-// They cost the same at 100 tons.
-const small = Offer { number: 1, fixed: 0, rate: 30 }
-const large = Offer { number: 2, fixed: 1000, rate: 20 }
-
 test "no offer is quoted outside its limits, however near they are to a whole ton" {
-  expect described([small.between("2.01", "5.99")]) == "0-2: 0; 3-5: 1; 6-: 0"
-  expect described([small.between("2", "6")]) == "0-1: 0; 2-6: 1; 7-: 0"
+  expect described([between(small, "2.01", "5.99")]) == "0-2: 0; 3-5: 1; 6-: 0"
+  expect described([between(small, "2", "6")]) == "0-1: 0; 2-6: 1; 7-: 0"
 }
 
 test "a crossover is never rounded up to a ton that the next offer wins" {
@@ -36,14 +27,14 @@ test "a tie at a whole ton goes to the earlier offer" {
 }
 
 test "a stretch with no whole ton is left out, and its neighbors are joined if they're alike" {
-  expect described([small.between("5.2", "5.8"), large]) == "0-: 2"
-  expect described([small.between("5.2", "5.8")]) == "0-: 0"
-  expect described([small.between("0", "5"), large.between("6", "9")]) == "0-5: 1; 6-9: 2; 10-: 0"
+  expect described([between(small, "5.2", "5.8"), large]) == "0-: 2"
+  expect described([between(small, "5.2", "5.8")]) == "0-: 0"
+  expect described([between(small, "0", "5"), between(large, "6", "9")]) == "0-5: 1; 6-9: 2; 10-: 0"
 }
 
 test "the last band can start a ton above the largest tonnage" {
   most = "9223372036854775807"
-  expect described([small.between(most, most)])
+  expect described([between(small, most, most)])
     == "0-9223372036854775806: 0; {most}-{most}: 1; 9223372036854775808-: 0"
 }
 

@@ -4,6 +4,7 @@ import ./book
 import ./model { Fleet }
 import ./offer { Limits, Money }
 import ./page { Capacity }
+import ./samples { tiny }
 
 with Fs, Disk, FileInfo, FileControl = FakeDisk.new()
 
@@ -11,7 +12,7 @@ test "a tree keeps its offers in order as it grows deep and shrinks to nothing" 
   tree = each(Tree.by_rate, Tree.by_number, Tree.by_min(1), Tree.limited_by_number(2))
   fleet: Fleet = if tree is :by_rate | :by_number { :unlimited } else { :narrow }
   var rng = random.new(each(1, 2, 3))
-  book.create("book", Capacity { leaf: 4, branch: 4 })
+  book.create("book", tiny)
   var pages = pager.open("book", :change), live = List<Offer>()
   var offers = List.filled_by(100, i => {
     Offer { number: i + 1, fixed: 5, rate: Money(rng.below(20)), limits: fleet.limits(edit rng) }
@@ -51,7 +52,7 @@ test "a leaf whose sibling is a branch is reported, and not joined to it" {
     Child { first: offers[0], page: 3, leads_from: none },
     Child { first: offers[2], page: 1, leads_from: none },
   ]
-  pager.create("book", Capacity { leaf: 4, branch: 4 }, [
+  pager.create("book", tiny, [
     :branch([children[1], children[1]]),
     :branch(children),
     :leaf(offers[..2]),

@@ -3,6 +3,7 @@
 import server/scenarios { CommandResult, read_file_bytes, run_command, write_file }
 import ../offer
 import ../page
+import ../samples { coaster }
 import ../tonnage
 import ./desk { failure, fill_leaves, prints, with_desk }
 
@@ -43,8 +44,6 @@ fn plant(number: page.PageNumber, planted: page.Page) {
   contents[start..start + image.size].copy_from(image)
   write_file("desk/pages", contents)
 }
-
-const coaster = offer.Offer { number: 1, fixed: 1000, rate: 30 }
 
 test "a leaf that's left from the tree by number is reported" with scenarios {
   with_desk(() => {
