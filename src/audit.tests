@@ -1,8 +1,8 @@
 import system { FakeDisk }
 import ./book
+import ./forgery { forge, leaf, with_one_stale_page }
 import ./offer { Limits, Money }
-import ./page_file
-import ./page { Header, Node, Page, Roots, page_size }
+import ./page { Page, Roots }
 import ./samples { numbered, tiny, whole_tons }
 
 with Fs, Disk, FileInfo, FileControl = FakeDisk.new()
@@ -29,10 +29,7 @@ test "a page whose write was lost is noticed, though its checksum is good" {
   after = copy Fs.files["book/pages"]
   expect check_book().offers == 26
 
-  for start in 0..before.size by page_size {
-    var stale = copy after
-    stale[start..start + page_size].copy_from(before[start..start + page_size])
-    if stale == after { continue }
+  for stale in with_one_stale_page(before, after) {
     Fs.files["book/pages"] = stale
     expect check_book() fails Damaged { .. }
   }
@@ -60,10 +57,6 @@ test "each kind of wrong branch is named" {
   }) == :wrong_crossover
 }
 
-fn leaf(numbers: [offer.OfferNumber]) -> Page {
-  :node(:leaf(numbers.map(number => numbered(number))))
-}
-
 // Takes each child's first offer and page. With equal terms, only the first child ever leads.
 fn branch(tree: Tree, children: [(offer.OfferNumber, PageNumber)]) -> Page {
   var row =
@@ -80,9 +73,7 @@ fn damage_in(
   pages: List<Page>,
   limited: Roots? = none,
 ) -> Damaged? {
-  header = Header { capacity: tiny, page_count, first_free: none, next_offer, limited }
-
-  page_file.create(folder, [Page.header(header)] + pages)
+  forge(folder, pages, next_offer, limited, page_count)
   _ = book.check(folder) catch Damaged(damage) { return damage }
   none
 }

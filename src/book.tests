@@ -1,6 +1,7 @@
 import io
 import random
 import system { FakeDisk }
+import ./forgery { forge, leaf, with_one_stale_page }
 import ./model { Fleet, Market }
 import ./offer { Money }
 import ./page { Damaged, Mismatch, page_size }
@@ -204,12 +205,8 @@ fn try_every_request(market: Market, fleet: Fleet, edit rng: random.Rng) {
 fn try_each_stale_page(market: Market, fleet: Fleet, seed: u64) {
   var rng = random.new(seed)
   (before, after) = versions(market, fleet, edit rng)
-  for start in 0..before.size by page_size {
-    var stale = copy after
-    stale[start..start + page_size].copy_from(before[start..start + page_size])
-    if stale == after { continue }
+  for stale in with_one_stale_page(before, after) {
     Fs.files["book/pages"] = stale
-
     expect check("book") fails Damaged { .. }
     try_every_request(market, fleet, edit rng)
   }
@@ -225,36 +222,23 @@ test "a page that's out of date among offers with limits fails the check too, wi
   try_each_stale_page(:curved, each(Fleet.mixed, Fleet.narrow), each(1, 2))
 }
 
-// Writes a book page by page, with good checksums.
-fn forge(nodes: [page.Node], next_offer: OfferNumber = 2, limited: Roots? = none) {
-  header = Header {
-    capacity: tiny,
-    page_count: 1 + nodes.size,
-    first_free: none,
-    next_offer,
-    limited,
-  }
-
-  page_file.create("book", [Page.header(header)] + nodes.map(node => Page.node(node)))
-}
-
-fn branch_to(below: PageNumber, leads_from: [tonnage.Natural]) -> page.Node {
-  :branch(leads_from.map(numerator => page.Child {
+fn branch_to(below: PageNumber, leads_from: [tonnage.Natural]) -> Page {
+  :node(:branch(leads_from.map(numerator => page.Child {
     first: numbered(1),
     page: below,
     leads_from: tonnage.at(whole_tons(numerator)),
-  }))
+  })))
 }
 
 test "a branch with no children, or only one, is reported" {
   root = branch_to(3, List.filled(each(0, 1), 0))
-  forge([root, root, :leaf([numbered(1)])])
+  forge("book", [root, root, leaf([1])])
   var book = open("book", :change)
   expect book.withdraw(1) fails Damaged { page: 2, flaw: :unbalanced }
 }
 
 test "a header that has given out every number is reported" {
-  forge([:leaf([]), :leaf([])], Int.max_value())
+  forge("book", [leaf([]), leaf([])], next_offer: Int.max_value())
   var book = open("book", :change)
   expect book.add(1, 1) fails Damaged { page: 0, flaw: :wrong_count }
 }
@@ -262,7 +246,7 @@ test "a header that has given out every number is reported" {
 // Each level multiplies the work, so a few more would take for ever.
 test "branches that lead to one page many times over are reported" {
   chain = List.filled_by(6, at => branch_to(at + 3, [0, 5, 0, 5]))
-  forge([chain[0]] + chain + [page.Node.leaf([numbered(1)])])
+  forge("book", [chain[0]] + chain + [leaf([1])])
   var book = open("book", :query)
   if each(false, true) {
     expect book.offers() fails Mismatch {}
@@ -272,7 +256,7 @@ test "branches that lead to one page many times over are reported" {
 }
 
 test "the check doesn't follow branches deeper than a book can be" {
-  forge(List.filled_by(100, at => branch_to(at + 2, [0, 5])))
+  forge("book", List.filled_by(100, at => branch_to(at + 2, [0, 5])))
   expect check("book") fails TooDeep { .. }
   expect Disk.read_at.calls.size <= 1 + page.max_height
 }
@@ -338,13 +322,11 @@ test "offers with limits are kept, listed and withdrawn like any other" {
 test "branches of offers with limits that lead to one page many times over are reported" {
   ship = Offer { ..numbered(1), limits: Frozen.of(Limits { max: whole_tons(9) }) }
   chain = List.filled_by(20, at => {
-    page.Node.branch(List.filled(4, page.Child { first: ship, page: at + 4, leads_from: none }))
+    Page.node(:branch(List.filled(4, page.Child { first: ship, page: at + 4, leads_from: none })))
   })
 
-  forge([page.Node.leaf([]), page.Node.leaf([])] + chain + [page.Node.leaf([ship])], 2, Roots {
-    by_min: 3,
-    by_number: 3,
-  })
+  pages = [leaf([]), leaf([])] + chain + [Page.node(:leaf([ship]))]
+  forge("book", pages, limited: Roots { by_min: 3, by_number: 3 })
 
   var book = open("book", :query)
   expect book.winner(whole_tons(5)) fails Mismatch {}
