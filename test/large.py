@@ -3,9 +3,10 @@
 import os
 import random
 import re
-import subprocess
 import sys
 from fractions import Fraction
+
+from program import run
 
 COUNT = int(sys.argv[1]) if len(sys.argv) > 1 else 30_000
 MOST_UNITS = 2**63 - 1
@@ -13,23 +14,16 @@ STRETCH = re.compile(r"([\[(])(\S+), (\S+)([\])]) offer (\d+):")
 rng = random.Random(1)
 
 
-def run(command, lines=()):
-    batch = "".join(f"{line}\n" for line in lines)
-    done = subprocess.run([os.environ["PROGRAM"], "book", command], input=batch,
-                          stdout=subprocess.PIPE, text=True, check=True)
-    return done.stdout.splitlines()
-
-
 def amount(units):
     return f"{units // 10_000}.{units % 10_000:04}"
 
 
 def add(offers):
-    run("batch", (f"add {amount(fixed)} {amount(rate)}" for fixed, rate in offers))
+    run("book", "batch", (f"add {amount(fixed)} {amount(rate)}" for fixed, rate in offers))
 
 
 def withdraw(live, numbers):
-    run("batch", (f"withdraw {number}" for number in numbers))
+    run("book", "batch", (f"withdraw {number}" for number in numbers))
     for number in numbers:
         del live[number]
 
@@ -47,7 +41,7 @@ def winner(live, tons):
 
 def check_stretches(live):
     """Checks every crossover, compares all offers on some stretches, and returns the winners."""
-    stretches = [STRETCH.match(line).groups() for line in run("stretches")]
+    stretches = [STRETCH.match(line).groups() for line in run("book", "stretches")]
     assert stretches[0][:2] == ("[", "0") and stretches[-1][2] == "inf"
     for (_, _, end, closing, left), (opening, start, _, _, right) in zip(stretches, stretches[1:]):
         (left_fixed, left_rate), (right_fixed, right_rate) = live[int(left)], live[int(right)]
@@ -56,16 +50,17 @@ def check_stretches(live):
 
     for _, start, end, _, number in rng.sample(stretches[:-1], 20):
         assert winner(live, (Fraction(start) + Fraction(end)) / 2) == int(number)
-        [answer] = run("batch", [f"best {start}"])
+        [answer] = run("book", "batch", [f"best {start}"])
         assert answer.startswith(f"offer {winner(live, Fraction(start))}:")
 
-    assert run("check")[0].startswith(f"ok: {len(live):,} offers ({len(stretches):,} winning)")
+    summary = run("book", "check")[0]
+    assert summary.startswith(f"ok: {len(live):,} offers ({len(stretches):,} winning)")
     return [int(stretch[4]) for stretch in stretches]
 
 
 offers = [near_a_curve() for _ in range(COUNT)]
 live = dict(enumerate(offers, start=1))
-run("init")
+run("book", "init")
 add(offers)
 full_size = os.path.getsize("book/pages")
 for _ in range(2):
@@ -74,6 +69,6 @@ check_stretches(live)
 
 # An emptied book has room for as many offers again.
 withdraw(live, list(live))
-assert run("list") == [] and run("stretches") == []
+assert run("book", "list") == [] and run("book", "stretches") == []
 add(offers)
 assert os.path.getsize("book/pages") == full_size

@@ -1,30 +1,23 @@
 #!/usr/bin/env python3
 """Runs 100,000 offers that all have different limits, and all win somewhere, through the program."""
-import os
 import random
 import re
-import resource
-import subprocess
 from fractions import Fraction
 
+from program import run_timed
+
 COUNT = 100_000
+WHOLE_BOOK_SECONDS = 10  # For any command, even one that lists or changes every offer.
+ONE_OFFER_SECONDS = 0.1  # For a single best, add or withdraw.
 STRETCH = re.compile(r"([\[(])(\S+), (\S+)([\])]) (?:no offer|offer (\d+):)")
 BAND = re.compile(r"(\d+) (?:to (\d+) tons|tons and up), (?:no offer|offer (\d+):)")
 rng = random.Random(1)
 
 
-def cpu_seconds():
-    used = resource.getrusage(resource.RUSAGE_CHILDREN)
-    return used.ru_utime + used.ru_stime
-
-
-def run(book, command, lines=(), seconds=10):
-    """The ticket's times are held to processor time, which a busy disk doesn't change."""
-    start = cpu_seconds()
-    done = subprocess.run([os.environ["PROGRAM"], book, *command.split()], text=True, check=True,
-                          input="".join(f"{line}\n" for line in lines), stdout=subprocess.PIPE)
-    assert cpu_seconds() - start < seconds, f"{command} is too slow"
-    return done.stdout.splitlines()
+def run_in_time(book, command, lines=(), seconds=WHOLE_BOOK_SECONDS):
+    printed, used = run_timed(book, command, lines)
+    assert used < seconds, f"{command} is too slow"
+    return printed
 
 
 def winner(live, tons):
@@ -37,7 +30,7 @@ def winner(live, tons):
 
 def check_stretches(book, live):
     """Checks that they fit together, and compares all offers on some of them."""
-    stretches = [STRETCH.match(line).groups() for line in run(book, "stretches")]
+    stretches = [STRETCH.match(line).groups() for line in run_in_time(book, "stretches")]
     assert stretches[0][:2] == ("[", "0") and stretches[-1][2] == "inf"
     for (_, _, end, closing, left), (opening, start, _, _, right) in zip(stretches, stretches[1:]):
         assert end == start and closing + opening in ("](", ")[") and left != right
@@ -46,17 +39,18 @@ def check_stretches(book, live):
         start, end = Fraction(start), Fraction(end)
         for tons in [(start + end) / 2] + [start] * (opening == "[") + [end] * (closing == "]"):
             assert winner(live, tons) == number
-            [answer] = run(book, f"best {tons}")
+            [answer] = run_in_time(book, f"best {tons}")
             assert answer.startswith(f"offer {number}:" if number else "no offer takes that cargo")
 
     winners = {stretch[4] for stretch in stretches} - {None}
     assert len(winners) == len(live)
-    assert run(book, "check")[0].startswith(f"ok: {len(live):,} offers ({len(live):,} winning)")
+    summary = run_in_time(book, "check")[0]
+    assert summary.startswith(f"ok: {len(live):,} offers ({len(live):,} winning)")
 
 
 def check_whole_tons(book, live):
     """Checks that the lines fit together, and compares all offers at both ends of some of them."""
-    bands = [BAND.match(line).groups() for line in run(book, "stretches --whole")]
+    bands = [BAND.match(line).groups() for line in run_in_time(book, "stretches --whole")]
     assert bands[0][0] == "0" and bands[-1][1] is None
     for (first, last, left), (following, _, right) in zip(bands, bands[1:]):
         assert int(first) <= int(last) == int(following) - 1 and left != right
@@ -68,17 +62,17 @@ def check_whole_tons(book, live):
 def try_book(book, offers):
     rng.shuffle(offers)
     live = dict(enumerate(offers, start=1))
-    run(book, "init")
-    run(book, "batch", ("add {} {} --min {} --max {}".format(*offer) for offer in offers))
+    run_in_time(book, "init")
+    run_in_time(book, "batch", ("add {} {} --min {} --max {}".format(*offer) for offer in offers))
     check_stretches(book, live)
     check_whole_tons(book, live)
 
-    run(book, f"best {max(least for _, _, least, _ in offers)}", seconds=0.1)
-    run(book, "add 0 0 --min 5 --max 50000", seconds=0.1)
-    run(book, f"withdraw {COUNT + 1}", seconds=0.1)
+    run_in_time(book, f"best {max(least for _, _, least, _ in offers)}", seconds=ONE_OFFER_SECONDS)
+    run_in_time(book, "add 0 0 --min 5 --max 50000", seconds=ONE_OFFER_SECONDS)
+    run_in_time(book, f"withdraw {COUNT + 1}", seconds=ONE_OFFER_SECONDS)
 
     withdrawn = rng.sample(sorted(live), COUNT // 2)
-    run(book, "batch", (f"withdraw {number}" for number in withdrawn))
+    run_in_time(book, "batch", (f"withdraw {number}" for number in withdrawn))
     for number in withdrawn:
         del live[number]
     check_stretches(book, live)

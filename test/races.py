@@ -1,24 +1,19 @@
 #!/usr/bin/env python3
 """Runs real processes on one book at once, and kills some, to try the system's own locks."""
-import os
 import random
 import re
 import subprocess
 import time
 from concurrent.futures import ThreadPoolExecutor
 
+from program import PROGRAM, run
+
 DESKS, ROUNDS, BATCH = 4, 25, 20
-PROGRAM = os.environ["PROGRAM"]
-
-
-def run(command):
-    done = subprocess.run([PROGRAM, "book", command], stdout=subprocess.PIPE, text=True, check=True)
-    return done.stdout.splitlines()
 
 
 def listed_batches():
     """Returns each batch's lines, by its fixed charge. A batch has to be whole."""
-    lines, batches = run("list"), {}
+    lines, batches = run("book", "list"), {}
     for number, line in enumerate(lines, start=1):
         batches.setdefault(int(re.match(rf"offer {number}: (\d+) ", line)[1]), []).append(line)
     assert all(len(batch) == BATCH for batch in batches.values())
@@ -49,10 +44,10 @@ def work(desk):
     return known
 
 
-run("init")
+run("book", "init")
 with ThreadPoolExecutor(DESKS) as pool:
     known = [batch for batches in pool.map(work, range(DESKS)) for batch in batches]
 
 final = listed_batches()
 assert known and all(final[fixed] == lines for fixed, lines in known)
-assert run("check")[0].startswith(f"ok: {len(final) * BATCH:,} offers")
+assert run("book", "check")[0].startswith(f"ok: {len(final) * BATCH:,} offers")

@@ -1,10 +1,11 @@
 #!/usr/bin/env python3
 """Restores a backup as README.md says, while real commands are running and waiting."""
-import os
 import shutil
 import subprocess
 import time
 from concurrent.futures import ThreadPoolExecutor
+
+from program import attempt, run
 
 DESKS, ROUNDS, ADDS = 4, 5, 5
 RESTORE = """
@@ -13,14 +14,9 @@ test ! -e desk.new && cp -a backup desk.new && "$PROGRAM" desk.new check && sync
 """
 
 
-def run(book, *words, **options):
-    return subprocess.run([os.environ["PROGRAM"], book, *words], capture_output=True, text=True,
-                          **options)
-
-
 def listed(book):
-    run(book, "check", check=True)
-    return set(run(book, "list", check=True).stdout.splitlines())
+    run(book, "check")
+    return set(run(book, "list"))
 
 
 def work(desk, restoring):
@@ -28,7 +24,7 @@ def work(desk, restoring):
     confirmed = []
     while sum(is_after for _, is_after in confirmed) < ADDS:
         is_after = restoring.done()
-        added = run("desk", "add", str(desk), str(len(confirmed)))
+        added = attempt("desk", f"add {desk} {len(confirmed)}")
         if added.returncode == 0:
             assert added.stderr == ""
             confirmed.append((added.stdout.strip().removeprefix("added "), is_after))
@@ -42,8 +38,8 @@ def restore():
     subprocess.run(RESTORE, shell=True, check=True, stdout=subprocess.DEVNULL)
 
 
-run("desk", "init", check=True)
-run("desk", "batch", input="".join(f"add {n * n} {201 - n}\n" for n in range(200)), check=True)
+run("desk", "init")
+run("desk", "batch", (f"add {n * n} {201 - n}" for n in range(200)))
 subprocess.run("flock -s desk/pages cp -a desk backup", shell=True, check=True)
 saved = listed("backup")
 for _ in range(ROUNDS):

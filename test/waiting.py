@@ -2,11 +2,10 @@
 """Lines real processes up behind a lock, to try the system's own locks on a folder's bytes."""
 import fcntl
 import glob
-import os
 import subprocess
 import time
 
-PROGRAM = os.environ["PROGRAM"]
+from program import PROGRAM, run
 
 
 def has_a_lock(process):
@@ -25,7 +24,7 @@ def start(command):
     return process
 
 
-subprocess.run([PROGRAM, "desk", "init"], check=True)
+run("desk", "init")
 with open("desk/pages") as pages:
     fcntl.flock(pages, fcntl.LOCK_EX)
     waiting = [start(command) for command in ["list", "add 1000 30", "list", "withdraw 1", "best 5"]]
