@@ -135,8 +135,8 @@ src/layout.stet says how the proofs see the pages, src/subtree.stet, src/section
 - That commands which run at the same time act as if they took turns, on a simulated machine and in test/races.py, and that they're served in order, so that neither queries nor changes keep the others out.
 - That a command keeps to one book at whichever step that's replaced, and that restoring as above loses nothing while others are adding (test/restore.py).
 - That a journal has the permissions of `pages` from its first byte. No second user was tried.
-- That commands on a sound book do succeed, and don't panic or call it damaged. Deep trees are compared after each change with a model that tries every live offer, and test/large.py and test/limits.py check large books with exact fractions. The second also holds each command to its time.
-- That a command makes at most two reads for each page of a tree that it uses, and that a batch of `best` has no sudden slowdown up to a million offers (test/ships.py).
+- That commands on a sound book do succeed, and don't panic or call it damaged. Deep trees are compared after each change with a model that tries every live offer, and test/large_book_without_limits.py and test/large_books_with_limits.py check large books with exact fractions. The second also holds each command to its time.
+- That a command makes at most two reads for each page of a tree that it uses, and that a batch of `best` has no sudden slowdown up to a million offers (test/batch_of_best_scaling.py).
 - That the trees stay balanced, that nodes fit their pages, that no page is leaked, and that a stretch isn't listed in two pieces when no offer has limits.
 - That a line of `stretches --whole` which starts at 2^63 names the right offer.
 - That a book from before offers had limits opens, with a journal too.
