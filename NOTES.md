@@ -23,8 +23,8 @@ None.
 - A min may equal the max, and either may be zero. A min of zero, however it's written, is no min, and isn't printed.
 
 ### Answers
-- A cost is printed as a decimal if four places hold it exactly, and otherwise as a fraction. A tonnage is never printed as a decimal.
-- `best` succeeds even if it has no offer to name.
+- A cost is printed as a decimal if four places hold it exactly, and otherwise as a fraction. A tonnage is printed as a whole number or a fraction in its lowest terms.
+- An empty book has no stretches, and no lines with `--whole`. `best` succeeds even if it has no offer to name.
 - Zero tons is a cargo, so the stretches start at 0. A single tonnage can be a stretch, as where an offer wins a tie there and wins nowhere else.
 - An offer may win several stretches, and `check` counts it once.
 - A book whose offers take no whole tonnage has the one line `0 tons and up, no offer` in `stretches --whole`. After a max of 2^63 - 1, the final line starts at 9223372036854775808, though that's a ton more than `best` can be asked for.
@@ -32,7 +32,7 @@ None.
 ### Options and batches
 - These are refused with exit code 2, and make a batch's line invalid: a min above the max, an option that's given twice or to another command, a limit whose tonnage is missing or bad, and `--whole` with a value.
 - The command line also takes `--min=8000`, and a limit that comes before the amounts, as with any option. A batch's line takes neither.
-- A batch's queries see its earlier changes.
+- A batch's queries see its earlier changes. No command prints anything until its change is durable.
 - A batch's lines are all read before any is carried out, so a bad or unfinished line exits with 2 even if an earlier one withdraws an offer that isn't live. Blank lines count toward the number of the line that's reported.
 - A carriage return and a newline end a line, but a carriage return alone doesn't. A blank line may have Unicode's spaces too, and so may what follows the last newline.
 
