@@ -1,5 +1,6 @@
 #!/usr/bin/env python3
 """Restores a backup as README.md says, while real commands are running and waiting."""
+import os
 import shutil
 import subprocess
 import time
@@ -54,3 +55,15 @@ for _ in range(ROUNDS):
     assert sorted([*old - before, *new - saved]) == sorted(offer for offer, _ in confirmed)
     assert all(offer in new for offer, is_after in confirmed if is_after)
     shutil.rmtree("desk.old")
+
+# With desk.old in the way a restore fails and harms nothing, and README.md's way out of that works.
+restore()
+run("desk", "add 1 1")
+before, old = listed("desk"), listed("desk.old")
+for _ in range(2):
+    assert subprocess.run(RESTORE, shell=True, capture_output=True).returncode == 1
+    assert listed("desk") == before and listed("desk.old") == old and os.path.exists("desk.new")
+shutil.rmtree("desk.new")
+os.rename("desk.old", "older")
+restore()
+assert listed("desk") == saved and listed("desk.old") == before
