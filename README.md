@@ -34,7 +34,7 @@ Build it with `stet build -o tmp/offers`, and put that file on your PATH. This e
 An amount, which is a charge or a price, has up to four decimal places. A tonnage is written as `1200`, `12.5` or `2500/3`. Only an amount may have an exponent, as in `3.5e3`. Zeros at the end of the decimals don't count. An amount that's too large, or a tonnage that's too large or too fine, is refused as `out of range`.
 
 ### Limits and stretches
-An offer with `--min` or `--max` competes only for the cargoes from its min to its max, both included. The limits follow the rate in either order, and either may be left out. A *stretch* is a range of tonnages that has one winner. In it, a square bracket includes its tonnage and a round one doesn't.
+An offer with `--min` or `--max` competes only for the cargoes from its min to its max, both included. The limits follow the rate in either order, and either may be left out. A *stretch* is a range of tonnages that has one winner, or none. In it, a square bracket includes its tonnage and a round one doesn't.
 
     $ offers ships init
     $ offers ships add 1000 30 --max 5000
@@ -120,12 +120,12 @@ A book is *sound* if its trees are in order and agree on its offers, every recor
 - If there are offers, the stretches cover every tonnage once and in order, as the lines of `--whole` do every whole tonnage. None is empty, and each agrees with `best` wherever `best` can be asked. With `--whole`, or if some live offer has limits, neighbors have different winners.
 - `list` has every live offer once. Their order is checked on every call.
 - A new book is empty and sound. `add` and `withdraw` change just that offer and leave the book sound, as do the pages that they hand to the journal. No number is given twice, and a live offer is never refused as not live.
-- Each answer's text says just what was found or changed.
+- The text of each of those answers says just what was found or changed.
 
 The second list holds whatever is in the pages.
-- An offer takes just the cargoes from its min to its max. Comparisons and crossovers are exact and can't overflow, and every number and bracket is printed exactly.
+- An offer takes just the cargoes from its min to its max. Comparisons and crossovers are exact and can't overflow, and every tonnage, amount, cost and bracket is printed exactly.
 - A tonnage is read exactly. It's refused only if it's malformed, or as `out of range` if its numerator or denominator is above 2^63 - 1. Those count before any reducing, and a decimal is its digits, without trailing zeros, over a power of ten.
-- A batch is refused just when a line is bad or unfinished, with the number of the first such line. Cutting it off may drop requests, but never alters one. Its requests are answered in order, and nothing is saved or printed unless all of them were.
+- A batch's input is refused just when a line is bad or unfinished, with the number of the first such line. Cutting it off may drop requests, but never alters one. Its requests are answered in order, and no change is saved, or answer printed, unless all of them were.
 - `best`, `stretches` and `list` change no offer, and a command that asks for nothing else neither saves nor applies a journal. Apart from opening the book and printing, they never panic unless the stack runs out, and they give up after 51 levels of pages.
 - A page reads back as it was written, and isn't used unless it matches its checksum. Only a page that's free or beyond the file's end is taken for new use.
 - Every command but `init` locks the book, tries to sync its folder and checks that it's still in place. A change is saved only under a lock that isn't shared. Its journal is durable before any page is overwritten, and is removed only after those are synced. If saving a journal fails, it's removed or the change is reported as in doubt.
