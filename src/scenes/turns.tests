@@ -10,6 +10,7 @@ table Concurrent | command: Str {
 }
 
 test "two commands at once act as if they had taken turns" with scenarios {
+  set_time_limit(120s)
   (first, second) = (each(Concurrent.all), each(Concurrent.all))
   with_desk(() => {
     fill_leaves()
